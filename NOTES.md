@@ -1,0 +1,15 @@
+# Notes
+
+## Open questions about the spec
+- **What lies between two levels?** The spec doesn't say. Here the ends of a range move in a straight line from one level to the next, so a triangle needs only two levels.
+- **What do "very" and "roughly" do?** Here they square a plausibility and take its square root, as is usual for fuzzy sets. So they never move the outermost limits, and "roughly" leaves an exact 10 exact.
+- **Does a tie count as exceeding?** Here it doesn't, so it's impossible that an exact 10 exceeds an exact 10.
+
+## Rules that must always hold
+1. A more plausible range always lies inside every less plausible one.
+2. Whole numbers with no vagueness add and multiply exactly as usual, however large they are.
+3. The certainty that one value exceeds another is never greater than the possibility that it does.
+4. Arithmetic never leaves out an outcome: at each level of a result, its range holds whatever the two figures could come to.
+5. "Very" never widens an estimate, and "roughly" never narrows one.
+6. The one figure that an estimate is reduced to is never one that it rules out.
+7. Ranges that make no sense are refused, and never quietly mended.
