@@ -1,0 +1,141 @@
+// Exact fractions of any size. Every figure and level in the package is one, so nothing overflows,
+// and no rounding can push one range outside another.
+
+import big { Integer }
+
+part proofs/ratio
+
+// A Ratio is kept in lowest terms, so `==` compares values.
+pub type Ratio { pub readonly numerator: Integer, pub readonly denominator: Integer }
+  claim @denominator.value() > 0
+
+Ratio is Equal
+
+pub fn Ratio.new(whole: Int) -> Ratio {
+  claim result.is_whole(whole)
+
+  Ratio.from_integer(Integer.from_int(whole))
+}
+
+pub fn Ratio.from_integer(take whole: Integer) -> Ratio {
+  claim result.is_whole((old whole).value())
+
+  Ratio { numerator: whole, denominator: Integer.from_int(1) }
+}
+
+// Returns none if the denominator is 0.
+pub fn Ratio.fraction(numerator: Int, denominator: Int) -> Ratio? {
+  claim (result is none) == (denominator == 0)
+  claim if result is some(ratio) { ratio.top() * denominator == numerator * ratio.bottom() }
+
+  if denominator == 0 { return none }
+  in_lowest_terms(Integer.from_int(numerator), Integer.from_int(denominator))
+}
+
+fn in_lowest_terms(top: Integer, bottom: Integer) -> Ratio {
+  proved require bottom.value() != 0
+  claim result.top() * bottom.value() == top.value() * result.bottom()
+
+  common = Integer.from_sign_and_magnitude(bottom.negative, top.magnitude.gcd(bottom.magnitude))
+  Ratio { numerator: exact_quotient(top, common), denominator: exact_quotient(bottom, common) }
+}
+
+// The library's gcd isn't proved, so this checks that it really is a divisor.
+fn exact_quotient(dividend: Integer, divisor: Integer) -> Integer {
+  claim result.value() * divisor.value() == dividend.value()
+  claim divisor.value() != 0
+
+  division = dividend.div_rem_truncated(divisor) else panic("a common divisor isn't 0")
+  if not division.remainder.is_zero() { panic("a common divisor leaves no remainder") }
+  division.quotient
+}
+
+// Returns -1, 0 or 1, as this number is negative, zero or positive.
+pub fn Ratio.sign(self) -> Int {
+  claim result == @top().sign()
+
+  @numerator.sign()
+}
+
+// Returns -1, 0 or 1, as this number is less than, equal to or greater than the other.
+pub fn Ratio.compare(self, other: Ratio) -> Int {
+  claim (result <= 0) == at_most(self, other)
+  claim (result >= 0) == at_most(other, self)
+
+  @numerator.mul(other.denominator).compare(other.numerator.mul(@denominator))
+}
+
+pub fn Ratio.is_below(self, other: Ratio) -> Bool {
+  claim result == below(self, other)
+
+  @compare(other) < 0
+}
+
+pub fn Ratio.neg(self) -> Ratio {
+  claim is_negation(result, self)
+
+  Ratio { numerator: @numerator.neg(), denominator: @denominator }
+}
+
+pub fn Ratio.add(self, other: Ratio) -> Ratio {
+  claim is_sum(result, self, other)
+
+  top = @numerator.mul(other.denominator).add(other.numerator.mul(@denominator))
+  in_lowest_terms(top, @denominator.mul(other.denominator))
+}
+
+pub fn Ratio.sub(self, other: Ratio) -> Ratio { @add(other.neg()) }
+
+pub fn Ratio.mul(self, other: Ratio) -> Ratio {
+  claim is_product(result, self, other)
+
+  in_lowest_terms(@numerator.mul(other.numerator), @denominator.mul(other.denominator))
+}
+
+// Returns 1 divided by this number, or none if it's 0.
+pub fn Ratio.reciprocal(self) -> Ratio? {
+  claim (result is none) == (@top() == 0)
+  claim if result is some(inverse) { is_reciprocal(inverse, self) }
+
+  if @numerator.is_zero() { return none }
+  numerator = if @numerator.negative { @denominator.neg() } else { @denominator }
+  Ratio { numerator, denominator: @numerator.abs() }
+}
+
+// Returns none if the divisor is 0.
+pub fn Ratio.div(self, divisor: Ratio) -> Ratio? { @mul(try divisor.reciprocal()) }
+
+// The terms that claims use. Those that are opaque are known by the lemmas in proofs/ratio.stet.
+
+pub spec fn Ratio.top(self) -> Int { @numerator.value() }
+pub spec fn Ratio.bottom(self) -> Int { @denominator.value() }
+pub spec fn Ratio.is_whole(self, whole: Int) -> Bool { @top() == whole * @bottom() }
+
+pub spec fn at_most(a: Ratio, b: Ratio) -> Bool {
+  opaque
+  a.top() * b.bottom() <= b.top() * a.bottom()
+}
+
+pub inline spec fn below(a: Ratio, b: Ratio) -> Bool { not at_most(b, a) }
+pub inline spec fn equal(a: Ratio, b: Ratio) -> Bool { at_most(a, b) and at_most(b, a) }
+
+pub spec fn is_negation(negation: Ratio, a: Ratio) -> Bool {
+  opaque
+  negation.top() == -a.top() and negation.bottom() == a.bottom()
+}
+
+pub spec fn is_sum(sum: Ratio, a: Ratio, b: Ratio) -> Bool {
+  opaque
+  sum.top() * (a.bottom() * b.bottom())
+    == (a.top() * b.bottom() + b.top() * a.bottom()) * sum.bottom()
+}
+
+pub spec fn is_product(product: Ratio, a: Ratio, b: Ratio) -> Bool {
+  opaque
+  product.top() * (a.bottom() * b.bottom()) == (a.top() * b.top()) * product.bottom()
+}
+
+pub spec fn is_reciprocal(inverse: Ratio, a: Ratio) -> Bool {
+  opaque
+  inverse.top() * a.top() == inverse.bottom() * a.bottom()
+}
