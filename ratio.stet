@@ -2,8 +2,9 @@
 // and no rounding can push one range outside another.
 
 import big { Integer }
+import decimal
 
-part proofs/ratio
+part ratio_text, proofs/ratio
 
 // A Ratio is kept in lowest terms, so `==` compares values.
 pub type Ratio { pub readonly numerator: Integer, pub readonly denominator: Integer }

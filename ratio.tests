@@ -22,3 +22,40 @@ test "a whole number can outgrow an Int" {
   expect "{largest.mul(largest).numerator}" == "85070591730234615847396907784232501249"
   expect largest.mul(largest).div(largest) == largest
 }
+
+expect "{over(5, 2)} {over(-1, 3)} {Ratio(100)} {Ratio(0)} {over(-1, 80)}"
+  == "2.5 -1/3 100 0 -0.0125"
+
+expect Ratio.read("-12.50") == over(-25, 2) and Ratio.read("4/6") == over(2, 3)
+
+test "text that isn't a plain number is refused" {
+  expect Ratio.read(each("", ".", "-", "1/0", "1/", "/2", "1/2/3", " 1", "ten", "1e99999999999"))
+    is none
+}
+
+test "a fraction reads back as it was written" (top: Int, bottom: Divisor) {
+  expect Ratio.read("{over(top, bottom)}") == over(top, bottom)
+}
+
+test "a number with thousands of digits reads back" {
+  long = Ratio.from_integer(Integer.from_int(7).pow(9000)).mul(each(over(1, 3), over(1, 8)))
+  expect Ratio.read("{long}") == long
+}
+
+expect Ratio.from_float(0.1) == over(1, 10) and Ratio.from_float(-0.0) == Ratio(0)
+expect Ratio.from_float(F64.infinity()) is none and Ratio.from_float(0.0 / 0.0) is none
+
+test "a float comes back as it was" (float: F64) {
+  expect Ratio.from_float(float)?.to_float() == if float.is_finite() { some(float) } else { none }
+}
+
+test "the largest and smallest floats come back too" {
+  float = each(F64.max_value(), -F64.max_value(), F64.from_bits(1))
+  expect Ratio.from_float(float)?.to_float() == float
+}
+
+expect over(6, 2).to_int() == 3 and over(7, 2).to_int() is none
+expect Ratio(Int.max_value()).add(Ratio(1)).to_int() is none
+
+expect over(2, 3).to_fixed(2) == "0.67" and over(2, 3).to_fixed(2, :floor) == "0.66"
+expect over(-5, 2).to_fixed(0) == "-3" and over(-1, 1000).to_fixed(2) == "0.00"
