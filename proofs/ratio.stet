@@ -63,16 +63,61 @@ pub proof fn sum_keeps_order(small: Ratio, a: Ratio, b: Ratio, large: Ratio, c: 
   mul_monotonic(b.top() * d.bottom(), d.top() * b.bottom(), a.bottom() * c.bottom())
 }
 
-pub proof fn product_keeps_order(p: Ratio, a: Ratio, q: Ratio, b: Ratio, c: Ratio) {
-  require is_product(p, a, c), is_product(q, b, c), at_most(a, b)
-  claim if c.top() >= 0 { at_most(p, q) }
-  claim if c.top() <= 0 { at_most(q, p) }
+// Has the sign of a * b - bound, so a proof can speak of a product that the code never works out.
+pub spec fn excess(a: Ratio, b: Ratio, bound: Ratio) -> Int {
+  opaque
+  a.top() * b.top() * bound.bottom() - bound.top() * (a.bottom() * b.bottom())
+}
 
-  p_bottom = a.bottom() * c.bottom()
-  q_bottom = b.bottom() * c.bottom()
-  order_of_fractions(p, a.top() * c.top(), p_bottom, q, b.top() * c.top(), q_bottom)
-  order_of_fractions(q, b.top() * c.top(), q_bottom, p, a.top() * c.top(), p_bottom)
-  mul_monotonic(a.top() * b.bottom(), b.top() * a.bottom(), c.top().abs() * c.bottom())
+pub proof fn excess_orders_product(product: Ratio, a: Ratio, b: Ratio, bound: Ratio) {
+  about is_product(product, a, b), excess(a, b, bound)
+  claim if is_product(product, a, b) { at_most(bound, product) == (excess(a, b, bound) >= 0) }
+  claim if is_product(product, a, b) { at_most(product, bound) == (excess(a, b, bound) <= 0) }
+
+  top = a.top() * b.top()
+  bottom = a.bottom() * b.bottom()
+  if is_product(product, a, b) {
+    order_of_fractions(bound, bound.top(), bound.bottom(), product, top, bottom)
+    order_of_fractions(product, top, bottom, bound, bound.top(), bound.bottom())
+  }
+}
+
+pub proof fn factors_commute(a: Ratio, b: Ratio, bound: Ratio) {
+  about excess(a, b, bound)
+  claim excess(a, b, bound) == excess(b, a, bound)
+}
+
+proof fn product_keeps_order(a: Ratio, b: Ratio, factor: Ratio, bound: Ratio) {
+  require if factor.top() >= 0 { at_most(a, b) } else { at_most(b, a) }
+  claim if excess(a, factor, bound) >= 0 { excess(b, factor, bound) >= 0 }
+  claim if excess(b, factor, bound) <= 0 { excess(a, factor, bound) <= 0 }
+
+  prove excess(a, factor, bound) * b.bottom() <= excess(b, factor, bound) * a.bottom() by {
+    scaling_keeps_order(
+      a.top() * b.bottom(),
+      b.top() * a.bottom(),
+      factor.top().abs() * bound.bottom(),
+    )
+  }
+}
+
+pub proof fn product_lies_between(low: Ratio, a: Ratio, high: Ratio, factor: Ratio, bound: Ratio) {
+  require at_most(low, a), at_most(a, high)
+  claim if excess(low, factor, bound) >= 0 and excess(high, factor, bound) >= 0 {
+    excess(a, factor, bound) >= 0
+  }
+
+  claim if excess(low, factor, bound) <= 0 and excess(high, factor, bound) <= 0 {
+    excess(a, factor, bound) <= 0
+  }
+
+  if factor.top() >= 0 {
+    product_keeps_order(low, a, factor, bound)
+    product_keeps_order(a, high, factor, bound)
+  } else {
+    product_keeps_order(high, a, factor, bound)
+    product_keeps_order(a, low, factor, bound)
+  }
 }
 
 pub proof fn reciprocal_reverses_order(over_a: Ratio, a: Ratio, over_b: Ratio, b: Ratio) {

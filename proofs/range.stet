@@ -1,0 +1,75 @@
+// Why the ends of two ranges settle all of their sums and products.
+
+part of range
+
+proof fn ends_span_sums(range: Range, a: Range, b: Range) {
+  require is_sum(range.low, a.low, b.low), is_sum(range.high, a.high, b.high)
+  claim spans_outcomes(range, :add, a, b)
+
+  prove every x: Ratio, y: Ratio, sum: Ratio {
+    if a.holds(x) and b.holds(y) and is_sum(sum, x, y) { range.holds(sum) }
+  } by {
+    ratio.sum_keeps_order(range.low, a.low, b.low, sum, x, y)
+    ratio.sum_keeps_order(sum, x, y, range.high, a.high, b.high)
+  }
+}
+
+proof fn corners_span_products(
+  range: Range,
+  a: Range,
+  b: Range,
+  low_low: Ratio,
+  low_high: Ratio,
+  high_low: Ratio,
+  high_high: Ratio,
+) {
+  require is_product(low_low, a.low, b.low), is_product(low_high, a.low, b.high)
+  require is_product(high_low, a.high, b.low), is_product(high_high, a.high, b.high)
+  require range.holds(low_low), range.holds(low_high), range.holds(high_low), range.holds(high_high)
+  require is_corner(range.low, :multiply, a, b), is_corner(range.high, :multiply, a, b)
+  claim spans_outcomes(range, :multiply, a, b)
+
+  prove every x: Ratio, y: Ratio, product: Ratio {
+    if a.holds(x) and b.holds(y) and is_product(product, x, y) { range.holds(product) }
+  } by {
+    corners_bound_product(product, x, y, a, b, range.low)
+    corners_bound_product(product, x, y, a, b, range.high)
+  }
+}
+
+proof fn corners_bound_product(
+  product: Ratio,
+  x: Ratio,
+  y: Ratio,
+  a: Range,
+  b: Range,
+  bound: Ratio,
+) {
+  require a.holds(x), b.holds(y), is_product(product, x, y)
+
+  spec low_low = ratio.excess(a.low, b.low, bound)
+  spec low_high = ratio.excess(a.low, b.high, bound)
+  spec high_low = ratio.excess(a.high, b.low, bound)
+  spec high_high = ratio.excess(a.high, b.high, bound)
+
+  claim if min(min(low_low, low_high), min(high_low, high_high)) >= 0 { at_most(bound, product) }
+  claim if max(max(low_low, low_high), max(high_low, high_high)) <= 0 { at_most(product, bound) }
+
+  ratio.product_lies_between(a.low, x, a.high, b.low, bound)
+  ratio.product_lies_between(a.low, x, a.high, b.high, bound)
+  ratio.product_lies_between(b.low, y, b.high, x, bound)
+}
+
+pub proof fn narrower_ranges_give_narrower_outcomes(
+  operation: Operation,
+  inner: Range,
+  a: Range,
+  b: Range,
+  outer: Range,
+  wider_a: Range,
+  wider_b: Range,
+) {
+  require spans_outcomes(inner, operation, a, b), spans_outcomes(outer, operation, wider_a, wider_b)
+  require inside(a, wider_a), inside(b, wider_b)
+  claim inside(inner, outer)
+}

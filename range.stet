@@ -1,0 +1,142 @@
+// Closed ranges of numbers, and the arithmetic that an estimate does at each of its levels.
+
+import ./ratio { Ratio, at_most, below, is_negation, is_product, is_reciprocal, is_sum }
+
+part proofs/range
+
+// All the numbers from `low` to `high`, including both.
+pub type Range { pub readonly low: Ratio, pub readonly high: Ratio }
+  claim at_most(@low, @high)
+
+Range is Equal
+
+pub Range is Shown {
+  fn text(self) -> Text { "{@low} to {@high}" }
+}
+
+// Subtraction and division are built from these, with `neg` and `reciprocal`.
+pub type Operation = add | multiply
+
+// Returns none if the ends are the wrong way around.
+pub fn Range.between(take low: Ratio, take high: Ratio) -> Range? {
+  claim (result is none) == below(old high, old low)
+  claim if result is some(range) { range.low == old low and range.high == old high }
+
+  if high.is_below(low) { none } else { Range { low, high } }
+}
+
+pub fn Range.has(self, number: Ratio) -> Bool {
+  claim result == @holds(number)
+
+  not number.is_below(@low) and not @high.is_below(number)
+}
+
+pub fn Range.is_inside(self, outer: Range) -> Bool {
+  claim result == inside(self, outer)
+
+  outer.has(@low) and outer.has(@high)
+}
+
+internal fn Range.apply(self, operation: Operation, other: Range) -> Range {
+  claim spans_outcomes(result, operation, self, other)
+
+  match operation {
+    :add => @add(other)
+    :multiply => @mul(other)
+  }
+}
+
+fn Range.add(self, other: Range) -> Range {
+  claim spans_outcomes(result, :add, self, other)
+
+  low = @low.add(other.low)
+  high = @high.add(other.high)
+  proof ratio.sum_keeps_order(low, @low, other.low, high, @high, other.high)
+  range = Range { low, high }
+  proof ends_span_sums(range, self, other)
+  range
+}
+
+// Either range may have negative numbers, so any two ends could give the lowest or highest product.
+fn Range.mul(self, other: Range) -> Range {
+  claim spans_outcomes(result, :multiply, self, other)
+
+  low_low = @low.mul(other.low)
+  low_high = @low.mul(other.high)
+  high_low = @high.mul(other.low)
+  high_high = @high.mul(other.high)
+  range = spanning(low_low, low_high).joined(spanning(high_low, high_high))
+  proof corners_span_products(range, self, other, low_low, low_high, high_low, high_high)
+  range
+}
+
+fn spanning(a: Ratio, b: Ratio) -> Range {
+  claim result.holds(a) and result.holds(b)
+  claim (result.low == a or result.low == b) and (result.high == a or result.high == b)
+
+  if b.is_below(a) { Range { low: b, high: a } } else { Range { low: a, high: b } }
+}
+
+fn Range.joined(self, other: Range) -> Range {
+  claim inside(self, result) and inside(other, result)
+  claim result.low == @low or result.low == other.low
+  claim result.high == @high or result.high == other.high
+
+  Range {
+    low: if other.low.is_below(@low) { other.low } else { @low },
+    high: if @high.is_below(other.high) { other.high } else { @high },
+  }
+}
+
+internal fn Range.neg(self) -> Range {
+  claim is_negation(result.low, @high) and is_negation(result.high, @low)
+
+  Range { low: @high.neg(), high: @low.neg() }
+}
+
+internal fn Range.reciprocal(self) -> Range {
+  proved require not @holds_zero()
+  claim is_reciprocal(result.low, @high) and is_reciprocal(result.high, @low)
+
+  low = @high.reciprocal() else panic("the range doesn't have 0")
+  high = @low.reciprocal() else panic("the range doesn't have 0")
+  proof ratio.reciprocal_reverses_order(high, @low, low, @high)
+  Range { low, high }
+}
+
+// The terms that claims use.
+
+pub inline spec fn Range.holds(self, number: Ratio) -> Bool {
+  at_most(@low, number) and at_most(number, @high)
+}
+
+pub spec fn Range.holds_zero(self) -> Bool { @low.top() <= 0 <= @high.top() }
+
+pub inline spec fn inside(inner: Range, outer: Range) -> Bool {
+  at_most(outer.low, inner.low) and at_most(inner.high, outer.high)
+}
+
+pub spec fn is_outcome(outcome: Ratio, operation: Operation, x: Ratio, y: Ratio) -> Bool {
+  match operation {
+    :add => is_sum(outcome, x, y)
+    :multiply => is_product(outcome, x, y)
+  }
+}
+
+// The range holds all that a number from `a` and a number from `b` can come to, and is no wider
+// than that takes.
+pub spec fn spans_outcomes(range: Range, operation: Operation, a: Range, b: Range) -> Bool {
+  opaque
+  is_corner(range.low, operation, a, b)
+    and is_corner(range.high, operation, a, b)
+    and every x: Ratio, y: Ratio, outcome: Ratio {
+      if a.holds(x) and b.holds(y) and is_outcome(outcome, operation, x, y) { range.holds(outcome) }
+    }
+}
+
+pub spec fn is_corner(outcome: Ratio, operation: Operation, a: Range, b: Range) -> Bool {
+  is_outcome(outcome, operation, a.low, b.low)
+    or is_outcome(outcome, operation, a.low, b.high)
+    or is_outcome(outcome, operation, a.high, b.low)
+    or is_outcome(outcome, operation, a.high, b.high)
+}

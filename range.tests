@@ -1,0 +1,31 @@
+type End = Int where -6 <= it <= 6
+
+fn range_of(a: Int, b: Int) -> Range { spanning(Ratio(a), Ratio(b)) }
+
+expect Range.between(Ratio(2), Ratio(1)) is none
+expect Range.between(Ratio(1), Ratio(1)) == range_of(1, 1)
+expect "{range_of(-2, 3).neg()}" == "-3 to 2"
+
+expect "{range_of(2, 4).reciprocal()}, {range_of(-4, -2).reciprocal()}"
+  == "0.25 to 0.5, -0.5 to -0.25"
+
+expect range_of(1, 3).has(Ratio(3)) and not range_of(1, 3).has(Ratio(4))
+expect range_of(1, 2).is_inside(range_of(1, 3)) and not range_of(0, 2).is_inside(range_of(1, 3))
+
+test "a result runs from the lowest outcome to the highest" (
+  a: End,
+  b: End,
+  c: End,
+  d: End,
+  operation: Operation,
+) {
+  var outcomes = List<Int>()
+  for x in min(a, b)..=max(a, b) {
+    for y in min(c, d)..=max(c, d) {
+      outcomes.push(if operation is :add { x + y } else { x * y })
+    }
+  }
+
+  range = range_of(a, b).apply(operation, range_of(c, d))
+  expect range.low.to_int() == outcomes.min() and range.high.to_int() == outcomes.max()
+}
