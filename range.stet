@@ -1,6 +1,8 @@
 // Closed ranges of numbers, and the arithmetic that an estimate does at each of its levels.
 
-import ./ratio { Ratio, at_most, below, is_negation, is_product, is_reciprocal, is_sum }
+import ./ratio {
+  Ratio, at_most, below, is_blend, is_negation, is_product, is_reciprocal, is_sum, is_unit,
+}
 
 part proofs/range
 
@@ -35,6 +37,24 @@ pub fn Range.is_inside(self, outer: Range) -> Bool {
   claim result == inside(self, outer)
 
   outer.has(@low) and outer.has(@high)
+}
+
+// Returns the range whose ends have moved this fraction of the way to those of `inner`.
+internal fn Range.toward(self, inner: Range, fraction: Ratio) -> Range {
+  proved require inside(inner, self), is_unit(fraction)
+  claim is_range_blend(result, self, inner, fraction)
+  claim inside(inner, result) and inside(result, self)
+
+  low = @low.toward(inner.low, fraction)
+  high = @high.toward(inner.high, fraction)
+  proof {
+    ratio.blend_leaves_start(low, @low, inner.low, fraction)
+    ratio.blend_reaches_end(low, @low, inner.low, fraction)
+    ratio.blend_leaves_start(high, @high, inner.high, fraction)
+    ratio.blend_reaches_end(high, @high, inner.high, fraction)
+  }
+
+  Range { low, high }
 }
 
 internal fn Range.apply(self, operation: Operation, other: Range) -> Range {
@@ -114,6 +134,11 @@ pub spec fn Range.holds_zero(self) -> Bool { @low.top() <= 0 <= @high.top() }
 
 pub inline spec fn inside(inner: Range, outer: Range) -> Bool {
   at_most(outer.low, inner.low) and at_most(inner.high, outer.high)
+}
+
+pub inline spec fn is_range_blend(blend: Range, start: Range, end: Range, fraction: Ratio) -> Bool {
+  is_blend(blend.low, start.low, end.low, fraction)
+    and is_blend(blend.high, start.high, end.high, fraction)
 }
 
 pub spec fn is_outcome(outcome: Ratio, operation: Operation, x: Ratio, y: Ratio) -> Bool {

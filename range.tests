@@ -29,3 +29,8 @@ test "a result runs from the lowest outcome to the highest" (
   range = range_of(a, b).apply(operation, range_of(c, d))
   expect range.low.to_int() == outcomes.min() and range.high.to_int() == outcomes.max()
 }
+
+test "both ends move toward an inner range" {
+  half = Ratio.fraction(1, 2) else panic("not over 0")
+  expect "{range_of(6, 15).toward(range_of(10, 10), half)}" == "8 to 12.5"
+}

@@ -106,11 +106,41 @@ pub fn Ratio.reciprocal(self) -> Ratio? {
 // Returns none if the divisor is 0.
 pub fn Ratio.div(self, divisor: Ratio) -> Ratio? { @mul(try divisor.reciprocal()) }
 
+// Whether the number is from 0 to 1, as a level or a degree has to be.
+pub fn Ratio.is_proportion(self) -> Bool {
+  claim result == is_unit(self)
+
+  @sign() >= 0 and @numerator.compare(@denominator) <= 0
+}
+
+// Returns the number that's this fraction of the way from here to `end`.
+internal fn Ratio.toward(self, end: Ratio, fraction: Ratio) -> Ratio {
+  claim is_blend(result, self, end, fraction)
+
+  if fraction.sign() == 0 { return self }
+  rest = fraction.denominator.sub(fraction.numerator)
+  start_part = @numerator.mul(end.denominator).mul(rest)
+  end_part = end.numerator.mul(@denominator).mul(fraction.numerator)
+  bottom = @denominator.mul(end.denominator).mul(fraction.denominator)
+  in_lowest_terms(start_part.add(end_part), bottom)
+}
+
+// Returns how far this number is along the way from `start` to `end`, which undoes `toward`.
+internal fn Ratio.progress(self, start: Ratio, end: Ratio) -> Ratio {
+  proved require not equal(start, end)
+  claim is_blend(self, start, end, result)
+
+  traveled = @numerator.mul(start.denominator).sub(start.numerator.mul(@denominator))
+  distance = end.numerator.mul(start.denominator).sub(start.numerator.mul(end.denominator))
+  in_lowest_terms(traveled.mul(end.denominator), distance.mul(@denominator))
+}
+
 // The terms that claims use. Those that are opaque are known by the lemmas in proofs/ratio.stet.
 
 pub spec fn Ratio.top(self) -> Int { @numerator.value() }
 pub spec fn Ratio.bottom(self) -> Int { @denominator.value() }
 pub spec fn Ratio.is_whole(self, whole: Int) -> Bool { @top() == whole * @bottom() }
+pub spec fn is_unit(a: Ratio) -> Bool { 0 <= a.top() <= a.bottom() }
 
 pub spec fn at_most(a: Ratio, b: Ratio) -> Bool {
   opaque
@@ -139,4 +169,16 @@ pub spec fn is_product(product: Ratio, a: Ratio, b: Ratio) -> Bool {
 pub spec fn is_reciprocal(inverse: Ratio, a: Ratio) -> Bool {
   opaque
   inverse.top() * a.top() == inverse.bottom() * a.bottom()
+}
+
+// blend = start * (1 - fraction) + end * fraction
+pub spec fn is_blend(blend: Ratio, start: Ratio, end: Ratio, fraction: Ratio) -> Bool {
+  opaque
+  blend.top() * (start.bottom() * end.bottom() * fraction.bottom())
+    == blend_top(start, end, fraction) * blend.bottom()
+}
+
+pub spec fn blend_top(start: Ratio, end: Ratio, fraction: Ratio) -> Int {
+  start.top() * end.bottom() * (fraction.bottom() - fraction.top())
+    + end.top() * start.bottom() * fraction.top()
 }

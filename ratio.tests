@@ -59,3 +59,13 @@ expect Ratio(Int.max_value()).add(Ratio(1)).to_int() is none
 
 expect over(2, 3).to_fixed(2) == "0.67" and over(2, 3).to_fixed(2, :floor) == "0.66"
 expect over(-5, 2).to_fixed(0) == "-3" and over(-1, 1000).to_fixed(2) == "0.00"
+
+expect Ratio(6).toward(Ratio(10), over(1, 4)) == Ratio(7)
+expect Ratio(1).is_proportion() and Ratio(0).is_proportion()
+expect not over(-1, 9).is_proportion() and not over(10, 9).is_proportion()
+
+test "progress undoes toward" (start: i16, length: Divisor, top: i8, bottom: Divisor) {
+  end = Ratio(start).add(over(length, 7))
+  fraction = over(top, bottom)
+  expect Ratio(start).toward(end, fraction).progress(Ratio(start), end) == fraction
+}

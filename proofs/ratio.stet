@@ -19,6 +19,15 @@ pub proof fn order_follows_signs(a: Ratio, b: Ratio) {
   claim if a.top() <= 0 <= b.top() { at_most(a, b) }
 }
 
+pub proof fn order_around_one(a: Ratio, b: Ratio) {
+  about at_most(a, b)
+  claim if at_most(a, b) {
+    (a.top() - a.bottom()).sign() <= (b.top() - b.bottom()).sign()
+  }
+
+  claim if a.top() <= a.bottom() and b.top() >= b.bottom() { at_most(a, b) }
+}
+
 pub proof fn negation_reverses_order(minus_a: Ratio, a: Ratio, minus_b: Ratio, b: Ratio) {
   about is_negation(minus_a, a), is_negation(minus_b, b)
   claim if is_negation(minus_a, a) and is_negation(minus_b, b) {
@@ -124,4 +133,80 @@ pub proof fn reciprocal_reverses_order(over_a: Ratio, a: Ratio, over_b: Ratio, b
   require is_reciprocal(over_a, a), is_reciprocal(over_b, b), at_most(a, b)
   require a.top() > 0 or b.top() < 0
   claim at_most(over_b, over_a)
+}
+
+// Has the sign of b - a.
+spec fn gap(a: Ratio, b: Ratio) -> Int { b.top() * a.bottom() - a.top() * b.bottom() }
+
+proof fn signs_multiply(a: Int, scale: Int, b: Int, c: Int, other_scale: Int) {
+  require scale > 0, other_scale > 0, a * scale == b * c * other_scale
+  claim (a == 0) == (b == 0 or c == 0)
+  claim (a > 0) == (b > 0 and c > 0 or b < 0 and c < 0)
+}
+
+// A larger fraction goes further toward the end.
+pub proof fn blends_follow_fractions(
+  a: Ratio,
+  s: Ratio,
+  b: Ratio,
+  t: Ratio,
+  start: Ratio,
+  end: Ratio,
+) {
+  require is_blend(a, start, end, s), is_blend(b, start, end, t)
+  claim equal(a, b) == (equal(start, end) or equal(s, t))
+  claim below(a, b) == (below(start, end) and below(s, t) or below(end, start) and below(t, s))
+
+  ends = start.bottom() * end.bottom()
+  multiply_both_sides(
+    a.top() * (ends * s.bottom()),
+    blend_top(start, end, s) * a.bottom(),
+    b.bottom() * t.bottom(),
+  )
+  multiply_both_sides(
+    b.top() * (ends * t.bottom()),
+    blend_top(start, end, t) * b.bottom(),
+    a.bottom() * s.bottom(),
+  )
+  signs_multiply(
+    gap(a, b),
+    ends * s.bottom() * t.bottom(),
+    gap(start, end),
+    gap(s, t),
+    a.bottom() * b.bottom(),
+  )
+}
+
+// A blend leaves the start as its fraction leaves 0.
+pub proof fn blend_leaves_start(blend: Ratio, start: Ratio, end: Ratio, fraction: Ratio) {
+  require is_blend(blend, start, end, fraction)
+  claim equal(start, blend) == (equal(start, end) or fraction.top() == 0)
+  claim below(start, blend)
+    == (below(start, end) and fraction.top() > 0 or below(end, start) and fraction.top() < 0)
+
+  signs_multiply(
+    gap(start, blend),
+    end.bottom() * fraction.bottom(),
+    gap(start, end),
+    fraction.top(),
+    blend.bottom(),
+  )
+}
+
+// A blend reaches the end as its fraction reaches 1.
+pub proof fn blend_reaches_end(blend: Ratio, start: Ratio, end: Ratio, fraction: Ratio) {
+  require is_blend(blend, start, end, fraction)
+
+  spec rest = fraction.bottom() - fraction.top()
+
+  claim equal(blend, end) == (equal(start, end) or rest == 0)
+  claim below(blend, end) == (below(start, end) and rest > 0 or below(end, start) and rest < 0)
+
+  signs_multiply(
+    gap(blend, end),
+    start.bottom() * fraction.bottom(),
+    gap(start, end),
+    rest,
+    blend.bottom(),
+  )
 }
