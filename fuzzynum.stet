@@ -1,3 +1,74 @@
 // Vague quantities such as "roughly ten", held as nested ranges of plausibility.
+//
+// Each level of plausibility from 0 to 1 has a range. The one at level 0 has every figure that
+// isn't ruled out, and the one at level 1 has those that are fully plausible. All arithmetic is on
+// exact fractions.
 
 pub module
+
+import ./figure { Figure }
+import ./problem
+import ./range { inside, is_range_blend }
+import ./ratio { at_most, equal, is_unit }
+import ./scale { Position, Scale }
+
+part shapes, proofs/fuzzynum
+
+pub type Problem = problem.Problem
+pub type Range = range.Range
+pub type Ratio = ratio.Ratio
+
+// A vague quantity. It keeps a range for each level of its scale, and between two of those levels,
+// the range's ends move in straight lines.
+pub type Fuzzy { scale: Scale, ranges: List<Range> }
+  claim @ranges.size == @scale.levels.size
+  claim is_nested(@ranges)
+
+// Returns the outermost range, beyond which every figure is ruled out.
+pub fn Fuzzy.support(self) -> Range { @ranges[0] }
+
+// Returns the innermost range, whose figures are fully plausible.
+pub fn Fuzzy.core(self) -> Range { @ranges[@ranges.size - 1] }
+
+// Returns the figure if there's no vagueness at all, and otherwise none.
+pub fn Fuzzy.exact_value(self) -> Ratio? {
+  claim (result is not none) == equal(@ranges[0].low, @ranges[0].high)
+  claim if result is some(value) { value == @ranges[0].low }
+
+  if @ranges[0].low.is_below(@ranges[0].high) { none } else { @ranges[0].low }
+}
+
+// Returns the range of the figures that are at least this plausible. The level can be any from 0 to
+// 1.
+pub fn Fuzzy.range_at(self, level: any Figure) -> Range fails Problem {
+  exact = level.to_ratio()
+  if not exact.is_proportion() { fail Problem.not_a_level(exact) }
+  @cut(exact)
+}
+
+fn Fuzzy.cut(self, level: Ratio) -> Range {
+  proved require is_unit(level)
+  claim @has_range(level, result)
+
+  position = @scale.locate(level)
+  found = @ranges[position.step].toward(@ranges[position.step + 1], position.fraction)
+  prove @has_range_at(position, level, found)
+  found
+}
+
+// The terms that claims use.
+
+spec fn is_nested(ranges: [Range]) -> Bool {
+  every i in 0..ranges.size, j in i..ranges.size { inside(ranges[j], ranges[i]) }
+}
+
+// Whether this is the estimate's range at the level, which needn't be one that it keeps.
+pub spec fn Fuzzy.has_range(self, level: Ratio, found: Range) -> Bool {
+  opaque
+  any position: Position { @has_range_at(position, level, found) }
+}
+
+spec fn Fuzzy.has_range_at(self, position: Position, level: Ratio, found: Range) -> Bool {
+  @scale.is_at(position, level)
+    and is_range_blend(found, @ranges[position.step], @ranges[position.step + 1], position.fraction)
+}

@@ -27,6 +27,8 @@ pub fn Range.between(take low: Ratio, take high: Ratio) -> Range? {
   if high.is_below(low) { none } else { Range { low, high } }
 }
 
+pub fn Range.only(number: Ratio) -> Range { Range { low: number, high: number } }
+
 pub fn Range.has(self, number: Ratio) -> Bool {
   claim result == @holds(number)
 
@@ -43,14 +45,11 @@ pub fn Range.is_inside(self, outer: Range) -> Bool {
 internal fn Range.toward(self, inner: Range, fraction: Ratio) -> Range {
   proved require inside(inner, self), is_unit(fraction)
   claim is_range_blend(result, self, inner, fraction)
-  claim inside(inner, result) and inside(result, self)
 
   low = @low.toward(inner.low, fraction)
   high = @high.toward(inner.high, fraction)
   proof {
-    ratio.blend_leaves_start(low, @low, inner.low, fraction)
     ratio.blend_reaches_end(low, @low, inner.low, fraction)
-    ratio.blend_leaves_start(high, @high, inner.high, fraction)
     ratio.blend_reaches_end(high, @high, inner.high, fraction)
   }
 

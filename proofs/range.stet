@@ -73,3 +73,15 @@ pub proof fn narrower_ranges_give_narrower_outcomes(
   require inside(a, wider_a), inside(b, wider_b)
   claim inside(inner, outer)
 }
+
+pub proof fn blend_lies_between(blend: Range, outer: Range, inner: Range, fraction: Ratio) {
+  require is_range_blend(blend, outer, inner, fraction), inside(inner, outer), is_unit(fraction)
+  claim inside(inner, blend) and inside(blend, outer)
+  claim if fraction.is_whole(0) { inside(outer, blend) }
+  claim if fraction.is_whole(1) { inside(blend, inner) }
+
+  ratio.blend_leaves_start(blend.low, outer.low, inner.low, fraction)
+  ratio.blend_reaches_end(blend.low, outer.low, inner.low, fraction)
+  ratio.blend_leaves_start(blend.high, outer.high, inner.high, fraction)
+  ratio.blend_reaches_end(blend.high, outer.high, inner.high, fraction)
+}

@@ -1,0 +1,32 @@
+// Why ranges are nested at every level, and not just at those that an estimate keeps.
+
+part of fuzzynum
+
+pub proof fn Fuzzy.higher_levels_have_inner_ranges(
+  self,
+  lower: Ratio,
+  outer: Range,
+  higher: Ratio,
+  inner: Range,
+) {
+  require @has_range(lower, outer), @has_range(higher, inner), at_most(lower, higher)
+  claim inside(inner, outer)
+
+  prove every a: Position, b: Position {
+    if @has_range_at(a, lower, outer) and @has_range_at(b, higher, inner) { inside(inner, outer) }
+  } by {
+    @scale.positions_follow_levels(b, higher, a, lower)
+    range.blend_lies_between(outer, @ranges[a.step], @ranges[a.step + 1], a.fraction)
+    range.blend_lies_between(inner, @ranges[b.step], @ranges[b.step + 1], b.fraction)
+    if a.step == b.step {
+      start = @ranges[a.step]
+      end = @ranges[a.step + 1]
+      ratio.blends_follow_fractions(
+        inner.low, b.fraction, outer.low, a.fraction, start.low, end.low,
+      )
+      ratio.blends_follow_fractions(
+        outer.high, a.fraction, inner.high, b.fraction, start.high, end.high,
+      )
+    }
+  }
+}

@@ -1,0 +1,84 @@
+// The levels of plausibility that an estimate has a range for.
+
+import ./ratio { Ratio, at_most, below, equal, is_blend, is_unit }
+
+// Rising levels, from 0 to 1.
+pub type Scale { pub readonly levels: List<Ratio> }
+  claim is_scale(@levels)
+
+// A place on a scale: this fraction of the way from the level at `step` to the next one.
+pub data Position { step: Size, fraction: Ratio }
+
+// The scale that has only 0 and 1.
+pub fn Scale.ends() -> Scale {
+  claim result.levels.size == 2
+
+  Scale { levels: [Ratio(0), Ratio(1)] }
+}
+
+pub fn Scale.locate(self, level: Ratio) -> Position {
+  proved require is_unit(level)
+  claim @is_at(result, level)
+
+  // Level 1 is at the end of the last step, since no step starts there.
+  step = @levels[1..@levels.size - 1].partition_point(start => not level.is_below(start))
+  fraction = level.progress(@levels[step], @levels[step + 1])
+  proof {
+    ratio.blend_leaves_start(level, @levels[step], @levels[step + 1], fraction)
+    ratio.blend_reaches_end(level, @levels[step], @levels[step + 1], fraction)
+  }
+
+  Position { step, fraction }
+}
+
+// The terms that claims use.
+
+pub spec fn is_scale(levels: [Ratio]) -> Bool {
+  levels.size >= 2
+    and levels[0].is_whole(0)
+    and levels[levels.size - 1].is_whole(1)
+    and (every level in levels { is_unit(level) })
+    and every i in 0..levels.size, j in i + 1..levels.size { below(levels[i], levels[j]) }
+}
+
+// Each level has one position, since only the last step includes its end.
+pub spec fn Scale.is_position(self, position: Position) -> Bool {
+  position.step + 1 < @levels.size
+    and is_unit(position.fraction)
+    and (position.step + 2 == @levels.size or not position.fraction.is_whole(1))
+}
+
+pub spec fn Scale.is_at(self, position: Position, level: Ratio) -> Bool {
+  @is_position(position)
+    and is_blend(level, @levels[position.step], @levels[position.step + 1], position.fraction)
+}
+
+pub spec fn is_earlier(a: Position, b: Position) -> Bool {
+  a.step < b.step or (a.step == b.step and below(a.fraction, b.fraction))
+}
+
+pub proof fn Scale.positions_follow_levels(
+  self,
+  a: Position,
+  at_a: Ratio,
+  b: Position,
+  at_b: Ratio,
+) {
+  require @is_at(a, at_a), @is_at(b, at_b)
+  claim below(at_a, at_b) == is_earlier(a, b)
+
+  ratio.blend_leaves_start(at_a, @levels[a.step], @levels[a.step + 1], a.fraction)
+  ratio.blend_reaches_end(at_a, @levels[a.step], @levels[a.step + 1], a.fraction)
+  ratio.blend_leaves_start(at_b, @levels[b.step], @levels[b.step + 1], b.fraction)
+  ratio.blend_reaches_end(at_b, @levels[b.step], @levels[b.step + 1], b.fraction)
+  if a.step == b.step {
+    ratio.blends_follow_fractions(
+      at_a,
+      a.fraction,
+      at_b,
+      b.fraction,
+      @levels[a.step],
+      @levels[a.step + 1],
+    )
+  }
+}

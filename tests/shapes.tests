@@ -1,0 +1,44 @@
+import big { Integer }
+import fuzzynum { Fuzzy, Ratio }
+
+test "a triangle narrows to its peak" {
+  ten = Fuzzy.triangle(6, 10, 15)
+  expect "{ten.support()}, {ten.core()}" == "6 to 15, 10 to 10"
+  expect ten.range_at(0) == ten.support() and ten.range_at(1) == ten.core()
+  expect "{ten.range_at(0.5)}" == "8 to 12.5"
+  expect "{ten.range_at(Ratio.fraction(1, 3) else panic("not over 0"))}" == "22/3 to 40/3"
+  expect ten.exact_value() is none
+}
+
+test "a trapezoid narrows to its core" {
+  expect "{Fuzzy.trapezoid(-1, 0.5, 2, 6).range_at(0.75)}" == "0.125 to 3"
+}
+
+test "a plain range is the same at every level" {
+  expect "{Fuzzy.between(2, 3).range_at(each(0.0, 0.3, 1.0))}" == "2 to 3"
+}
+
+test "any kind of figure can be exact" {
+  expect Fuzzy.exactly(7).exact_value() == Ratio(7)
+  expect Fuzzy.exactly(Integer.from_int(7)).exact_value() == Ratio(7)
+  expect Fuzzy.exactly(0.1).exact_value() == Ratio.fraction(1, 10)
+  expect Fuzzy.triangle(7, 7, 7).exact_value() == Ratio(7)
+}
+
+test "corners are accepted only in order" {
+  (a, b, c, d) = (each(0..3), each(0..3), each(0..3), each(0..3))
+  if a <= b <= c <= d {
+    expect Fuzzy.trapezoid(a, b, c, d) succeeds
+  } else {
+    expect Fuzzy.trapezoid(a, b, c, d) fails :out_of_order
+  }
+}
+
+test "a float has to be a number" {
+  expect Fuzzy.triangle(1, 2, each(F64.infinity(), 0.0 / 0.0)) fails :not_finite
+}
+
+test "a level has to be from 0 to 1" {
+  level = each(-1, 2)
+  expect Fuzzy.exactly(1).range_at(level) fails :not_a_level(_)
+}
