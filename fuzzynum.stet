@@ -6,13 +6,14 @@
 
 pub module
 
+import json { Json }
 import ./figure { Figure }
 import ./problem
 import ./range { inside, is_range_blend }
-import ./ratio { at_most, equal, is_unit }
-import ./scale { Position, Scale }
+import ./ratio { at_most, below, equal, is_unit }
+import ./scale { Position, Scale, is_rising }
 
-part shapes, proofs/fuzzynum
+part shapes, cuts, proofs/fuzzynum
 
 pub type Problem = problem.Problem
 pub type Range = range.Range

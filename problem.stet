@@ -2,7 +2,15 @@
 
 import ./ratio { Ratio }
 
-pub type Problem = not_finite | out_of_order | not_a_level(Ratio)
+// A case that holds a Ratio names the level that's at fault.
+pub type Problem =
+  | not_finite
+  | out_of_order
+  | not_a_level(Ratio)
+  | reversed_range(Ratio)
+  | repeated_level(Ratio)
+  | not_nested(Ratio)
+  | no_core
 
 pub Problem is Shown {
   fn text(self) -> Text {
@@ -10,6 +18,10 @@ pub Problem is Shown {
       :not_finite => "a figure can't be NaN or infinite"
       :out_of_order => "the figures have to go from the lowest to the highest"
       :not_a_level(level) => "a level has to be from 0 to 1, and {level} isn't"
+      :reversed_range(level) => "the range at level {level} has its low end above its high end"
+      :repeated_level(level) => "level {level} has more than one range"
+      :not_nested(level) => "the range at level {level} isn't inside the less plausible ones"
+      :no_core => "there has to be a range at level 1"
     }
   }
 }

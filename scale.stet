@@ -16,6 +16,13 @@ pub fn Scale.ends() -> Scale {
   Scale { levels: [Ratio(0), Ratio(1)] }
 }
 
+pub fn Scale.of(take levels: List<Ratio>) -> Scale {
+  proved require is_scale(levels)
+  claim result.levels == old levels
+
+  Scale { levels }
+}
+
 pub fn Scale.locate(self, level: Ratio) -> Position {
   proved require is_unit(level)
   claim @is_at(result, level)
@@ -37,7 +44,11 @@ pub spec fn is_scale(levels: [Ratio]) -> Bool {
   levels.size >= 2
     and levels[0].is_whole(0)
     and levels[levels.size - 1].is_whole(1)
-    and (every level in levels { is_unit(level) })
+    and is_rising(levels)
+}
+
+pub spec fn is_rising(levels: [Ratio]) -> Bool {
+  (every level in levels { is_unit(level) })
     and every i in 0..levels.size, j in i + 1..levels.size { below(levels[i], levels[j]) }
 }
 

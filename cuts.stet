@@ -1,0 +1,94 @@
+// An estimate as a list of ranges, one for each level: entering it that way, and reading it back.
+
+part of fuzzynum
+
+// The figures from `low` to `high` are at least as plausible as `level`. Nothing is checked until
+// it's given to `Fuzzy.nested`.
+pub data Cut { level: Ratio, low: Ratio, high: Ratio }
+
+Cut is Json
+
+pub fn Cut.new(level: any Figure, low: any Figure, high: any Figure) -> Cut fails Problem {
+  Cut { level: level.to_ratio(), low: low.to_ratio(), high: high.to_ratio() }
+}
+
+// Makes an estimate from ranges of your own, in any order. One has to be at level 1. Figures
+// outside the widest range are ruled out, so if there's none at level 0, that one is used there
+// too.
+pub fn Fuzzy.nested(cuts: [Cut]) -> Fuzzy fails Problem {
+  claim if succeeds {
+    every cut in cuts { result.keeps(cut) }
+  }
+
+  var rising = copy cuts
+  rising.sort_with((a, b) => a.level.is_below(b.level))
+  widest = rising.first() else fail :no_core
+
+  // This is checked first, so that a refusal names the caller's level and not the added one.
+  _ = widest.checked_range()
+  if widest.level.sign() > 0 { rising.insert(0, Cut { ..widest, level: Ratio(0) }) }
+  from_rising(rising)
+}
+
+fn from_rising(cuts: [Cut]) -> Fuzzy fails Problem {
+  proved require cuts.size > 0 and cuts[0].level.is_whole(0)
+  claim if succeeds {
+    every i, cut in cuts { cut.is_kept_at(i, result.scale.levels, result.ranges) }
+  }
+
+  var levels = List<Ratio>(), ranges = List<Range>()
+  for at, cut in cuts {
+    invariant levels.size == at and ranges.size == at
+    invariant is_rising(levels) and is_nested(ranges)
+    invariant every i in 0..at { cuts[i].is_kept_at(i, levels, ranges) }
+
+    entered = cut.checked_range()
+    if at > 0 {
+      if not levels[at - 1].is_below(cut.level) { fail :repeated_level(cut.level) }
+      if not entered.is_inside(ranges[at - 1]) { fail :not_nested(cut.level) }
+    }
+
+    levels.push(cut.level)
+    ranges.push(entered)
+  }
+
+  if levels[levels.size - 1].is_below(Ratio(1)) { fail :no_core }
+  Fuzzy { scale: Scale.of(levels), ranges }
+}
+
+fn Cut.checked_range(self) -> Range fails Problem {
+  claim succeeds == (is_unit(@level) and at_most(@low, @high))
+  claim if succeeds { result.low == @low and result.high == @high }
+
+  if not @level.is_proportion() { fail :not_a_level(@level) }
+  Range.between(@low, @high) else fail :reversed_range(@level)
+}
+
+// Returns the ranges that the estimate keeps, from level 0 up to level 1. `Fuzzy.nested` makes the
+// same estimate from them.
+pub fn Fuzzy.cuts(self) -> List<Cut> {
+  List.filled_by(@ranges.size, i => Cut {
+    level: @scale.levels[i],
+    low: @ranges[i].low,
+    high: @ranges[i].high,
+  })
+}
+
+pub Fuzzy is Shown {
+  fn text(self) -> Text {
+    if @exact_value() is some(value) { return "{value}" }
+    @cuts().map(cut => "{cut.low} to {cut.high} at {cut.level}").join(", ")
+  }
+}
+
+// Whether the estimate has that very range at that level.
+pub spec fn Fuzzy.keeps(self, cut: Cut) -> Bool {
+  any i in 0..@ranges.size { cut.is_kept_at(i, @scale.levels, @ranges) }
+}
+
+spec fn Cut.is_kept_at(self, i: Int, levels: [Ratio], ranges: [Range]) -> Bool {
+  0 <= i < min(levels.size, ranges.size)
+    and levels[i] == @level
+    and ranges[i].low == @low
+    and ranges[i].high == @high
+}

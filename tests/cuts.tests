@@ -1,0 +1,54 @@
+import fuzzynum { Cut, Fuzzy, Ratio }
+import json
+import ./samples { Sample, Twelfths, over }
+
+test "ranges can be entered in any order" {
+  days = Fuzzy.nested([Cut(1, 10, 10), Cut(0, 6, 15), Cut(0.5, 9, 11)])
+  expect "{days}" == "6 to 15 at 0, 9 to 11 at 0.5, 10 to 10 at 1"
+  expect "{days.range_at(0.25)}, {days.range_at(0.75)}" == "7.5 to 13, 9.5 to 10.5"
+}
+
+test "the widest range reaches down to level 0" {
+  expect "{Fuzzy.nested([Cut(0.2, 1, 9), Cut(1, 4, 5)])}"
+    == "1 to 9 at 0, 1 to 9 at 0.2, 4 to 5 at 1"
+  expect "{Fuzzy.nested([Cut(1, 4, 4)])}" == "4"
+}
+
+test "a refusal names the level that's at fault" {
+  core = Cut(1, 4, 5)
+  expect refusal([]) == "there has to be a range at level 1"
+  expect refusal([Cut(0, 1, 9), Cut(0.9, 4, 5)]) == "there has to be a range at level 1"
+  expect refusal([core, Cut(50, 4, 5)]) == "a level has to be from 0 to 1, and 50 isn't"
+  expect refusal([core, Cut(-0.5, 4, 5)]) == "a level has to be from 0 to 1, and -0.5 isn't"
+  expect refusal([core, Cut(0, 9, 1)]) == "the range at level 0 has its low end above its high end"
+  expect refusal([core, Cut(0, 1, 9), Cut(0, 2, 8)]) == "level 0 has more than one range"
+  expect refusal([core, Cut(1, 4, 4)]) == "level 1 has more than one range"
+  expect refusal([core, each(Cut(0.5, 4.5, 9), Cut(0.5, 1, 4.5))])
+    == "the range at level 1 isn't inside the less plausible ones"
+}
+
+fn refusal(cuts: [Cut]) -> Text {
+  _ = Fuzzy.nested(cuts) catch problem { return "{problem}" }
+  "accepted"
+}
+
+test "every entered range is read back at its level" (sample: Sample) {
+  for cut in sample.cuts() {
+    found = sample.fuzzy().range_at(cut.level)
+    expect found.low == cut.low and found.high == cut.high
+  }
+}
+
+test "a more plausible range is inside a less plausible one" (
+  sample: Sample,
+  a: Twelfths,
+  b: Twelfths,
+) {
+  estimate = sample.fuzzy()
+  expect estimate.range_at(over(max(a, b), 12)).is_inside(estimate.range_at(over(min(a, b), 13)))
+}
+
+test "an estimate can be saved as its cuts" (sample: Sample) {
+  cuts = sample.fuzzy().cuts()
+  expect Fuzzy.nested(json.decode<List<Cut>>(json.encode(cuts))).cuts() == cuts
+}
