@@ -57,6 +57,35 @@ fn Fuzzy.cut(self, level: Ratio) -> Range {
   found
 }
 
+// Returns both estimates, each with a range for every level that either of them has. Neither one
+// changes its meaning. Arithmetic and comparison do this for themselves.
+pub fn Fuzzy.aligned_with(self, other: Fuzzy) -> (Fuzzy, Fuzzy) {
+  claim result.0.scale.levels == result.1.scale.levels
+  claim result.0.scale.includes(@scale) and result.0.scale.includes(other.scale)
+  claim result.0.is_taken_from(self) and result.1.is_taken_from(other)
+
+  shared_scale = @scale.merged(other.scale)
+  (@on(shared_scale), other.on(shared_scale))
+}
+
+// Whether the two have the same range at every level, whichever levels they keep.
+pub fn Fuzzy.is_same_as(self, other: Fuzzy) -> Bool {
+  (a, b) = @aligned_with(other)
+  a.ranges == b.ranges
+}
+
+// Returns the estimate's ranges at these levels.
+fn Fuzzy.on(self, onto: Scale) -> Fuzzy {
+  claim result.scale.levels == onto.levels and result.is_taken_from(self)
+
+  ranges = onto.levels.map(level => @cut(level))
+  prove every i in 0..ranges.size, j in i..ranges.size { inside(ranges[j], ranges[i]) } by {
+    @higher_levels_have_inner_ranges(onto.levels[i], ranges[i], onto.levels[j], ranges[j])
+  }
+
+  Fuzzy { scale: onto, ranges }
+}
+
 // The terms that claims use.
 
 spec fn is_nested(ranges: [Range]) -> Bool {
@@ -72,4 +101,9 @@ pub spec fn Fuzzy.has_range(self, level: Ratio, found: Range) -> Bool {
 spec fn Fuzzy.has_range_at(self, position: Position, level: Ratio, found: Range) -> Bool {
   @scale.is_at(position, level)
     and is_range_blend(found, @ranges[position.step], @ranges[position.step + 1], position.fraction)
+}
+
+// Each range that this estimate keeps is the original's at that level.
+pub spec fn Fuzzy.is_taken_from(self, original: Fuzzy) -> Bool {
+  every i, kept in @ranges { original.has_range(@scale.levels[i], kept) }
 }

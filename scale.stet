@@ -23,6 +23,35 @@ pub fn Scale.of(take levels: List<Ratio>) -> Scale {
   Scale { levels }
 }
 
+// Returns the scale that has the levels of both.
+pub fn Scale.merged(self, other: Scale) -> Scale {
+  claim result.includes(self) and result.includes(other)
+
+  // Both scales end at 1, so they run out together.
+  var levels = List<Ratio>(), i = 0, j = 0
+  while i < @levels.size and j < other.levels.size {
+    decreases @levels.size - i + other.levels.size - j
+    invariant 0 <= i <= @levels.size and 0 <= j <= other.levels.size
+    invariant (i == @levels.size) == (j == other.levels.size)
+    invariant is_rising(levels)
+    invariant if levels.is_empty() { i == 0 and j == 0 } else { levels[0].is_whole(0) }
+    invariant if i == @levels.size { levels[levels.size - 1].is_whole(1) }
+    invariant if i < @levels.size and not levels.is_empty() {
+      below(levels[levels.size - 1], @levels[i]) and below(levels[levels.size - 1], other.levels[j])
+    }
+
+    invariant every k in 0..i { has_level(levels, @levels[k]) }
+    invariant every k in 0..j { has_level(levels, other.levels[k]) }
+
+    order = @levels[i].compare(other.levels[j])
+    levels.push(if order <= 0 { @levels[i] } else { other.levels[j] })
+    if order <= 0 { i += 1 }
+    if order >= 0 { j += 1 }
+  }
+
+  Scale { levels }
+}
+
 pub fn Scale.locate(self, level: Ratio) -> Position {
   proved require is_unit(level)
   claim @is_at(result, level)
@@ -50,6 +79,14 @@ pub spec fn is_scale(levels: [Ratio]) -> Bool {
 pub spec fn is_rising(levels: [Ratio]) -> Bool {
   (every level in levels { is_unit(level) })
     and every i in 0..levels.size, j in i + 1..levels.size { below(levels[i], levels[j]) }
+}
+
+pub spec fn has_level(levels: [Ratio], level: Ratio) -> Bool {
+  any kept in levels { equal(kept, level) }
+}
+
+pub spec fn Scale.includes(self, other: Scale) -> Bool {
+  every level in other.levels { has_level(@levels, level) }
 }
 
 // Each level has one position, since only the last step includes its end.

@@ -1,0 +1,24 @@
+import fuzzynum { Cut, Fuzzy }
+import ./samples { Sample, over }
+
+test "each estimate gains the other's levels" {
+  a = Fuzzy.nested([Cut(0, 0, 8), Cut(0.5, 2, 4), Cut(1, 3, 3)])
+  b = Fuzzy.nested([Cut(0, 10, 20), Cut(0.25, 12, 18), Cut(1, 15, 15)])
+  (first, second) = a.aligned_with(b)
+  expect "{first}" == "0 to 8 at 0, 1 to 6 at 0.25, 2 to 4 at 0.5, 3 to 3 at 1"
+  expect "{second}" == "10 to 20 at 0, 12 to 18 at 0.25, 13 to 17 at 0.5, 15 to 15 at 1"
+}
+
+test "aligning changes no range at any level" (a: Sample, b: Sample) {
+  (first, second) = a.fuzzy().aligned_with(b.fuzzy())
+  for n in 0..=24 {
+    expect first.range_at(over(n, 24)) == a.fuzzy().range_at(over(n, 24))
+    expect second.range_at(over(n, 24)) == b.fuzzy().range_at(over(n, 24))
+  }
+}
+
+test "estimates are the same if their ranges are, whichever levels they keep" {
+  ten = Fuzzy.triangle(6, 10, 15)
+  expect ten.is_same_as(Fuzzy.nested([Cut(0, 6, 15), Cut(0.5, 8, 12.5), Cut(1, 10, 10)]))
+  expect not ten.is_same_as(Fuzzy.nested([Cut(0, 6, 15), Cut(0.5, 8, 12), Cut(1, 10, 10)]))
+}
