@@ -9,15 +9,20 @@ pub module
 import json { Json }
 import ./figure { Figure }
 import ./problem
-import ./range { inside, is_range_blend }
+import ./range { Operation, inside, is_range_blend, spans_outcomes }
 import ./ratio { at_most, below, equal, is_unit }
 import ./scale { Position, Scale, is_rising }
 
-part shapes, cuts, proofs/fuzzynum
+part shapes, cuts, arithmetic, proofs/fuzzynum
 
 pub type Problem = problem.Problem
 pub type Range = range.Range
 pub type Ratio = ratio.Ratio
+pub type Steps = scale.Steps
+
+// A product, a quotient or a hedge has curved sides, which are drawn in this many straight steps
+// unless the caller asks for more or fewer.
+pub const default_steps: Steps = 10
 
 // A vague quantity. It keeps a range for each level of its scale, and between two of those levels,
 // the range's ends move in straight lines.

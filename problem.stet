@@ -11,6 +11,7 @@ pub type Problem =
   | repeated_level(Ratio)
   | not_nested(Ratio)
   | no_core
+  | divisor_may_be_zero
 
 pub Problem is Shown {
   fn text(self) -> Text {
@@ -22,6 +23,7 @@ pub Problem is Shown {
       :repeated_level(level) => "level {level} has more than one range"
       :not_nested(level) => "the range at level {level} isn't inside the less plausible ones"
       :no_core => "there has to be a range at level 1"
+      :divisor_may_be_zero => "the divisor's widest range includes 0"
     }
   }
 }

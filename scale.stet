@@ -9,6 +9,9 @@ pub type Scale { pub readonly levels: List<Ratio> }
 // A place on a scale: this fraction of the way from the level at `step` to the next one.
 pub data Position { step: Size, fraction: Ratio }
 
+// How many equal steps a curve is drawn in.
+pub type Steps = Size where it >= 1
+
 // The scale that has only 0 and 1.
 pub fn Scale.ends() -> Scale {
   claim result.levels.size == 2
@@ -19,6 +22,19 @@ pub fn Scale.ends() -> Scale {
 pub fn Scale.of(take levels: List<Ratio>) -> Scale {
   proved require is_scale(levels)
   claim result.levels == old levels
+
+  Scale { levels }
+}
+
+// The scale that rises in equal steps.
+pub fn Scale.even(steps: Steps) -> Scale {
+  claim result.levels.size == steps + 1
+  claim every k, level in result.levels { level.top() * steps == k * level.bottom() }
+
+  levels = List.filled_by(steps + 1, k => Ratio.fraction(k, steps) else panic("steps isn't 0"))
+  prove every i in 0..levels.size, j in i + 1..levels.size { below(levels[i], levels[j]) } by {
+    ratio.order_of_fractions(levels[j], j, steps, levels[i], i, steps)
+  }
 
   Scale { levels }
 }

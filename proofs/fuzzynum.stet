@@ -30,3 +30,14 @@ pub proof fn Fuzzy.higher_levels_have_inner_ranges(
     }
   }
 }
+
+proof fn Fuzzy.support_has_all_ranges(self, level: Ratio, found: Range) {
+  require @has_range(level, found)
+  claim inside(found, @ranges[0])
+
+  prove every at: Position {
+    if @has_range_at(at, level, found) { inside(found, @ranges[0]) }
+  } by {
+    range.blend_lies_between(found, @ranges[at.step], @ranges[at.step + 1], at.fraction)
+  }
+}

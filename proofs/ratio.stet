@@ -36,7 +36,7 @@ pub proof fn negation_reverses_order(minus_a: Ratio, a: Ratio, minus_b: Ratio, b
 }
 
 // Two numbers are in the same order as any two fractions that equal them, in lowest terms or not.
-proof fn order_of_fractions(
+pub proof fn order_of_fractions(
   a: Ratio,
   a_top: Int,
   a_bottom: Int,

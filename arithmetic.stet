@@ -1,0 +1,98 @@
+// Arithmetic, level by level. The two sides vary independently, even if they're the same estimate,
+// so x - x is only 0 if x is exact.
+
+part of fuzzynum
+
+pub fn Fuzzy.add(self, other: Fuzzy) -> Fuzzy {
+  claim result.combines(:add, self, other)
+  claim result.scale.includes(@scale) and result.scale.includes(other.scale)
+
+  @combine(:add, other, @scale.merged(other.scale))
+}
+
+pub fn Fuzzy.sub(self, other: Fuzzy) -> Fuzzy { @add(other.neg()) }
+
+pub fn Fuzzy.neg(self) -> Fuzzy {
+  Fuzzy { scale: @scale, ranges: @ranges.map(kept => kept.neg()) }
+}
+
+// The product of two vague estimates has curved sides, so it also gets a level at each of `steps`
+// equal steps. It's exact at the levels that it keeps, and approximate between them.
+pub fn Fuzzy.mul(self, other: Fuzzy, steps: Steps = default_steps) -> Fuzzy {
+  claim result.combines(:multiply, self, other)
+  claim result.scale.includes(@scale) and result.scale.includes(other.scale)
+
+  shared_scale = @scale.merged(other.scale)
+  if @is_exact() or other.is_exact() { return @combine(:multiply, other, shared_scale) }
+  @combine(:multiply, other, shared_scale.merged(Scale.even(steps)))
+}
+
+// A vague divisor gives curved sides, and `steps` is as in `mul`. This fails if the divisor's
+// widest range has 0, even at an end, since no range could hold the quotients.
+pub fn Fuzzy.div(self, divisor: Fuzzy, steps: Steps = default_steps) -> Fuzzy fails Problem {
+  claim fails == divisor.ranges[0].holds_zero()
+
+  if divisor.support().has(Ratio(0)) { fail :divisor_may_be_zero }
+  var shared_scale = @scale.merged(divisor.scale)
+  if not divisor.is_exact() { shared_scale = shared_scale.merged(Scale.even(steps)) }
+  @combine(:multiply, divisor.reciprocal_on(shared_scale), shared_scale)
+}
+
+// A reciprocal is curved too, so it's worked out at each level where it will be used.
+fn Fuzzy.reciprocal_on(self, onto: Scale) -> Fuzzy {
+  proved require not @ranges[0].holds_zero()
+
+  aligned = @on(onto)
+  proof @support_has_all_ranges(onto.levels[0], aligned.ranges[0])
+  ranges = aligned.ranges.map(kept => kept.reciprocal())
+  prove every i in 0..ranges.size, j in i..ranges.size { inside(ranges[j], ranges[i]) } by {
+    ratio.reciprocal_reverses_order(
+      ranges[i].high,
+      aligned.ranges[i].low,
+      ranges[j].high,
+      aligned.ranges[j].low,
+    )
+    ratio.reciprocal_reverses_order(
+      ranges[j].low,
+      aligned.ranges[j].high,
+      ranges[i].low,
+      aligned.ranges[i].high,
+    )
+  }
+
+  Fuzzy { scale: onto, ranges }
+}
+
+fn Fuzzy.is_exact(self) -> Bool { @exact_value() is not none }
+
+fn Fuzzy.combine(self, operation: Operation, other: Fuzzy, onto: Scale) -> Fuzzy {
+  claim result.combines(operation, self, other) and result.scale.levels == onto.levels
+
+  a = @on(onto).ranges
+  b = other.on(onto).ranges
+  ranges = List.filled_by(a.size, i => a[i].apply(operation, b[i]))
+  prove every i in 0..ranges.size, j in i..ranges.size { inside(ranges[j], ranges[i]) } by {
+    range.narrower_ranges_give_narrower_outcomes(
+      operation,
+      ranges[j],
+      a[j],
+      b[j],
+      ranges[i],
+      a[i],
+      b[i],
+    )
+  }
+
+  Fuzzy { scale: onto, ranges }
+}
+
+// At each level that this estimate keeps, its range spans the outcomes of a's and b's ranges there.
+internal spec fn Fuzzy.combines(self, operation: Operation, a: Fuzzy, b: Fuzzy) -> Bool {
+  every i, level in @scale.levels {
+    any of_a: Range, of_b: Range {
+      a.has_range(level, of_a)
+        and b.has_range(level, of_b)
+        and spans_outcomes(@ranges[i], operation, of_a, of_b)
+    }
+  }
+}

@@ -1,0 +1,99 @@
+import big { Integer }
+import fuzzynum { Cut, Fuzzy, Ratio }
+import ./samples { Sample, over }
+
+test "triangles add and subtract corner by corner" {
+  (a, b) = (Fuzzy.triangle(6, 10, 15), Fuzzy.triangle(2, 3, 5))
+  expect "{a.add(b)}" == "8 to 20 at 0, 13 to 13 at 1"
+  expect "{a.sub(b)}" == "1 to 13 at 0, 7 to 7 at 1"
+  expect "{a.sub(a)}" == "-9 to 9 at 0, 0 to 0 at 1"
+  expect "{a.neg()}" == "-15 to -6 at 0, -10 to -10 at 1"
+}
+
+test "a product and a quotient follow their curves" {
+  (a, b) = (Fuzzy.triangle(6, 10, 15), Fuzzy.triangle(2, 3, 5))
+  expect "{a.mul(b, steps: 2)}" == "12 to 75 at 0, 20 to 50 at 0.5, 30 to 30 at 1"
+  expect "{a.div(b, steps: 2)}" == "1.2 to 7.5 at 0, 2 to 5 at 0.5, 10/3 to 10/3 at 1"
+  expect a.mul(b).cuts().size == 11 and a.div(b).cuts().size == 11
+  expect "{Fuzzy.exactly(1).div(b).range_at(0.5)}" == "0.25 to 0.4"
+}
+
+test "an exact factor or divisor adds no levels" {
+  (a, two) = (Fuzzy.triangle(6, 10, 15), Fuzzy.exactly(-2))
+  expect "{each(a.mul(two), two.mul(a))}" == "-30 to -12 at 0, -20 to -20 at 1"
+  expect "{a.div(two)}" == "-7.5 to -3 at 0, -5 to -5 at 1"
+}
+
+test "a divisor that might be 0 is refused" {
+  divisor = each(
+    Fuzzy.exactly(0),
+    Fuzzy.triangle(0, 1, 2),
+    Fuzzy.triangle(-2, -1, 0),
+    Fuzzy.triangle(-1, 5, 6),
+  )
+  expect Fuzzy.exactly(1).div(divisor) fails :divisor_may_be_zero
+}
+
+test "whole numbers add and multiply as usual" (m: Int, n: Int) {
+  (a, b) = (Fuzzy.exactly(m), Fuzzy.exactly(n))
+  expect "{a.add(b)} {a.sub(b)} {a.mul(b)}" == "{i128(m) + n} {i128(m) - n} {i128(m) * n}"
+}
+
+test "whole numbers of any size stay exact" {
+  var product = Fuzzy.exactly(1)
+  for n in 1..=30 { product = product.mul(Fuzzy.exactly(n)) }
+  expect "{product.add(Fuzzy.exactly(1))}" == "265252859812191058636308480000001"
+}
+
+type Sign = plus | minus | times | divided
+
+test "each level runs from the lowest outcome of two ends to the highest" (
+  first: Sample,
+  second: Sample,
+  sign: Sign,
+) {
+  (a, b) = (first.fuzzy(), second.fuzzy())
+  if sign is :divided and b.support().has(Ratio(0)) {
+    expect a.div(b) fails :divisor_may_be_zero
+    return
+  }
+
+  combined = match sign {
+    :plus => a.add(b)
+    :minus => a.sub(b)
+    :times => a.mul(b)
+    :divided => a.div(b)
+  }
+
+  levels = combined.cuts().map(cut => cut.level)
+  expect (a.cuts() + b.cuts()).all(cut => levels.has(cut.level))
+  for cut in combined.cuts() {
+    (of_a, of_b) = (a.range_at(cut.level), b.range_at(cut.level))
+    var outcomes = List<Ratio>()
+    for x in [of_a.low, of_a.high] {
+      for y in [of_b.low, of_b.high] { outcomes.push(outcome(x, sign, y)) }
+    }
+
+    outcomes.sort_with((x, y) => x.is_below(y))
+    expect cut.low == outcomes[0] and cut.high == outcomes[3]
+  }
+}
+
+fn outcome(x: Ratio, sign: Sign, y: Ratio) -> Ratio {
+  match sign {
+    :plus => x.add(y)
+    :minus => x.sub(y)
+    :times => x.mul(y)
+    :divided => x.div(y) else panic("the divisor isn't 0")
+  }
+}
+
+test "a sum is exact between its levels too" (first: Sample, second: Sample) {
+  (a, b) = (first.fuzzy(), second.fuzzy())
+  for n in 0..=7 {
+    level = over(n, 7)
+    sum = a.add(b).range_at(level)
+    expect sum.low == a.range_at(level).low.add(b.range_at(level).low)
+    expect sum.high == a.range_at(level).high.add(b.range_at(level).high)
+  }
+}
