@@ -97,6 +97,11 @@ spec fn is_nested(ranges: [Range]) -> Bool {
   every i in 0..ranges.size, j in i..ranges.size { inside(ranges[j], ranges[i]) }
 }
 
+// Whether the estimate is this whole number, with no vagueness.
+pub spec fn Fuzzy.is_whole(self, whole: Int) -> Bool {
+  @ranges[0].low.is_whole(whole) and @ranges[0].high.is_whole(whole)
+}
+
 // Whether this is the estimate's range at the level, which needn't be one that it keeps.
 pub spec fn Fuzzy.has_range(self, level: Ratio, found: Range) -> Bool {
   opaque

@@ -41,3 +41,26 @@ proof fn Fuzzy.support_has_all_ranges(self, level: Ratio, found: Range) {
     range.blend_lies_between(found, @ranges[at.step], @ranges[at.step + 1], at.fraction)
   }
 }
+
+internal proof fn Fuzzy.wholes_stay_exact(
+  self,
+  operation: Operation,
+  a: Fuzzy,
+  m: Int,
+  b: Fuzzy,
+  n: Int,
+) {
+  require @combines(operation, a, b), a.is_whole(m), b.is_whole(n)
+  claim @is_whole(if operation is :add { m + n } else { m * n })
+
+  prove every of_a: Range, of_b: Range {
+    if a.has_range(@scale.levels[0], of_a)
+        and b.has_range(@scale.levels[0], of_b)
+        and spans_outcomes(@ranges[0], operation, of_a, of_b) {
+      @is_whole(if operation is :add { m + n } else { m * n })
+    }
+  } by {
+    a.support_has_all_ranges(@scale.levels[0], of_a)
+    b.support_has_all_ranges(@scale.levels[0], of_b)
+  }
+}

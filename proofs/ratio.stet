@@ -210,3 +210,18 @@ pub proof fn blend_reaches_end(blend: Ratio, start: Ratio, end: Ratio, fraction:
     blend.bottom(),
   )
 }
+
+pub proof fn wholes_are_ordered(a: Ratio, whole: Int, b: Ratio) {
+  about a.is_whole(whole), at_most(a, b)
+  claim if a.is_whole(whole) { equal(a, b) == b.is_whole(whole) }
+}
+
+pub proof fn wholes_add(sum: Ratio, a: Ratio, m: Int, b: Ratio, n: Int) {
+  about is_sum(sum, a, b), a.is_whole(m), b.is_whole(n)
+  claim if is_sum(sum, a, b) and a.is_whole(m) and b.is_whole(n) { sum.is_whole(m + n) }
+}
+
+pub proof fn wholes_multiply(product: Ratio, a: Ratio, m: Int, b: Ratio, n: Int) {
+  about is_product(product, a, b), a.is_whole(m), b.is_whole(n)
+  claim if is_product(product, a, b) and a.is_whole(m) and b.is_whole(n) { product.is_whole(m * n) }
+}
