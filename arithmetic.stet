@@ -13,6 +13,11 @@ pub fn Fuzzy.add(self, other: Fuzzy) -> Fuzzy {
 pub fn Fuzzy.sub(self, other: Fuzzy) -> Fuzzy { @add(other.neg()) }
 
 pub fn Fuzzy.neg(self) -> Fuzzy {
+  claim result.scale.levels == @scale.levels
+  claim every i, kept in result.ranges {
+    is_negation(kept.low, @ranges[i].high) and is_negation(kept.high, @ranges[i].low)
+  }
+
   Fuzzy { scale: @scale, ranges: @ranges.map(kept => kept.neg()) }
 }
 

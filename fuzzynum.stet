@@ -10,10 +10,10 @@ import json { Json }
 import ./figure { Figure }
 import ./problem
 import ./range { Operation, inside, is_range_blend, spans_outcomes }
-import ./ratio { at_most, below, equal, is_unit }
+import ./ratio { at_most, below, equal, is_negation, is_unit }
 import ./scale { Position, Scale, is_rising }
 
-part shapes, cuts, arithmetic, proofs/fuzzynum
+part shapes, cuts, arithmetic, comparing, proofs/fuzzynum
 
 pub type Problem = problem.Problem
 pub type Range = range.Range

@@ -113,6 +113,13 @@ pub fn Ratio.is_proportion(self) -> Bool {
   @sign() >= 0 and @numerator.compare(@denominator) <= 0
 }
 
+// Returns 1 minus this number.
+internal fn Ratio.complement(self) -> Ratio {
+  claim result.top() == @bottom() - @top() and result.bottom() == @bottom()
+
+  Ratio { numerator: @denominator.sub(@numerator), denominator: @denominator }
+}
+
 // Returns the number that's this fraction of the way from here to `end`.
 internal fn Ratio.toward(self, end: Ratio, fraction: Ratio) -> Ratio {
   claim is_blend(result, self, end, fraction)

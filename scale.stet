@@ -83,6 +83,30 @@ pub fn Scale.locate(self, level: Ratio) -> Position {
   Position { step, fraction }
 }
 
+pub fn Scale.level_at(self, position: Position) -> Ratio {
+  proved require position.step + 1 < @levels.size and is_unit(position.fraction)
+  claim is_blend(result, @levels[position.step], @levels[position.step + 1], position.fraction)
+  claim is_unit(result)
+
+  level = @levels[position.step].toward(@levels[position.step + 1], position.fraction)
+  proof {
+    ratio.blend_leaves_start(
+      level,
+      @levels[position.step],
+      @levels[position.step + 1],
+      position.fraction,
+    )
+    ratio.blend_reaches_end(
+      level,
+      @levels[position.step],
+      @levels[position.step + 1],
+      position.fraction,
+    )
+  }
+
+  level
+}
+
 // The terms that claims use.
 
 pub spec fn is_scale(levels: [Ratio]) -> Bool {
