@@ -6,6 +6,7 @@ import ./ratio { Ratio }
 pub type Problem =
   | not_finite
   | out_of_order
+  | negative_spread
   | not_a_level(Ratio)
   | reversed_range(Ratio)
   | repeated_level(Ratio)
@@ -18,6 +19,7 @@ pub Problem is Shown {
     match self {
       :not_finite => "a figure can't be NaN or infinite"
       :out_of_order => "the figures have to go from the lowest to the highest"
+      :negative_spread => "a spread can't be negative"
       :not_a_level(level) => "a level has to be from 0 to 1, and {level} isn't"
       :reversed_range(level) => "the range at level {level} has its low end above its high end"
       :repeated_level(level) => "level {level} has more than one range"

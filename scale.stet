@@ -2,6 +2,8 @@
 
 import ./ratio { Ratio, at_most, below, equal, is_blend, is_unit }
 
+part proofs/scale
+
 // Rising levels, from 0 to 1.
 pub type Scale { pub readonly levels: List<Ratio> }
   claim is_scale(@levels)
@@ -34,6 +36,20 @@ pub fn Scale.even(steps: Steps) -> Scale {
   levels = List.filled_by(steps + 1, k => Ratio.fraction(k, steps) else panic("steps isn't 0"))
   prove every i in 0..levels.size, j in i + 1..levels.size { below(levels[i], levels[j]) } by {
     ratio.order_of_fractions(levels[j], j, steps, levels[i], i, steps)
+  }
+
+  Scale { levels }
+}
+
+// The squares of the levels of `Scale.even`.
+pub fn Scale.squares(steps: Steps) -> Scale {
+  claim result.levels.size == steps + 1
+  claim every k, level in result.levels { level.top() * (steps * steps) == k * k * level.bottom() }
+
+  levels =
+    List.filled_by(steps + 1, k => Ratio.fraction(k * k, steps * steps) else panic("steps isn't 0"))
+  prove every i in 0..levels.size, j in i + 1..levels.size { below(levels[i], levels[j]) } by {
+    ratio.order_of_fractions(levels[j], j * j, steps * steps, levels[i], i * i, steps * steps)
   }
 
   Scale { levels }
@@ -107,6 +123,19 @@ pub fn Scale.level_at(self, position: Position) -> Ratio {
   level
 }
 
+// Moves each level from its position on `source` to the same position on `target`.
+pub fn Scale.moved(self, source: Scale, target: Scale) -> Scale {
+  proved require source.levels.size == target.levels.size
+  claim result.levels.size == @levels.size
+  claim if target.is_under(source) { result.is_under(self) }
+  claim if source.is_under(target) { @is_under(result) }
+
+  positions = @levels.map(level => source.locate(level))
+  levels = positions.map(position => target.level_at(position))
+  proof moving_keeps_order(@levels, source, positions, levels, target)
+  Scale { levels }
+}
+
 // The terms that claims use.
 
 pub spec fn is_scale(levels: [Ratio]) -> Bool {
@@ -129,6 +158,12 @@ pub spec fn Scale.includes(self, other: Scale) -> Bool {
   every level in other.levels { has_level(@levels, level) }
 }
 
+// Each level is at most the one with the same index on the other scale.
+pub spec fn Scale.is_under(self, other: Scale) -> Bool {
+  @levels.size == other.levels.size
+    and every i, level in @levels { at_most(level, other.levels[i]) }
+}
+
 // Each level has one position, since only the last step includes its end.
 pub spec fn Scale.is_position(self, position: Position) -> Bool {
   position.step + 1 < @levels.size
@@ -143,30 +178,4 @@ pub spec fn Scale.is_at(self, position: Position, level: Ratio) -> Bool {
 
 pub spec fn is_earlier(a: Position, b: Position) -> Bool {
   a.step < b.step or (a.step == b.step and below(a.fraction, b.fraction))
-}
-
-pub proof fn Scale.positions_follow_levels(
-  self,
-  a: Position,
-  at_a: Ratio,
-  b: Position,
-  at_b: Ratio,
-) {
-  require @is_at(a, at_a), @is_at(b, at_b)
-  claim below(at_a, at_b) == is_earlier(a, b)
-
-  ratio.blend_leaves_start(at_a, @levels[a.step], @levels[a.step + 1], a.fraction)
-  ratio.blend_reaches_end(at_a, @levels[a.step], @levels[a.step + 1], a.fraction)
-  ratio.blend_leaves_start(at_b, @levels[b.step], @levels[b.step + 1], b.fraction)
-  ratio.blend_reaches_end(at_b, @levels[b.step], @levels[b.step + 1], b.fraction)
-  if a.step == b.step {
-    ratio.blends_follow_fractions(
-      at_a,
-      a.fraction,
-      at_b,
-      b.fraction,
-      @levels[a.step],
-      @levels[a.step + 1],
-    )
-  }
 }

@@ -18,6 +18,13 @@ pub fn Fuzzy.triangle(low: any Figure, peak: any Figure, high: any Figure) -> Fu
   Fuzzy.trapezoid(low, peak, peak, high)
 }
 
+// Most plausibly `peak`, and surely no further from it than `spread`, which can't be negative.
+pub fn Fuzzy.around(peak: any Figure, spread: any Figure) -> Fuzzy fails Problem {
+  (middle, room) = (peak.to_ratio(), spread.to_ratio())
+  if room.sign() < 0 { fail :negative_spread }
+  Fuzzy.triangle(middle.sub(room), middle, middle.add(room))
+}
+
 // Surely from `low` to `high`, and most plausibly from `core_low` to `core_high`.
 pub fn Fuzzy.trapezoid(
   low: any Figure,

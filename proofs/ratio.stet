@@ -225,3 +225,34 @@ pub proof fn wholes_multiply(product: Ratio, a: Ratio, m: Int, b: Ratio, n: Int)
   about is_product(product, a, b), a.is_whole(m), b.is_whole(n)
   claim if is_product(product, a, b) and a.is_whole(m) and b.is_whole(n) { product.is_whole(m * n) }
 }
+
+// Raising both ends raises a blend of them.
+pub proof fn blends_follow_ends(
+  small: Ratio,
+  a: Ratio,
+  b: Ratio,
+  large: Ratio,
+  c: Ratio,
+  d: Ratio,
+  fraction: Ratio,
+) {
+  require is_blend(small, a, b, fraction), is_blend(large, c, d, fraction)
+  require at_most(a, c), at_most(b, d), is_unit(fraction)
+  claim at_most(small, large)
+
+  small_bottom = a.bottom() * b.bottom() * fraction.bottom()
+  large_bottom = c.bottom() * d.bottom() * fraction.bottom()
+  order_of_fractions(
+    small,
+    blend_top(a, b, fraction),
+    small_bottom,
+    large,
+    blend_top(c, d, fraction),
+    large_bottom,
+  )
+  mul_nonnegative(
+    gap(a, c),
+    b.bottom() * d.bottom() * fraction.bottom() * (fraction.bottom() - fraction.top()),
+  )
+  mul_nonnegative(gap(b, d), a.bottom() * c.bottom() * fraction.bottom() * fraction.top())
+}

@@ -42,3 +42,9 @@ test "a level has to be from 0 to 1" {
   level = each(-1, 2)
   expect Fuzzy.exactly(1).range_at(level) fails :not_a_level(_)
 }
+
+test "a spread reaches equally far each way" {
+  expect Fuzzy.around(10, 2.5).is_same_as(Fuzzy.triangle(7.5, 10, 12.5))
+  expect Fuzzy.around(10, 0).exact_value() == Ratio(10)
+  expect Fuzzy.around(10, -1) fails :negative_spread
+}

@@ -1,0 +1,127 @@
+// Positions on a scale are in the same order as their levels.
+
+part of scale
+
+pub proof fn Scale.positions_follow_levels(
+  self,
+  a: Position,
+  at_a: Ratio,
+  b: Position,
+  at_b: Ratio,
+) {
+  require @is_at(a, at_a), @is_at(b, at_b)
+  claim below(at_a, at_b) == is_earlier(a, b)
+
+  ratio.blend_leaves_start(at_a, @levels[a.step], @levels[a.step + 1], a.fraction)
+  ratio.blend_reaches_end(at_a, @levels[a.step], @levels[a.step + 1], a.fraction)
+  ratio.blend_leaves_start(at_b, @levels[b.step], @levels[b.step + 1], b.fraction)
+  ratio.blend_reaches_end(at_b, @levels[b.step], @levels[b.step + 1], b.fraction)
+  if a.step == b.step {
+    ratio.blends_follow_fractions(
+      at_a,
+      a.fraction,
+      at_b,
+      b.fraction,
+      @levels[a.step],
+      @levels[a.step + 1],
+    )
+  }
+}
+
+proof fn Scale.ends_have_end_positions(self, position: Position, level: Ratio) {
+  require @is_at(position, level)
+  claim level.is_whole(0) == (position.step == 0 and position.fraction.is_whole(0))
+  claim level.is_whole(1) == position.fraction.is_whole(1)
+
+  ratio.blend_leaves_start(
+    level,
+    @levels[position.step],
+    @levels[position.step + 1],
+    position.fraction,
+  )
+  ratio.blend_reaches_end(
+    level,
+    @levels[position.step],
+    @levels[position.step + 1],
+    position.fraction,
+  )
+}
+
+proof fn moving_keeps_order(
+  before: [Ratio],
+  source: Scale,
+  positions: [Position],
+  after: [Ratio],
+  target: Scale,
+) {
+  require is_scale(before), positions.size == before.size, after.size == before.size
+  require every i, position in positions {
+    source.is_at(position, before[i]) and target.is_at(position, after[i]) and is_unit(after[i])
+  }
+
+  claim is_scale(after)
+  claim if target.is_under(source) {
+    every i, level in after { at_most(level, before[i]) }
+  }
+
+  claim if source.is_under(target) {
+    every i, level in after { at_most(before[i], level) }
+  }
+
+  last = before.size - 1
+  source.ends_have_end_positions(positions[0], before[0])
+  target.ends_have_end_positions(positions[0], after[0])
+  source.ends_have_end_positions(positions[last], before[last])
+  target.ends_have_end_positions(positions[last], after[last])
+  prove every i in 0..after.size, j in i + 1..after.size { below(after[i], after[j]) } by {
+    source.positions_follow_levels(positions[i], before[i], positions[j], before[j])
+    target.positions_follow_levels(positions[i], after[i], positions[j], after[j])
+  }
+
+  prove every i, position in positions {
+    (if target.is_under(source) { at_most(after[i], before[i]) })
+      and (if source.is_under(target) { at_most(before[i], after[i]) })
+  } by {
+    source.lower_scale_has_lower_level(position, before[i], target, after[i])
+    target.lower_scale_has_lower_level(position, after[i], source, before[i])
+  }
+}
+
+proof fn Scale.lower_scale_has_lower_level(
+  self,
+  position: Position,
+  level: Ratio,
+  other: Scale,
+  other_level: Ratio,
+) {
+  require @is_at(position, level), other.is_at(position, other_level)
+  claim if @is_under(other) { at_most(level, other_level) }
+
+  step = position.step
+  if @is_under(other) {
+    ratio.blends_follow_ends(
+      level,
+      @levels[step],
+      @levels[step + 1],
+      other_level,
+      other.levels[step],
+      other.levels[step + 1],
+      position.fraction,
+    )
+  }
+}
+
+pub proof fn squares_are_under_even_levels(squares: Scale, even: Scale, steps: Int) {
+  require squares.levels.size == steps + 1, even.levels.size == steps + 1
+  require every k, level in squares.levels {
+    level.top() * (steps * steps) == k * k * level.bottom()
+  }
+
+  require every k, level in even.levels { level.top() * steps == k * level.bottom() }
+  claim squares.is_under(even)
+
+  prove every k, square in squares.levels { at_most(square, even.levels[k]) } by {
+    ratio.order_of_fractions(square, k * k, steps * steps, even.levels[k], k, steps)
+    mul_monotonic(k, steps, k * steps)
+  }
+}
