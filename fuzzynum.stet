@@ -13,7 +13,7 @@ import ./range { Operation, inside, is_range_blend, spans_outcomes }
 import ./ratio { at_most, below, equal, is_negation, is_unit }
 import ./scale { Position, Scale, is_rising }
 
-part shapes, cuts, arithmetic, comparing, hedges, proofs/fuzzynum
+part shapes, cuts, arithmetic, comparing, hedges, reducing, proofs/fuzzynum
 
 pub type Problem = problem.Problem
 pub type Range = range.Range

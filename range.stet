@@ -41,6 +41,12 @@ pub fn Range.is_inside(self, outer: Range) -> Bool {
   outer.has(@low) and outer.has(@high)
 }
 
+pub fn Range.width(self) -> Ratio { @high.sub(@low) }
+
+pub fn Range.middle(self) -> Ratio {
+  @low.toward(@high, Ratio.fraction(1, 2) else panic("2 isn't 0"))
+}
+
 // Returns the range whose ends have moved this fraction of the way to those of `inner`.
 internal fn Range.toward(self, inner: Range, fraction: Ratio) -> Range {
   proved require inside(inner, self), is_unit(fraction)

@@ -1,0 +1,43 @@
+import fuzzynum { Fuzzy, Ratio }
+import ./samples { Sample, over }
+
+fn figures(estimate: Fuzzy) -> List<Ratio> {
+  [estimate.most_plausible(), estimate.average(), estimate.centroid()]
+}
+
+expect "{figures(Fuzzy.triangle(6, 10, 15))}" == "[10, 10.25, 31/3]"
+expect "{figures(Fuzzy.trapezoid(0, 0, 3, 6))}" == "[1.5, 2.25, 7/3]"
+expect "{figures(Fuzzy.between(2, 5))}" == "[3.5, 3.5, 3.5]"
+expect "{figures(Fuzzy.exactly(-7))}" == "[-7, -7, -7]"
+
+test "no figure is one that the estimate rules out" (sample: Sample) {
+  estimate = sample.fuzzy()
+  for figure in figures(estimate) { expect estimate.plausibility_of(figure).sign() > 0 }
+}
+
+test "extra levels change no figure" (a: Sample, b: Sample) {
+  expect figures(a.fuzzy().aligned_with(b.fuzzy()).0) == figures(a.fuzzy())
+}
+
+test "averages add up" (a: Sample, b: Sample) {
+  expect a.fuzzy().add(b.fuzzy()).average() == a.fuzzy().average().add(b.fuzzy().average())
+}
+
+// The package adds up level by level, and this goes along the figures instead. A sample's curve is
+// straight between whole numbers, so three points inside each unit give its exact area and moment.
+test "the centroid balances the area under the curve" (sample: Sample) {
+  estimate = sample.fuzzy()
+  low = estimate.support().low.to_int() else panic("a sample's ends are whole")
+  high = estimate.support().high.to_int() else panic("a sample's ends are whole")
+  var area = Ratio(0), moment = Ratio(0)
+  for unit in low..high {
+    for (quarter, weight) in [(1, 2), (2, -1), (3, 2)] {
+      figure = over(4 * unit + quarter, 4)
+      share = estimate.plausibility_of(figure).mul(over(weight, 3))
+      area = area.add(share)
+      moment = moment.add(share.mul(figure))
+    }
+  }
+
+  expect estimate.centroid() == (moment.div(area) else Ratio(low))
+}
