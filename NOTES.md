@@ -9,7 +9,15 @@
 1. A more plausible range always lies inside every less plausible one.
 2. Whole numbers with no vagueness add and multiply exactly as usual, however large they are.
 3. The certainty that one value exceeds another is never greater than the possibility that it does.
-4. Arithmetic never leaves out an outcome: at each level of a result, its range holds whatever the two figures could come to.
+4. Arithmetic never leaves out an outcome: at each level that a result keeps, its range holds whatever the two figures could come to.
 5. "Very" never widens an estimate, and "roughly" never narrows one.
 6. The one figure that an estimate is reduced to is never one that it rules out.
 7. Ranges that make no sense are refused, and never quietly mended.
+
+## Other rules
+- Ranges of your own can come in any order, but need one at level 1, and no level can be given twice.
+- If none of them is at level 0, the widest is used there too, so figures outside it are ruled out.
+- A figure at the very end of a sloping side is in the range at level 0, and has a plausibility of 0. A divisor with such an end at 0 is still refused.
+- Multiplying or dividing by an exact figure adds no levels, since the sides stay straight.
+- `Ratio.read` refuses a number whose exponent isn't 0, such as 1e3, since a short text could then fill the memory. The same goes for the numbers of a Cut in JSON.
+- `to_fixed` rounds a half away from 0, unless it's given another rounding.

@@ -52,3 +52,8 @@ test "an estimate can be saved as its cuts" (sample: Sample) {
   cuts = sample.fuzzy().cuts()
   expect Fuzzy.nested(json.decode<List<Cut>>(json.encode(cuts))).cuts() == cuts
 }
+
+test "a cut in JSON can have numbers or text" {
+  expect json.decode<Cut>(`{"level": 0.5, "low": "1/3", "high": 2}`) == Cut(0.5, over(1, 3), 2)
+  expect json.try_decode<Cut>(`{"level": 0.5, "low": 0, "high": 1e99999999999}`) is none
+}
