@@ -50,6 +50,10 @@ fn Fuzzy.reciprocal_on(self, onto: Scale) -> Fuzzy {
   aligned = @on(onto)
   proof @support_has_all_ranges(onto.levels[0], aligned.ranges[0])
   ranges = aligned.ranges.map(kept => kept.reciprocal())
+
+  // All the ranges are on one side of 0, where taking reciprocals reverses the order of both ends.
+  prove (every kept in aligned.ranges { kept.low.top() > 0 and kept.high.top() > 0 })
+    or every kept in aligned.ranges { kept.low.top() < 0 and kept.high.top() < 0 }
   prove every i in 0..ranges.size, j in i..ranges.size { inside(ranges[j], ranges[i]) } by {
     ratio.reciprocal_reverses_order(
       ranges[i].high,

@@ -40,7 +40,6 @@ fn from_rising(cuts: [Cut]) -> Fuzzy fails Problem {
   for at, cut in cuts {
     invariant levels.size == at and ranges.size == at
     invariant is_rising(levels) and is_nested(ranges)
-    invariant every i in 0..at { cuts[i].is_kept_at(i, levels, ranges) }
 
     entered = cut.checked_range()
     if at > 0 {

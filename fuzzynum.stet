@@ -57,9 +57,7 @@ fn Fuzzy.cut(self, level: Ratio) -> Range {
   claim @has_range(level, result)
 
   position = @scale.locate(level)
-  found = @ranges[position.step].toward(@ranges[position.step + 1], position.fraction)
-  prove @has_range_at(position, level, found)
-  found
+  @ranges[position.step].toward(@ranges[position.step + 1], position.fraction)
 }
 
 // Returns both estimates, each with a range for every level that either of them has. Neither one

@@ -48,6 +48,8 @@ fn Fuzzy.hedged(self, source: Scale, target: Scale) -> Fuzzy {
 
   refined = @on(@scale.merged(source))
   moved = refined.scale.moved(source, target)
+
+  // A range that moves down meets wider ones, and one that moves up meets narrower ones.
   prove every i, kept in refined.ranges {
     every original: Range {
       if @has_range(moved.levels[i], original) {

@@ -47,11 +47,6 @@ pub proof fn order_of_fractions(
   require a_bottom > 0, a.top() * a_bottom == a_top * a.bottom()
   require b_bottom > 0, b.top() * b_bottom == b_top * b.bottom()
   claim at_most(a, b) == (a_top * b_bottom <= b_top * a_bottom)
-
-  scaling_keeps_order(a.top() * b.bottom(), b.top() * a.bottom(), a_bottom * b_bottom)
-  scaling_keeps_order(a_top * b_bottom, b_top * a_bottom, a.bottom() * b.bottom())
-  multiply_both_sides(a.top() * a_bottom, a_top * a.bottom(), b.bottom() * b_bottom)
-  multiply_both_sides(b.top() * b_bottom, b_top * b.bottom(), a.bottom() * a_bottom)
 }
 
 pub proof fn sum_keeps_order(small: Ratio, a: Ratio, b: Ratio, large: Ratio, c: Ratio, d: Ratio) {

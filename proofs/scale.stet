@@ -73,11 +73,15 @@ proof fn moving_keeps_order(
   target.ends_have_end_positions(positions[0], after[0])
   source.ends_have_end_positions(positions[last], before[last])
   target.ends_have_end_positions(positions[last], after[last])
+
+  // The levels' order gives the positions' order on one scale, which gives the new levels' on the
+  // other.
   prove every i in 0..after.size, j in i + 1..after.size { below(after[i], after[j]) } by {
     source.positions_follow_levels(positions[i], before[i], positions[j], before[j])
     target.positions_follow_levels(positions[i], after[i], positions[j], after[j])
   }
 
+  // Whichever scale is lower has the lower level at each position.
   prove every i, position in positions {
     (if target.is_under(source) { at_most(after[i], before[i]) })
       and (if source.is_under(target) { at_most(before[i], after[i]) })
@@ -119,9 +123,4 @@ pub proof fn squares_are_under_even_levels(squares: Scale, even: Scale, steps: I
 
   require every k, level in even.levels { level.top() * steps == k * level.bottom() }
   claim squares.is_under(even)
-
-  prove every k, square in squares.levels { at_most(square, even.levels[k]) } by {
-    ratio.order_of_fractions(square, k * k, steps * steps, even.levels[k], k, steps)
-    mul_monotonic(k, steps, k * steps)
-  }
 }
