@@ -10,10 +10,11 @@ test "each estimate gains the other's levels" {
 }
 
 test "aligning changes no range at any level" (a: Sample, b: Sample) {
-  (first, second) = a.fuzzy().aligned_with(b.fuzzy())
+  (before_first, before_second) = (a.fuzzy(), b.fuzzy())
+  (first, second) = before_first.aligned_with(before_second)
   for n in 0..=24 {
-    expect first.range_at(over(n, 24)) == a.fuzzy().range_at(over(n, 24))
-    expect second.range_at(over(n, 24)) == b.fuzzy().range_at(over(n, 24))
+    expect first.range_at(over(n, 24)) == before_first.range_at(over(n, 24))
+    expect second.range_at(over(n, 24)) == before_second.range_at(over(n, 24))
   }
 }
 

@@ -1,5 +1,5 @@
 import fuzzynum { Cut, Fuzzy, Ratio }
-import ./samples { Place, Sample, over }
+import ./samples { Sample, figures_to_try, ten_to_the }
 
 test "overlapping triangles" {
   (ten, eight) = (Fuzzy.triangle(6, 10, 15), Fuzzy.triangle(5, 8, 9))
@@ -39,7 +39,7 @@ test "a triangle's plausibility rises to its peak and falls again" {
 // Checks that something holds at the levels just below `degree`, and not at those just above it.
 fn expect_holds_up_to(degree: Ratio, holds_at: fn(Ratio) -> Bool fails fuzzynum.Problem) {
   expect degree.is_proportion()
-  (under, above) = (degree.sub(over(1, 1 << 40)), degree.add(over(1, 1 << 40)))
+  (under, above) = (degree.sub(ten_to_the(-90)), degree.add(ten_to_the(-90)))
   if under.is_proportion() { expect holds_at(under) }
   if above.is_proportion() { expect not holds_at(above) }
 }
@@ -65,14 +65,12 @@ test "the degrees are the levels where the ranges stop allowing each answer" (
   expect opposite.possibility.add(degrees.certainty) == Ratio(1)
 }
 
-test "a figure's plausibility is the level where the ranges stop having it" (
-  sample: Sample,
-  offset: Place,
-) {
+test "a figure's plausibility is the level where the ranges stop having it" (sample: Sample) {
   estimate = sample.fuzzy()
-  figure = Ratio(sample.peak).add(over(offset, 2))
-  expect_holds_up_to(
-    estimate.plausibility_of(figure),
-    level => estimate.range_at(level).has(figure),
-  )
+  for figure in figures_to_try(estimate) {
+    expect_holds_up_to(
+      estimate.plausibility_of(figure),
+      level => estimate.range_at(level).has(figure),
+    )
+  }
 }

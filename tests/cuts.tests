@@ -1,6 +1,6 @@
 import fuzzynum { Cut, Fuzzy, Ratio }
 import json
-import ./samples { Sample, Twelfths, over }
+import ./samples { Entry, Sample, Twelfths, over }
 
 test "ranges can be entered in any order" {
   days = Fuzzy.nested([Cut(1, 10, 10), Cut(0, 6, 15), Cut(0.5, 9, 11)])
@@ -32,9 +32,9 @@ fn refusal(cuts: [Cut]) -> Text {
   "accepted"
 }
 
-test "every entered range is read back at its level" (sample: Sample) {
-  for cut in sample.cuts() {
-    found = sample.fuzzy().range_at(cut.level)
+test "every entered range is read back at its level" (entry: Entry) {
+  for cut in entry.cuts() {
+    found = entry.fuzzy().range_at(cut.level)
     expect found.low == cut.low and found.high == cut.high
   }
 }

@@ -1,7 +1,5 @@
 import fuzzynum { Fuzzy, Ratio }
-import ./samples { Place, Sample, over }
-
-type FewSteps = Int where 1 <= it <= 12
+import ./samples { FewSteps, Sample, figures_to_try, over }
 
 test "very squares a plausibility, and roughly takes its square root" {
   ten = Fuzzy.triangle(6, 10, 15)
@@ -35,19 +33,18 @@ test "each word undoes the other" (sample: Sample, steps: FewSteps) {
   expect plain.roughly(steps).very(steps).is_same_as(plain)
 }
 
-test "each word is as close to its curve as it says" (
-  sample: Sample,
-  offset: Place,
-  steps: FewSteps,
-) {
+test "each word is as close to its curve as it says" (sample: Sample, steps: FewSteps) {
   plain = sample.fuzzy()
-  figure = Ratio(sample.peak).add(over(offset, 3))
-  before = plain.plausibility_of(figure)
+  (sharper, looser) = (plain.very(steps), plain.roughly(steps))
+  for figure in figures_to_try(plain) {
+    before = plain.plausibility_of(figure)
 
-  error = plain.very(steps).plausibility_of(figure).sub(before.mul(before))
-  expect error.sign() >= 0 and error.compare(over(1, 4 * steps * steps)) <= 0
+    error = sharper.plausibility_of(figure).sub(before.mul(before))
+    expect error.sign() >= 0 and error.compare(over(1, 4 * steps * steps)) <= 0
 
-  root = plain.roughly(steps).plausibility_of(figure)
-  highest_root = root.add(over(1, 4 * steps))
-  expect root.mul(root).compare(before) <= 0 and before.compare(highest_root.mul(highest_root)) <= 0
+    root = looser.plausibility_of(figure)
+    highest_root = root.add(over(1, 4 * steps))
+    expect root.mul(root).compare(before) <= 0
+    expect before.compare(highest_root.mul(highest_root)) <= 0
+  }
 }

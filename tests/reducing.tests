@@ -1,5 +1,5 @@
 import fuzzynum { Fuzzy, Ratio }
-import ./samples { Sample, over }
+import ./samples { Sample, corners, over }
 
 fn figures(estimate: Fuzzy) -> List<Ratio> {
   [estimate.most_plausible(), estimate.average(), estimate.centroid()]
@@ -23,21 +23,21 @@ test "averages add up" (a: Sample, b: Sample) {
   expect a.fuzzy().add(b.fuzzy()).average() == a.fuzzy().average().add(b.fuzzy().average())
 }
 
-// The package adds up level by level, and this goes along the figures instead. A sample's curve is
-// straight between whole numbers, so three points inside each unit give its exact area and moment.
+// The package adds up level by level, and this goes along the figures instead. The curve is
+// straight between two corners, so three points inside each piece give its exact area and moment.
 test "the centroid balances the area under the curve" (sample: Sample) {
   estimate = sample.fuzzy()
-  low = estimate.support().low.to_int() else panic("a sample's ends are whole")
-  high = estimate.support().high.to_int() else panic("a sample's ends are whole")
+  at = corners(estimate)
   var area = Ratio(0), moment = Ratio(0)
-  for unit in low..high {
+  for i in 1..at.size {
+    width = at[i].sub(at[i - 1])
     for (quarter, weight) in [(1, 2), (2, -1), (3, 2)] {
-      figure = over(4 * unit + quarter, 4)
-      share = estimate.plausibility_of(figure).mul(over(weight, 3))
+      figure = at[i - 1].add(width.mul(over(quarter, 4)))
+      share = estimate.plausibility_of(figure).mul(width).mul(over(weight, 3))
       area = area.add(share)
       moment = moment.add(share.mul(figure))
     }
   }
 
-  expect estimate.centroid() == (moment.div(area) else Ratio(low))
+  expect estimate.centroid() == (moment.div(area) else at[0])
 }
