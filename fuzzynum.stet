@@ -10,7 +10,7 @@ import json { Json }
 import ./figure { Figure }
 import ./problem
 import ./range { Operation, inside, is_range_blend, spans_outcomes }
-import ./ratio { at_most, below, equal, is_negation, is_unit }
+import ./ratio { at_most, below, equal, is_difference, is_negation, is_sum, is_unit }
 import ./scale { Position, Scale, is_rising }
 
 part shapes, cuts, arithmetic, comparing, hedges, reducing, proofs/fuzzynum

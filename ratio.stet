@@ -85,7 +85,11 @@ pub fn Ratio.add(self, other: Ratio) -> Ratio {
   in_lowest_terms(top, @denominator.mul(other.denominator))
 }
 
-pub fn Ratio.sub(self, other: Ratio) -> Ratio { @add(other.neg()) }
+pub fn Ratio.sub(self, other: Ratio) -> Ratio {
+  claim is_difference(result, self, other)
+
+  @add(other.neg())
+}
 
 pub fn Ratio.mul(self, other: Ratio) -> Ratio {
   claim is_product(result, self, other)
@@ -166,6 +170,10 @@ pub spec fn is_sum(sum: Ratio, a: Ratio, b: Ratio) -> Bool {
   opaque
   sum.top() * (a.bottom() * b.bottom())
     == (a.top() * b.bottom() + b.top() * a.bottom()) * sum.bottom()
+}
+
+pub inline spec fn is_difference(difference: Ratio, a: Ratio, b: Ratio) -> Bool {
+  is_sum(a, difference, b)
 }
 
 pub spec fn is_product(product: Ratio, a: Ratio, b: Ratio) -> Bool {

@@ -67,6 +67,18 @@ pub proof fn sum_keeps_order(small: Ratio, a: Ratio, b: Ratio, large: Ratio, c: 
   mul_monotonic(b.top() * d.bottom(), d.top() * b.bottom(), a.bottom() * c.bottom())
 }
 
+pub proof fn adding_negation_subtracts(outcome: Ratio, a: Ratio, minus_b: Ratio, b: Ratio) {
+  about is_sum(outcome, a, minus_b), is_negation(minus_b, b)
+  claim if is_negation(minus_b, b) { is_sum(outcome, a, minus_b) == is_difference(outcome, a, b) }
+}
+
+pub proof fn sum_follows_sign(sum: Ratio, a: Ratio, b: Ratio) {
+  about is_sum(sum, a, b)
+  claim if is_sum(sum, a, b) {
+    at_most(a, sum) == (b.top() >= 0) and at_most(sum, a) == (b.top() <= 0)
+  }
+}
+
 // Has the sign of a * b - bound, so a proof can speak of a product that the code never works out.
 pub spec fn excess(a: Ratio, b: Ratio, bound: Ratio) -> Int {
   opaque

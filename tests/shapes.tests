@@ -1,5 +1,5 @@
 import big { Integer }
-import fuzzynum { Fuzzy, Ratio }
+import fuzzynum { Cut, Fuzzy, Ratio }
 
 test "a triangle narrows to its peak" {
   ten = Fuzzy.triangle(6, 10, 15)
@@ -34,8 +34,34 @@ test "corners are accepted only in order" {
   }
 }
 
+test "a triangle's corners are accepted only in order, and aren't moved" {
+  (low, peak, high) = (each(0..3), each(0..3), each(0..3))
+  if low <= peak <= high {
+    expect Fuzzy.triangle(low, peak, high).cuts() == [Cut(0, low, high), Cut(1, peak, peak)]
+  } else {
+    expect Fuzzy.triangle(low, peak, high) fails :out_of_order
+  }
+}
+
+test "a plain range's ends are accepted only in order" {
+  (low, high) = (each(0..3), each(-0.5, 1.0, 1.5))
+  if F64(low) <= high {
+    expect Fuzzy.between(low, high).cuts() == [Cut(0, low, high), Cut(1, low, high)]
+  } else {
+    expect Fuzzy.between(low, high) fails :out_of_order
+  }
+}
+
 test "a float has to be a number" {
-  expect Fuzzy.triangle(1, 2, each(F64.infinity(), 0.0 / 0.0)) fails :not_finite
+  bad = each(F64.infinity(), -F64.infinity(), 0.0 / 0.0)
+  expect Fuzzy.exactly(bad) fails :not_finite
+  expect Fuzzy.between(bad, 1) fails :not_finite
+  expect Fuzzy.around(1, bad) fails :not_finite
+  expect Fuzzy.triangle(1, 2, bad) fails :not_finite
+  expect Fuzzy.trapezoid(1, bad, 2, 3) fails :not_finite
+  expect Cut(1, bad, 2) fails :not_finite
+  expect Fuzzy.exactly(1).range_at(bad) fails :not_finite
+  expect Fuzzy.exactly(1).plausibility_of(bad) fails :not_finite
 }
 
 test "a level has to be from 0 to 1" {
