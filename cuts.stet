@@ -16,22 +16,36 @@ pub fn Cut.new(level: any Figure, low: any Figure, high: any Figure) -> Cut fail
 // outside the widest range are ruled out, so if there's none at level 0, that one is used there
 // too.
 pub fn Fuzzy.nested(cuts: [Cut]) -> Fuzzy fails Problem {
+  // The sort's own claim is about comparisons that return, as all do unless the memory runs out.
+  spec can_compare = every a in cuts, b in cuts { a.level.is_below(b.level) returns _ }
+
+  claim if succeeds { make_sense(cuts) }
+  claim if make_sense(cuts) and can_compare { succeeds }
   claim if succeeds {
     every cut in cuts { result.keeps(cut) }
   }
 
   var rising = copy cuts
   rising.sort_with((a, b) => a.level.is_below(b.level))
+  prove make_sense(rising) == make_sense(cuts)
+  prove if every a in cuts, b in cuts { a.level.is_below(b.level) returns _ } {
+    is_in_order(rising)
+  }
+
+  spec in_order = rising
   widest = rising.first() else fail :no_core
 
   // This is checked first, so that a refusal names the caller's level and not the added one.
   _ = widest.checked_range()
   if widest.level.sign() > 0 { rising.insert(0, Cut { ..widest, level: Ratio(0) }) }
+  proof if in_order[0].level.top() > 0 { level_zero_changes_nothing(in_order, rising) }
   from_rising(rising)
 }
 
 fn from_rising(cuts: [Cut]) -> Fuzzy fails Problem {
   proved require cuts.size > 0 and cuts[0].level.is_whole(0)
+  claim if succeeds { make_sense(cuts) }
+  claim if make_sense(cuts) and is_in_order(cuts) { succeeds }
   claim if succeeds {
     every i, cut in cuts { cut.is_kept_at(i, result.scale.levels, result.ranges) }
   }
@@ -40,6 +54,7 @@ fn from_rising(cuts: [Cut]) -> Fuzzy fails Problem {
   for at, cut in cuts {
     invariant levels.size == at and ranges.size == at
     invariant is_rising(levels) and is_nested(ranges)
+    invariant every i in 0..at { cuts[i].is_kept_at(i, levels, ranges) }
 
     entered = cut.checked_range()
     if at > 0 {
@@ -52,6 +67,8 @@ fn from_rising(cuts: [Cut]) -> Fuzzy fails Problem {
   }
 
   if levels[levels.size - 1].is_below(Ratio(1)) { fail :no_core }
+  prove cuts[cuts.size - 1].level.is_whole(1)
+  prove every i in 0..cuts.size, j in i + 1..cuts.size { cuts[i].surrounds(cuts[j]) }
   Fuzzy { scale: Scale.of(levels), ranges }
 }
 
@@ -78,6 +95,23 @@ pub Fuzzy is Shown {
     if @exact_value() is some(value) { return "{value}" }
     @cuts().map(cut => "{cut.low} to {cut.high} at {cut.level}").join(", ")
   }
+}
+
+// Whether the ranges, in whatever order, describe an estimate.
+pub spec fn make_sense(cuts: [Cut]) -> Bool {
+  (any cut in cuts { cut.level.is_whole(1) })
+    and (every cut in cuts { is_unit(cut.level) and at_most(cut.low, cut.high) })
+    and every i in 0..cuts.size, j in 0..cuts.size {
+      if i != j { cuts[i].surrounds(cuts[j]) or cuts[j].surrounds(cuts[i]) }
+    }
+}
+
+spec fn Cut.surrounds(self, inner: Cut) -> Bool {
+  below(@level, inner.level) and at_most(@low, inner.low) and at_most(inner.high, @high)
+}
+
+spec fn is_in_order(cuts: [Cut]) -> Bool {
+  every i in 0..cuts.size, j in i..cuts.size { at_most(cuts[i].level, cuts[j].level) }
 }
 
 // Whether the estimate has that very range at that level.

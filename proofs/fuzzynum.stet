@@ -64,3 +64,19 @@ internal proof fn Fuzzy.wholes_stay_exact(
     b.support_has_all_ranges(@scale.levels[0], of_b)
   }
 }
+
+proof fn level_zero_changes_nothing(cuts: [Cut], extended: [Cut]) {
+  require cuts.size > 0, cuts[0].level.top() > 0
+  require extended.size == cuts.size + 1, every i, cut in cuts { extended[i + 1] == cut }
+  require extended[0].level.is_whole(0),
+    extended[0].low == cuts[0].low,
+    extended[0].high == cuts[0].high
+  require is_unit(cuts[0].level)
+  claim if make_sense(extended) { make_sense(cuts) }
+  claim if make_sense(cuts) and is_in_order(cuts) { make_sense(extended) and is_in_order(extended) }
+  claim every cut in cuts {
+    any kept in extended { kept == cut }
+  }
+
+  prove every i in 1..extended.size { extended[i] == cuts[i - 1] }
+}

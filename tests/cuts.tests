@@ -32,6 +32,19 @@ fn refusal(cuts: [Cut]) -> Text {
   "accepted"
 }
 
+test "two ranges and a core are accepted only if they make sense, in any order" {
+  // The levels are in halves, so 3 is too high, and 2 is the core's.
+  (a, b) = (each(-1..=3), each(0..=2))
+  (a_low, a_high, b_low, b_high) = (each(0..=2), each(1, 2), each(0, 1), each(0..=2))
+  var cuts: List<Cut> = [Cut(over(a, 2), a_low, a_high), Cut(over(b, 2), b_low, b_high)]
+  cuts.insert(each(0..=2), Cut(1, 1, 1))
+
+  hold_core = a_low <= 1 <= a_high and b_low <= 1 <= b_high
+  a_is_outer = a == 0 and b == 1 and a_low <= b_low and b_high <= a_high
+  b_is_outer = b == 0 and a == 1 and b_low <= a_low and a_high <= b_high
+  expect (refusal(cuts) == "accepted") == (hold_core and (a_is_outer or b_is_outer))
+}
+
 test "every entered range is read back at its level" (entry: Entry) {
   for cut in entry.cuts() {
     found = entry.fuzzy().range_at(cut.level)
