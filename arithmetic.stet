@@ -6,6 +6,7 @@ part of fuzzynum
 pub fn Fuzzy.add(self, other: Fuzzy) -> Fuzzy {
   claim result.combines(:add, self, other)
   claim result.scale.includes(@scale) and result.scale.includes(other.scale)
+  claim result.scale.comes_from(@scale, other.scale)
 
   @combine(:add, other, @scale.merged(other.scale))
 }
@@ -26,20 +27,36 @@ pub fn Fuzzy.neg(self) -> Fuzzy {
 pub fn Fuzzy.mul(self, other: Fuzzy, steps: Steps = default_steps) -> Fuzzy {
   claim result.combines(:multiply, self, other)
   claim result.scale.includes(@scale) and result.scale.includes(other.scale)
+  claim if @is_vague() and other.is_vague() {
+    result.scale.has_steps(steps)
+  } else {
+    result.scale.comes_from(@scale, other.scale)
+  }
 
   shared_scale = @scale.merged(other.scale)
   if @is_exact() or other.is_exact() { return @combine(:multiply, other, shared_scale) }
-  @combine(:multiply, other, shared_scale.merged(Scale.even(steps)))
+  @combine(:multiply, other, shared_scale.with_steps(steps))
 }
 
 // A vague divisor gives curved sides, and `steps` is as in `mul`. This fails if the divisor's
 // widest range has 0, even at an end, since no range could hold the quotients.
 pub fn Fuzzy.div(self, divisor: Fuzzy, steps: Steps = default_steps) -> Fuzzy fails Problem {
   claim fails == divisor.ranges[0].holds_zero()
+  claim if succeeds {
+    result.scale.includes(@scale) and result.scale.includes(divisor.scale)
+  }
+
+  claim if succeeds {
+    if divisor.is_vague() {
+      result.scale.has_steps(steps)
+    } else {
+      result.scale.comes_from(@scale, divisor.scale)
+    }
+  }
 
   if divisor.support().has(Ratio(0)) { fail :divisor_may_be_zero }
   var shared_scale = @scale.merged(divisor.scale)
-  if not divisor.is_exact() { shared_scale = shared_scale.merged(Scale.even(steps)) }
+  if not divisor.is_exact() { shared_scale = shared_scale.with_steps(steps) }
   @combine(:multiply, divisor.reciprocal_on(shared_scale), shared_scale)
 }
 

@@ -95,6 +95,8 @@ spec fn is_nested(ranges: [Range]) -> Bool {
   every i in 0..ranges.size, j in i..ranges.size { inside(ranges[j], ranges[i]) }
 }
 
+pub spec fn Fuzzy.is_vague(self) -> Bool { below(@ranges[0].low, @ranges[0].high) }
+
 // Whether the estimate is this whole number, with no vagueness.
 pub spec fn Fuzzy.is_whole(self, whole: Int) -> Bool {
   @ranges[0].low.is_whole(whole) and @ranges[0].high.is_whole(whole)

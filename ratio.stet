@@ -151,6 +151,11 @@ internal fn Ratio.progress(self, start: Ratio, end: Ratio) -> Ratio {
 pub spec fn Ratio.top(self) -> Int { @numerator.value() }
 pub spec fn Ratio.bottom(self) -> Int { @denominator.value() }
 pub spec fn Ratio.is_whole(self, whole: Int) -> Bool { @top() == whole * @bottom() }
+
+pub spec fn Ratio.is_fraction(self, top: Int, bottom: Int) -> Bool {
+  @top() * bottom == top * @bottom()
+}
+
 pub spec fn is_unit(a: Ratio) -> Bool { 0 <= a.top() <= a.bottom() }
 
 pub spec fn at_most(a: Ratio, b: Ratio) -> Bool {

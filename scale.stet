@@ -31,7 +31,7 @@ pub fn Scale.of(take levels: List<Ratio>) -> Scale {
 // The scale that rises in equal steps.
 pub fn Scale.even(steps: Steps) -> Scale {
   claim result.levels.size == steps + 1
-  claim every k, level in result.levels { level.top() * steps == k * level.bottom() }
+  claim every k, level in result.levels { level.is_fraction(k, steps) }
 
   levels = List.filled_by(steps + 1, k => Ratio.fraction(k, steps) else panic("steps isn't 0"))
   prove every i in 0..levels.size, j in i + 1..levels.size { below(levels[i], levels[j]) } by {
@@ -44,7 +44,7 @@ pub fn Scale.even(steps: Steps) -> Scale {
 // The squares of the levels of `Scale.even`.
 pub fn Scale.squares(steps: Steps) -> Scale {
   claim result.levels.size == steps + 1
-  claim every k, level in result.levels { level.top() * (steps * steps) == k * k * level.bottom() }
+  claim every k, level in result.levels { level.is_fraction(k * k, steps * steps) }
 
   levels =
     List.filled_by(steps + 1, k => Ratio.fraction(k * k, steps * steps) else panic("steps isn't 0"))
@@ -55,9 +55,23 @@ pub fn Scale.squares(steps: Steps) -> Scale {
   Scale { levels }
 }
 
+// Returns this scale with a level added at each of some equal steps.
+pub fn Scale.with_steps(self, steps: Steps) -> Scale {
+  claim result.includes(self) and result.has_steps(steps)
+
+  even = Scale.even(steps)
+  finer = @merged(even)
+  prove every k in 0..=steps {
+    has_level(finer.levels, even.levels[k]) and even.levels[k].is_fraction(k, steps)
+  }
+
+  finer
+}
+
 // Returns the scale that has the levels of both.
 pub fn Scale.merged(self, other: Scale) -> Scale {
   claim result.includes(self) and result.includes(other)
+  claim result.comes_from(self, other)
 
   // Both scales end at 1, so they run out together.
   var levels = List<Ratio>(), i = 0, j = 0
@@ -74,6 +88,7 @@ pub fn Scale.merged(self, other: Scale) -> Scale {
 
     invariant every k in 0..i { has_level(levels, @levels[k]) }
     invariant every k in 0..j { has_level(levels, other.levels[k]) }
+    invariant every level in levels { has_level(@levels, level) or has_level(other.levels, level) }
 
     order = @levels[i].compare(other.levels[j])
     levels.push(if order <= 0 { @levels[i] } else { other.levels[j] })
@@ -156,6 +171,18 @@ pub spec fn has_level(levels: [Ratio], level: Ratio) -> Bool {
 
 pub spec fn Scale.includes(self, other: Scale) -> Bool {
   every level in other.levels { has_level(@levels, level) }
+}
+
+// Each level is one of a's or b's.
+pub spec fn Scale.comes_from(self, a: Scale, b: Scale) -> Bool {
+  every level in @levels { has_level(a.levels, level) or has_level(b.levels, level) }
+}
+
+// The scale has 0, 1 / steps, 2 / steps and so on, up to 1.
+pub spec fn Scale.has_steps(self, steps: Int) -> Bool {
+  every k in 0..=steps {
+    any level in @levels { level.is_fraction(k, steps) }
+  }
 }
 
 // Each level is at most the one with the same index on the other scale.

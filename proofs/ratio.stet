@@ -49,6 +49,11 @@ pub proof fn order_of_fractions(
   claim at_most(a, b) == (a_top * b_bottom <= b_top * a_bottom)
 }
 
+pub proof fn equal_numbers_are_the_same_fraction(a: Ratio, top: Int, bottom: Int, b: Ratio) {
+  about a.is_fraction(top, bottom), at_most(a, b)
+  claim if a.is_fraction(top, bottom) and bottom > 0 { equal(a, b) == b.is_fraction(top, bottom) }
+}
+
 pub proof fn sum_keeps_order(small: Ratio, a: Ratio, b: Ratio, large: Ratio, c: Ratio, d: Ratio) {
   require is_sum(small, a, b), is_sum(large, c, d), at_most(a, c), at_most(b, d)
   claim at_most(small, large)

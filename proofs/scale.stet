@@ -117,10 +117,7 @@ proof fn Scale.lower_scale_has_lower_level(
 
 pub proof fn squares_are_under_even_levels(squares: Scale, even: Scale, steps: Int) {
   require squares.levels.size == steps + 1, even.levels.size == steps + 1
-  require every k, level in squares.levels {
-    level.top() * (steps * steps) == k * k * level.bottom()
-  }
-
-  require every k, level in even.levels { level.top() * steps == k * level.bottom() }
+  require every k, level in squares.levels { level.is_fraction(k * k, steps * steps) }
+  require every k, level in even.levels { level.is_fraction(k, steps) }
   claim squares.is_under(even)
 }

@@ -1,6 +1,6 @@
 import big { Integer }
 import fuzzynum { Cut, Fuzzy, Ratio }
-import ./samples { Sample, over }
+import ./samples { FewSteps, Sample, away_from_zero, over }
 
 test "triangles add and subtract corner by corner" {
   (a, b) = (Fuzzy.triangle(6, 10, 15), Fuzzy.triangle(2, 3, 5))
@@ -22,6 +22,51 @@ test "an exact factor or divisor adds no levels" {
   (a, two) = (Fuzzy.triangle(6, 10, 15), Fuzzy.exactly(-2))
   expect "{each(a.mul(two), two.mul(a))}" == "-30 to -12 at 0, -20 to -20 at 1"
   expect "{a.div(two)}" == "-7.5 to -3 at 0, -5 to -5 at 1"
+}
+
+test "the curves are drawn whatever the signs" {
+  signs = [Fuzzy.triangle(2, 3, 5), Fuzzy.triangle(-5, -3, -2), Fuzzy.triangle(-1, 1, 2)]
+  tenths = List.filled_by(11, k => over(k, 10))
+  expect levels_of(signs[each(0..3)].mul(signs[each(0..3)])) == tenths
+  expect levels_of(signs[each(0..3)].div(signs[each(0..2)])) == tenths
+}
+
+test "a result keeps both sides' levels, and the steps of a curve, and no others" (
+  first: Sample,
+  second: Sample,
+  steps: FewSteps,
+) {
+  (a, b) = (first.fuzzy(), second.fuzzy())
+  divisor = away_from_zero(b)
+  straight = in_order(levels_of(a) + levels_of(b))
+  curved = in_order(straight + List.filled_by(steps + 1, k => over(k, steps)))
+  (is_a_vague, is_b_vague) = (a.support().width().sign() > 0, b.support().width().sign() > 0)
+
+  expect levels_of(a.add(b)) == straight and levels_of(a.sub(b)) == straight
+  expect levels_of(a.mul(b, steps)) == if is_a_vague and is_b_vague { curved } else { straight }
+  expect levels_of(a.div(divisor, steps)) == if is_b_vague { curved } else { straight }
+}
+
+fn levels_of(estimate: Fuzzy) -> List<Ratio> { estimate.cuts().map(cut => cut.level) }
+
+fn in_order(take levels: List<Ratio>) -> List<Ratio> {
+  levels.sort_with((x, y) => x.is_below(y))
+  levels.dedup()
+  levels
+}
+
+test "scaling by an exact figure is exact between the levels too" (sample: Sample) {
+  (a, factor) = (sample.fuzzy(), each(over(-7, 2), over(1, 3)))
+  inverse = Fuzzy.exactly(Ratio(1).div(factor) else panic("the factor isn't 0"))
+  results = [a.mul(Fuzzy.exactly(factor)), Fuzzy.exactly(factor).mul(a), a.div(inverse)]
+  for n in 0..=7 {
+    plain = a.range_at(over(n, 7))
+    ends = in_order([plain.low.mul(factor), plain.high.mul(factor)])
+    for scaled in results {
+      found = scaled.range_at(over(n, 7))
+      expect found.low == ends.first() and found.high == ends.last()
+    }
+  }
 }
 
 test "a divisor that might be 0 is refused" {
