@@ -11,7 +11,13 @@ pub fn Fuzzy.add(self, other: Fuzzy) -> Fuzzy {
   @combine(:add, other, @scale.merged(other.scale))
 }
 
-pub fn Fuzzy.sub(self, other: Fuzzy) -> Fuzzy { @add(other.neg()) }
+pub fn Fuzzy.sub(self, other: Fuzzy) -> Fuzzy {
+  claim result.combines(:subtract, self, other)
+  claim result.scale.includes(@scale) and result.scale.includes(other.scale)
+  claim result.scale.comes_from(@scale, other.scale)
+
+  @combine(:subtract, other, @scale.merged(other.scale))
+}
 
 pub fn Fuzzy.neg(self) -> Fuzzy {
   claim result.scale.levels == @scale.levels
@@ -42,6 +48,7 @@ pub fn Fuzzy.mul(self, other: Fuzzy, steps: Steps = default_steps) -> Fuzzy {
 // widest range has 0, even at an end, since no range could hold the quotients.
 pub fn Fuzzy.div(self, divisor: Fuzzy, steps: Steps = default_steps) -> Fuzzy fails Problem {
   claim fails == divisor.ranges[0].holds_zero()
+  claim if succeeds { result.combines(:divide, self, divisor) }
   claim if succeeds {
     result.scale.includes(@scale) and result.scale.includes(divisor.scale)
   }
@@ -57,45 +64,21 @@ pub fn Fuzzy.div(self, divisor: Fuzzy, steps: Steps = default_steps) -> Fuzzy fa
   if divisor.support().has(Ratio(0)) { fail :divisor_may_be_zero }
   var shared_scale = @scale.merged(divisor.scale)
   if not divisor.is_exact() { shared_scale = shared_scale.with_steps(steps) }
-  @combine(:multiply, divisor.reciprocal_on(shared_scale), shared_scale)
-}
-
-// A reciprocal is curved too, so it's worked out at each level where it will be used.
-fn Fuzzy.reciprocal_on(self, onto: Scale) -> Fuzzy {
-  proved require not @ranges[0].holds_zero()
-
-  aligned = @on(onto)
-  proof @support_has_all_ranges(onto.levels[0], aligned.ranges[0])
-  ranges = aligned.ranges.map(kept => kept.reciprocal())
-
-  // All the ranges are on one side of 0, where taking reciprocals reverses the order of both ends.
-  prove (every kept in aligned.ranges { kept.low.top() > 0 and kept.high.top() > 0 })
-    or every kept in aligned.ranges { kept.low.top() < 0 and kept.high.top() < 0 }
-  prove every i in 0..ranges.size, j in i..ranges.size { inside(ranges[j], ranges[i]) } by {
-    ratio.reciprocal_reverses_order(
-      ranges[i].high,
-      aligned.ranges[i].low,
-      ranges[j].high,
-      aligned.ranges[j].low,
-    )
-    ratio.reciprocal_reverses_order(
-      ranges[j].low,
-      aligned.ranges[j].high,
-      ranges[i].low,
-      aligned.ranges[i].high,
-    )
-  }
-
-  Fuzzy { scale: onto, ranges }
+  @combine(:divide, divisor, shared_scale)
 }
 
 fn Fuzzy.is_exact(self) -> Bool { @exact_value() is not none }
 
 fn Fuzzy.combine(self, operation: Operation, other: Fuzzy, onto: Scale) -> Fuzzy {
+  proved require not (operation is :divide and other.ranges[0].holds_zero())
   claim result.combines(operation, self, other) and result.scale.levels == onto.levels
 
   a = @on(onto).ranges
   b = other.on(onto).ranges
+  prove every i, kept in b { not (operation is :divide and kept.holds_zero()) } by {
+    other.support_has_all_ranges(onto.levels[i], kept)
+  }
+
   ranges = List.filled_by(a.size, i => a[i].apply(operation, b[i]))
   prove every i in 0..ranges.size, j in i..ranges.size { inside(ranges[j], ranges[i]) } by {
     range.narrower_ranges_give_narrower_outcomes(

@@ -1,7 +1,8 @@
 // Closed ranges of numbers, and the arithmetic that an estimate does at each of its levels.
 
 import ./ratio {
-  Ratio, at_most, below, is_blend, is_negation, is_product, is_reciprocal, is_sum, is_unit,
+  Ratio, at_most, below, is_blend, is_difference, is_negation, is_product, is_quotient,
+  is_reciprocal, is_sum, is_unit,
 }
 
 part proofs/range
@@ -16,8 +17,7 @@ pub Range is Shown {
   fn text(self) -> Text { "{@low} to {@high}" }
 }
 
-// Subtraction and division are built from these, with `neg` and `reciprocal`.
-pub type Operation = add | multiply
+pub type Operation = add | subtract | multiply | divide
 
 // Returns none if the ends are the wrong way around.
 pub fn Range.between(take low: Ratio, take high: Ratio) -> Range? {
@@ -63,11 +63,14 @@ internal fn Range.toward(self, inner: Range, fraction: Ratio) -> Range {
 }
 
 internal fn Range.apply(self, operation: Operation, other: Range) -> Range {
+  proved require not (operation is :divide and other.holds_zero())
   claim spans_outcomes(result, operation, self, other)
 
   match operation {
     :add => @add(other)
+    :subtract => @sub(other)
     :multiply => @mul(other)
+    :divide => @div(other)
   }
 }
 
@@ -82,6 +85,14 @@ fn Range.add(self, other: Range) -> Range {
   range
 }
 
+fn Range.sub(self, other: Range) -> Range {
+  claim spans_outcomes(result, :subtract, self, other)
+
+  range = @add(other.neg())
+  proof ends_span_differences(range, self, other)
+  range
+}
+
 // Either range may have negative numbers, so any two ends could give the lowest or highest product.
 fn Range.mul(self, other: Range) -> Range {
   claim spans_outcomes(result, :multiply, self, other)
@@ -92,6 +103,16 @@ fn Range.mul(self, other: Range) -> Range {
   high_high = @high.mul(other.high)
   range = spanning(low_low, low_high).joined(spanning(high_low, high_high))
   proof corners_span_products(range, self, other, low_low, low_high, high_low, high_high)
+  range
+}
+
+fn Range.div(self, divisor: Range) -> Range {
+  proved require not divisor.holds_zero()
+  claim spans_outcomes(result, :divide, self, divisor)
+
+  inverse = divisor.reciprocal()
+  range = @mul(inverse)
+  proof products_span_quotients(range, self, inverse, divisor)
   range
 }
 
@@ -119,7 +140,7 @@ internal fn Range.neg(self) -> Range {
   Range { low: @high.neg(), high: @low.neg() }
 }
 
-internal fn Range.reciprocal(self) -> Range {
+fn Range.reciprocal(self) -> Range {
   proved require not @holds_zero()
   claim is_reciprocal(result.low, @high) and is_reciprocal(result.high, @low)
 
@@ -149,7 +170,9 @@ pub inline spec fn is_range_blend(blend: Range, start: Range, end: Range, fracti
 pub spec fn is_outcome(outcome: Ratio, operation: Operation, x: Ratio, y: Ratio) -> Bool {
   match operation {
     :add => is_sum(outcome, x, y)
+    :subtract => is_difference(outcome, x, y)
     :multiply => is_product(outcome, x, y)
+    :divide => is_quotient(outcome, x, y)
   }
 }
 
@@ -157,11 +180,20 @@ pub spec fn is_outcome(outcome: Ratio, operation: Operation, x: Ratio, y: Ratio)
 // than that takes.
 pub spec fn spans_outcomes(range: Range, operation: Operation, a: Range, b: Range) -> Bool {
   opaque
-  is_corner(range.low, operation, a, b)
-    and is_corner(range.high, operation, a, b)
-    and every x: Ratio, y: Ratio, outcome: Ratio {
-      if a.holds(x) and b.holds(y) and is_outcome(outcome, operation, x, y) { range.holds(outcome) }
-    }
+  ends_at_outcomes(range, operation, a, b) and every x: Ratio, y: Ratio, outcome: Ratio {
+    if a.holds(x) and b.holds(y) and is_outcome(outcome, operation, x, y) { range.holds(outcome) }
+  }
+}
+
+// Each end of the range is what an end of `a` and an end of `b` come to.
+pub spec fn ends_at_outcomes(range: Range, operation: Operation, a: Range, b: Range) -> Bool {
+  match operation {
+    :add => is_sum(range.low, a.low, b.low) and is_sum(range.high, a.high, b.high)
+    :subtract =>
+      is_difference(range.low, a.low, b.high) and is_difference(range.high, a.high, b.low)
+    :multiply | :divide =>
+      is_corner(range.low, operation, a, b) and is_corner(range.high, operation, a, b)
+  }
 }
 
 pub spec fn is_corner(outcome: Ratio, operation: Operation, a: Range, b: Range) -> Bool {

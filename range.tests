@@ -19,15 +19,24 @@ test "a result runs from the lowest outcome to the highest" (
   d: End,
   operation: Operation,
 ) {
+  if operation is :divide and min(c, d) <= 0 <= max(c, d) { return }
+
+  // Every outcome is a whole number of sixtieths.
   var outcomes = List<Int>()
   for x in min(a, b)..=max(a, b) {
     for y in min(c, d)..=max(c, d) {
-      outcomes.push(if operation is :add { x + y } else { x * y })
+      outcomes.push(match operation {
+        :add => 60 * (x + y)
+        :subtract => 60 * (x - y)
+        :multiply => 60 * x * y
+        :divide => 60 * x / y
+      })
     }
   }
 
   range = range_of(a, b).apply(operation, range_of(c, d))
-  expect range.low.to_int() == outcomes.min() and range.high.to_int() == outcomes.max()
+  expect range.low.mul(Ratio(60)).to_int() == outcomes.min()
+  expect range.high.mul(Ratio(60)).to_int() == outcomes.max()
 }
 
 test "both ends move toward an inner range" {

@@ -108,7 +108,12 @@ pub fn Ratio.reciprocal(self) -> Ratio? {
 }
 
 // Returns none if the divisor is 0.
-pub fn Ratio.div(self, divisor: Ratio) -> Ratio? { @mul(try divisor.reciprocal()) }
+pub fn Ratio.div(self, divisor: Ratio) -> Ratio? {
+  claim (result is none) == (divisor.top() == 0)
+  claim if result is some(quotient) { is_quotient(quotient, self, divisor) }
+
+  @mul(try divisor.reciprocal())
+}
 
 // Whether the number is from 0 to 1, as a level or a degree has to be.
 pub fn Ratio.is_proportion(self) -> Bool {
@@ -184,6 +189,10 @@ pub inline spec fn is_difference(difference: Ratio, a: Ratio, b: Ratio) -> Bool 
 pub spec fn is_product(product: Ratio, a: Ratio, b: Ratio) -> Bool {
   opaque
   product.top() * (a.bottom() * b.bottom()) == (a.top() * b.top()) * product.bottom()
+}
+
+pub inline spec fn is_quotient(quotient: Ratio, a: Ratio, b: Ratio) -> Bool {
+  b.top() != 0 and is_product(a, quotient, b)
 }
 
 pub spec fn is_reciprocal(inverse: Ratio, a: Ratio) -> Bool {

@@ -51,6 +51,7 @@ internal proof fn Fuzzy.wholes_stay_exact(
   n: Int,
 ) {
   require @combines(operation, a, b), a.is_whole(m), b.is_whole(n)
+  require operation is :add | :multiply
   claim @is_whole(if operation is :add { m + n } else { m * n })
 
   prove every of_a: Range, of_b: Range {
@@ -62,6 +63,7 @@ internal proof fn Fuzzy.wholes_stay_exact(
   } by {
     a.support_has_all_ranges(@scale.levels[0], of_a)
     b.support_has_all_ranges(@scale.levels[0], of_b)
+    range.whole_ranges_stay_whole(@ranges[0], operation, of_a, m, of_b, n)
   }
 }
 

@@ -1,4 +1,4 @@
-// Why the ends of two ranges settle all of their sums and products.
+// Why the ends of two ranges settle all of their outcomes.
 
 part of range
 
@@ -11,6 +11,35 @@ proof fn ends_span_sums(range: Range, a: Range, b: Range) {
   } by {
     ratio.sum_keeps_order(range.low, a.low, b.low, sum, x, y)
     ratio.sum_keeps_order(sum, x, y, range.high, a.high, b.high)
+  }
+}
+
+proof fn ends_span_differences(range: Range, a: Range, b: Range) {
+  require is_difference(range.low, a.low, b.high), is_difference(range.high, a.high, b.low)
+  claim spans_outcomes(range, :subtract, a, b)
+
+  prove every x: Ratio, y: Ratio, difference: Ratio {
+    if a.holds(x) and b.holds(y) and is_difference(difference, x, y) { range.holds(difference) }
+  } by {
+    ratio.difference_keeps_order(range.low, a.low, b.high, difference, x, y)
+    ratio.difference_keeps_order(difference, x, y, range.high, a.high, b.low)
+  }
+}
+
+proof fn products_span_quotients(range: Range, a: Range, inverse: Range, b: Range) {
+  require spans_outcomes(range, :multiply, a, inverse), not b.holds_zero()
+  require is_reciprocal(inverse.low, b.high), is_reciprocal(inverse.high, b.low)
+  claim spans_outcomes(range, :divide, a, b)
+
+  prove every x: Ratio, y: Ratio, quotient: Ratio {
+    if a.holds(x) and b.holds(y) and is_quotient(quotient, x, y) { range.holds(quotient) }
+  } by {
+    if y.reciprocal() is some(over_y) {
+      ratio.reciprocal_reverses_order(inverse.high, b.low, over_y, y)
+      ratio.reciprocal_reverses_order(over_y, y, inverse.low, b.high)
+      ratio.multiplying_by_reciprocal_divides(quotient, x, over_y, y)
+      prove is_outcome(quotient, :multiply, x, over_y)
+    }
   }
 }
 
@@ -84,4 +113,20 @@ pub proof fn blend_lies_between(blend: Range, outer: Range, inner: Range, fracti
   ratio.blend_reaches_end(blend.low, outer.low, inner.low, fraction)
   ratio.blend_leaves_start(blend.high, outer.high, inner.high, fraction)
   ratio.blend_reaches_end(blend.high, outer.high, inner.high, fraction)
+}
+
+pub proof fn whole_ranges_stay_whole(
+  range: Range,
+  operation: Operation,
+  a: Range,
+  m: Int,
+  b: Range,
+  n: Int,
+) {
+  require spans_outcomes(range, operation, a, b)
+  require a.low.is_whole(m), a.high.is_whole(m), b.low.is_whole(n), b.high.is_whole(n)
+  claim if operation is :add { range.low.is_whole(m + n) and range.high.is_whole(m + n) }
+  claim if operation is :multiply { range.low.is_whole(m * n) and range.high.is_whole(m * n) }
+
+  prove ends_at_outcomes(range, operation, a, b)
 }

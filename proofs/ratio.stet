@@ -77,6 +77,23 @@ pub proof fn adding_negation_subtracts(outcome: Ratio, a: Ratio, minus_b: Ratio,
   claim if is_negation(minus_b, b) { is_sum(outcome, a, minus_b) == is_difference(outcome, a, b) }
 }
 
+pub proof fn difference_keeps_order(
+  small: Ratio,
+  a: Ratio,
+  b: Ratio,
+  large: Ratio,
+  c: Ratio,
+  d: Ratio,
+) {
+  require is_difference(small, a, b), is_difference(large, c, d), at_most(a, c), at_most(d, b)
+  claim at_most(small, large)
+
+  (minus_b, minus_d) = (b.neg(), d.neg())
+  adding_negation_subtracts(small, a, minus_b, b)
+  adding_negation_subtracts(large, c, minus_d, d)
+  sum_keeps_order(small, a, minus_b, large, c, minus_d)
+}
+
 pub proof fn sum_follows_sign(sum: Ratio, a: Ratio, b: Ratio) {
   about is_sum(sum, a, b)
   claim if is_sum(sum, a, b) {
@@ -145,6 +162,25 @@ pub proof fn reciprocal_reverses_order(over_a: Ratio, a: Ratio, over_b: Ratio, b
   require is_reciprocal(over_a, a), is_reciprocal(over_b, b), at_most(a, b)
   require a.top() > 0 or b.top() < 0
   claim at_most(over_b, over_a)
+}
+
+pub proof fn multiplying_by_reciprocal_divides(outcome: Ratio, a: Ratio, over_b: Ratio, b: Ratio) {
+  about is_product(outcome, a, over_b), is_reciprocal(over_b, b)
+  claim if is_reciprocal(over_b, b) { is_product(outcome, a, over_b) == is_quotient(outcome, a, b) }
+
+  if is_reciprocal(over_b, b) {
+    prove b.top() != 0
+    multiply_both_sides(
+      over_b.top() * b.top(),
+      over_b.bottom() * b.bottom(),
+      a.top() * outcome.bottom(),
+    )
+    prove (
+      outcome.top() * (a.bottom() * over_b.bottom()) - (a.top() * over_b.top()) * outcome.bottom()
+    ) * b.top()
+      == ((outcome.top() * b.top()) * a.bottom() - a.top() * (outcome.bottom() * b.bottom()))
+        * over_b.bottom()
+  }
 }
 
 // Has the sign of b - a.
