@@ -9,11 +9,13 @@ pub module
 import json { Json }
 import ./figure { Figure }
 import ./problem
-import ./range { Operation, inside, is_range_blend, spans_outcomes }
-import ./ratio { at_most, below, equal, is_difference, is_negation, is_sum, is_unit }
+import ./range { Operation, inside, is_range_blend, same_range, spans_outcomes }
+import ./ratio {
+  at_most, below, equal, is_difference, is_negation, is_blend, is_sum, is_unit, overshoot,
+}
 import ./scale { Position, Scale, is_rising }
 
-part shapes, cuts, arithmetic, comparing, hedges, reducing, proofs/fuzzynum
+part shapes, cuts, arithmetic, comparing, hedges, reducing, proofs/fuzzynum, proofs/between
 
 pub type Problem = problem.Problem
 pub type Range = range.Range
@@ -66,6 +68,7 @@ pub fn Fuzzy.aligned_with(self, other: Fuzzy) -> (Fuzzy, Fuzzy) {
   claim result.0.scale.levels == result.1.scale.levels
   claim result.0.scale.includes(@scale) and result.0.scale.includes(other.scale)
   claim result.0.is_taken_from(self) and result.1.is_taken_from(other)
+  claim result.0.matches(self) and result.1.matches(other)
 
   shared_scale = @scale.merged(other.scale)
   (@on(shared_scale), other.on(shared_scale))
@@ -80,13 +83,16 @@ pub fn Fuzzy.is_same_as(self, other: Fuzzy) -> Bool {
 // Returns the estimate's ranges at these levels.
 fn Fuzzy.on(self, onto: Scale) -> Fuzzy {
   claim result.scale.levels == onto.levels and result.is_taken_from(self)
+  claim if onto.includes(@scale) { result.matches(self) }
 
   ranges = onto.levels.map(level => @cut(level))
   prove every i in 0..ranges.size, j in i..ranges.size { inside(ranges[j], ranges[i]) } by {
     @higher_levels_have_inner_ranges(onto.levels[i], ranges[i], onto.levels[j], ranges[j])
   }
 
-  Fuzzy { scale: onto, ranges }
+  taken = Fuzzy { scale: onto, ranges }
+  proof if onto.includes(@scale) { @finer_estimate_matches(taken) }
+  taken
 }
 
 // The terms that claims use.
@@ -116,4 +122,12 @@ spec fn Fuzzy.has_range_at(self, position: Position, level: Ratio, found: Range)
 // Each range that this estimate keeps is the original's at that level.
 pub spec fn Fuzzy.is_taken_from(self, original: Fuzzy) -> Bool {
   every i, kept in @ranges { original.has_range(@scale.levels[i], kept) }
+}
+
+// The two have the same range at every level from 0 to 1.
+pub spec fn Fuzzy.matches(self, other: Fuzzy) -> Bool {
+  opaque
+  every level: Ratio, ours: Range, theirs: Range {
+    if @has_range(level, ours) and other.has_range(level, theirs) { same_range(ours, theirs) }
+  }
 }

@@ -162,6 +162,8 @@ pub inline spec fn inside(inner: Range, outer: Range) -> Bool {
   at_most(outer.low, inner.low) and at_most(inner.high, outer.high)
 }
 
+pub inline spec fn same_range(a: Range, b: Range) -> Bool { inside(a, b) and inside(b, a) }
+
 pub inline spec fn is_range_blend(blend: Range, start: Range, end: Range, fraction: Ratio) -> Bool {
   is_blend(blend.low, start.low, end.low, fraction)
     and is_blend(blend.high, start.high, end.high, fraction)

@@ -47,6 +47,51 @@ proof fn Scale.ends_have_end_positions(self, position: Position, level: Ratio) {
   )
 }
 
+// A level is on a step at the fraction that its position gives, unless it's at the step's end,
+// where its position is on the next one.
+pub spec fn Scale.fraction_on(self, step: Int, position: Position) -> Ratio {
+  if position.step == step { position.fraction } else { @levels[@levels.size - 1] }
+}
+
+pub proof fn Scale.level_is_on_step(self, step: Int, position: Position, level: Ratio) {
+  require @is_at(position, level), 0 <= step < @levels.size - 1
+  require at_most(@levels[step], level), at_most(level, @levels[step + 1])
+  claim is_blend(level, @levels[step], @levels[step + 1], @fraction_on(step, position))
+  claim position.step == step or (position.step == step + 1 and position.fraction.is_whole(0))
+
+  @position_is_within_step(position, level)
+  if position.step != step {
+    ratio.end_is_a_blend(level, @levels[step], @levels[step + 1], @fraction_on(step, position))
+  }
+}
+
+pub proof fn Scale.position_is_within_step(self, position: Position, level: Ratio) {
+  require @is_at(position, level)
+
+  spec start = @levels[position.step]
+  spec end = @levels[position.step + 1]
+
+  claim at_most(start, level) and at_most(level, end)
+  claim equal(start, level) == position.fraction.is_whole(0)
+  claim equal(level, end) == position.fraction.is_whole(1)
+
+  ratio.blend_leaves_start(level, start, end, position.fraction)
+  ratio.blend_reaches_end(level, start, end, position.fraction)
+}
+
+// A step of a finer scale never crosses a level of this one.
+pub proof fn Scale.finer_step_stays_within_step(self, finer: Scale, step: Int, position: Position) {
+  require finer.includes(self),
+    0 <= step < finer.levels.size - 1,
+    @is_at(position, finer.levels[step])
+  claim at_most(@levels[position.step], finer.levels[step])
+  claim at_most(finer.levels[step + 1], @levels[position.step + 1])
+
+  @position_is_within_step(position, finer.levels[step])
+  prove below(finer.levels[step], @levels[position.step + 1])
+  prove has_level(finer.levels, @levels[position.step + 1])
+}
+
 proof fn moving_keeps_order(
   before: [Ratio],
   source: Scale,

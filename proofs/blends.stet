@@ -1,0 +1,174 @@
+// A blend is a point on a straight line, and any part of a straight line is straight too.
+
+part of ratio
+
+// Has the sign of `number` minus a blend, so a proof can speak of a blend that the code never works
+// out.
+pub spec fn overshoot(number: Ratio, start: Ratio, end: Ratio, fraction: Ratio) -> Int {
+  opaque
+  number.top() * (start.bottom() * end.bottom() * fraction.bottom())
+    - blend_top(start, end, fraction) * number.bottom()
+}
+
+pub proof fn blends_have_no_overshoot(number: Ratio, start: Ratio, end: Ratio, fraction: Ratio) {
+  about overshoot(number, start, end, fraction)
+  claim is_blend(number, start, end, fraction) == (overshoot(number, start, end, fraction) == 0)
+}
+
+pub proof fn overshoot_orders_blend(
+  number: Ratio,
+  blend: Ratio,
+  start: Ratio,
+  end: Ratio,
+  fraction: Ratio,
+) {
+  require is_blend(blend, start, end, fraction)
+  claim at_most(number, blend) == (overshoot(number, start, end, fraction) <= 0)
+  claim at_most(blend, number) == (overshoot(number, start, end, fraction) >= 0)
+
+  top = blend_top(start, end, fraction)
+  bottom = start.bottom() * end.bottom() * fraction.bottom()
+  order_of_fractions(number, number.top(), number.bottom(), blend, top, bottom)
+  order_of_fractions(blend, top, bottom, number, number.top(), number.bottom())
+}
+
+pub proof fn end_is_a_blend(number: Ratio, start: Ratio, end: Ratio, one: Ratio) {
+  require equal(number, end), one.is_whole(1)
+  claim is_blend(number, start, end, one)
+
+  multiply_both_sides(
+    number.top() * end.bottom(),
+    end.top() * number.bottom(),
+    start.bottom() * one.bottom(),
+  )
+}
+
+// If a, b and c are p, q and r of the way along one line, c stands to a and b as r does to p and q.
+pub proof fn blends_keep_proportions(
+  a: Ratio,
+  p: Ratio,
+  b: Ratio,
+  q: Ratio,
+  c: Ratio,
+  r: Ratio,
+  start: Ratio,
+  end: Ratio,
+  fraction: Ratio,
+) {
+  require is_blend(a, start, end, p), is_blend(b, start, end, q), is_blend(c, start, end, r)
+
+  spec beyond = overshoot(c, a, b, fraction)
+  spec further = overshoot(r, p, q, fraction)
+
+  claim (beyond == 0) == (equal(start, end) or further == 0)
+  claim (beyond > 0) == (below(start, end) and further > 0 or below(end, start) and further < 0)
+
+  // Over common denominators, the numerators are on a straight line too.
+  parts = p.bottom() * q.bottom() * r.bottom()
+  p_top = p.top() * q.bottom() * r.bottom()
+  q_top = q.top() * p.bottom() * r.bottom()
+  r_top = r.top() * p.bottom() * q.bottom()
+  overshoot_of_fractions(r, r_top, p, p_top, q, q_top, parts, fraction)
+
+  (base, slope) = (start.top() * end.bottom() * parts, gap(start, end))
+  bottom = start.bottom() * end.bottom() * parts
+  blend_as_fraction(a, start, end, p, p_top, parts)
+  blend_as_fraction(b, start, end, q, q_top, parts)
+  blend_as_fraction(c, start, end, r, r_top, parts)
+  overshoot_of_fractions(
+    c,
+    base + slope * r_top,
+    a,
+    base + slope * p_top,
+    b,
+    base + slope * q_top,
+    bottom,
+    fraction,
+  )
+  lines_keep_proportions(base, slope, r_top, p_top, q_top, fraction)
+}
+
+// As `overshoot`, for whole numbers.
+spec fn whole_overshoot(number: Int, start: Int, end: Int, fraction: Ratio) -> Int {
+  opaque
+  number * fraction.bottom() - start * (fraction.bottom() - fraction.top()) - end * fraction.top()
+}
+
+proof fn lines_keep_proportions(base: Int, slope: Int, r: Int, p: Int, q: Int, fraction: Ratio) {
+  spec beyond = whole_overshoot(base + slope * r, base + slope * p, base + slope * q, fraction)
+  spec further = whole_overshoot(r, p, q, fraction)
+
+  claim (beyond == 0) == (slope == 0 or further == 0)
+  claim (beyond > 0) == (slope > 0 and further > 0 or slope < 0 and further < 0)
+
+  signs_multiply(beyond, 1, slope, further, 1)
+}
+
+proof fn overshoot_of_fractions(
+  number: Ratio,
+  top: Int,
+  start: Ratio,
+  start_top: Int,
+  end: Ratio,
+  end_top: Int,
+  bottom: Int,
+  fraction: Ratio,
+) {
+  require bottom > 0, number.is_fraction(top, bottom)
+  require start.is_fraction(start_top, bottom), end.is_fraction(end_top, bottom)
+
+  spec beyond = overshoot(number, start, end, fraction)
+  spec whole = whole_overshoot(top, start_top, end_top, fraction)
+
+  claim (beyond == 0) == (whole == 0) and (beyond > 0) == (whole > 0)
+
+  rest = fraction.bottom() - fraction.top()
+  multiply_both_sides(
+    number.top() * bottom,
+    top * number.bottom(),
+    start.bottom() * end.bottom() * fraction.bottom(),
+  )
+  multiply_both_sides(
+    start.top() * bottom,
+    start_top * start.bottom(),
+    number.bottom() * end.bottom() * rest,
+  )
+  multiply_both_sides(
+    end.top() * bottom,
+    end_top * end.bottom(),
+    number.bottom() * start.bottom() * fraction.top(),
+  )
+  signs_multiply(beyond, bottom, whole, 1, number.bottom() * start.bottom() * end.bottom())
+}
+
+proof fn blend_as_fraction(
+  blend: Ratio,
+  start: Ratio,
+  end: Ratio,
+  fraction: Ratio,
+  top: Int,
+  parts: Int,
+) {
+  require is_blend(blend, start, end, fraction), fraction.is_fraction(top, parts)
+  claim blend.is_fraction(
+    start.top() * end.bottom() * parts + gap(start, end) * top,
+    start.bottom() * end.bottom() * parts,
+  )
+
+  ends = start.bottom() * end.bottom()
+  multiply_both_sides(
+    blend.top() * (ends * fraction.bottom()),
+    blend_top(start, end, fraction) * blend.bottom(),
+    parts,
+  )
+  multiply_both_sides(
+    fraction.top() * parts,
+    top * fraction.bottom(),
+    gap(start, end) * blend.bottom(),
+  )
+  scaling_keeps_order(
+    blend.top() * (ends * parts),
+    (start.top() * end.bottom() * parts + gap(start, end) * top) * blend.bottom(),
+    fraction.bottom(),
+  )
+}
