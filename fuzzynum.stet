@@ -49,6 +49,10 @@ pub fn Fuzzy.exact_value(self) -> Ratio? {
 // Returns the range of the figures that are at least this plausible. The level can be any from 0 to
 // 1.
 pub fn Fuzzy.range_at(self, level: any Figure) -> Range fails Problem {
+  claim if level.to_ratio() returns x {
+    succeeds == is_unit(x) and if succeeds { @has_range(x, result) }
+  }
+
   exact = level.to_ratio()
   if not exact.is_proportion() { fail Problem.not_a_level(exact) }
   @cut(exact)
@@ -76,8 +80,27 @@ pub fn Fuzzy.aligned_with(self, other: Fuzzy) -> (Fuzzy, Fuzzy) {
 
 // Whether the two have the same range at every level, whichever levels they keep.
 pub fn Fuzzy.is_same_as(self, other: Fuzzy) -> Bool {
+  // proved.stet has the converse.
+  claim if @matches(other) { result }
+
   (a, b) = @aligned_with(other)
-  a.ranges == b.ranges
+  a.has_ranges_of(b)
+}
+
+// This compares values, since `==` relies on lowest terms, which aren't proved.
+fn Fuzzy.has_ranges_of(self, other: Fuzzy) -> Bool {
+  proved require @scale.levels == other.scale.levels
+  claim result == every i, kept in @ranges { same_range(kept, other.ranges[i]) }
+  claim if result { @matches(other) }
+
+  for i, kept in @ranges {
+    invariant every k in 0..i { same_range(@ranges[k], other.ranges[k]) }
+
+    if not (kept.is_inside(other.ranges[i]) and other.ranges[i].is_inside(kept)) { return false }
+  }
+
+  proof @same_kept_ranges_match(other)
+  true
 }
 
 // Returns the estimate's ranges at these levels.

@@ -3,6 +3,7 @@
 
 import big { Integer }
 import ./fuzzynum { Fuzzy, Ratio }
+import ./range { same_range }
 import ./ratio { at_most, is_unit }
 
 // A more plausible range always lies inside every less plausible one.
@@ -16,6 +17,22 @@ pub fn ranges_are_nested(estimate: Fuzzy, lower: Ratio, higher: Ratio) -> Bool {
   }
 
   inner.is_inside(outer)
+}
+
+// Two estimates that are called the same have the same range at every level.
+pub fn same_estimates_have_same_ranges(a: Fuzzy, b: Fuzzy, level: Ratio) -> Bool {
+  claim if is_unit(level) { succeeds and result }
+
+  if not a.is_same_as(b) { return true }
+  (of_a, of_b) = (a.range_at(level), b.range_at(level))
+
+  // The proof goes by way of the aligned estimates' ranges.
+  (first, second) = a.aligned_with(b)
+  (of_first, of_second) = (first.range_at(level), second.range_at(level))
+  prove same_range(of_a, of_first)
+    and same_range(of_first, of_second)
+    and same_range(of_second, of_b)
+  of_a.is_inside(of_b) and of_b.is_inside(of_a)
 }
 
 // Whole numbers with no vagueness add and multiply exactly as usual.

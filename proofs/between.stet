@@ -132,8 +132,7 @@ proof fn Fuzzy.finer_estimate_has_range(
     prove finer.has_range_at(at, level, found)
   }
 
-  finer.higher_levels_have_inner_ranges(level, found, level, finer_found)
-  finer.higher_levels_have_inner_ranges(level, finer_found, level, found)
+  finer.each_level_has_one_range(level, found, finer_found)
 }
 
 proof fn Fuzzy.finer_estimate_matches(self, finer: Fuzzy) {
@@ -144,5 +143,37 @@ proof fn Fuzzy.finer_estimate_matches(self, finer: Fuzzy) {
     if finer.has_range(level, ours) and @has_range(level, theirs) { same_range(ours, theirs) }
   } by {
     @finer_estimate_has_range(finer, level, theirs, ours)
+  }
+}
+
+proof fn Fuzzy.same_kept_ranges_match(self, other: Fuzzy) {
+  require @scale.levels == other.scale.levels
+  require every i, kept in @ranges { same_range(kept, other.ranges[i]) }
+  claim @matches(other)
+
+  prove every level: Ratio, ours: Range, theirs: Range, at: Position {
+    if @has_range_at(at, level, ours) and other.has_range(level, theirs) {
+      same_range(ours, theirs)
+    }
+  } by {
+    (start, end) = (other.ranges[at.step], other.ranges[at.step + 1])
+    ratio.overshoot_follows_ends(
+      ours.low,
+      @ranges[at.step].low,
+      @ranges[at.step + 1].low,
+      start.low,
+      end.low,
+      at.fraction,
+    )
+    ratio.overshoot_follows_ends(
+      ours.high,
+      @ranges[at.step].high,
+      @ranges[at.step + 1].high,
+      start.high,
+      end.high,
+      at.fraction,
+    )
+    prove other.has_range_at(at, level, ours)
+    other.each_level_has_one_range(level, ours, theirs)
   }
 }

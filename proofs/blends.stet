@@ -32,6 +32,34 @@ pub proof fn overshoot_orders_blend(
   order_of_fractions(blend, top, bottom, number, number.top(), number.bottom())
 }
 
+// A blend of a and b is under the blend of higher ends, and over that of lower ones.
+pub proof fn overshoot_follows_ends(
+  blend: Ratio,
+  a: Ratio,
+  b: Ratio,
+  c: Ratio,
+  d: Ratio,
+  fraction: Ratio,
+) {
+  require is_blend(blend, a, b, fraction), is_unit(fraction)
+  claim if at_most(a, c) and at_most(b, d) { overshoot(blend, c, d, fraction) <= 0 }
+  claim if at_most(c, a) and at_most(d, b) { overshoot(blend, c, d, fraction) >= 0 }
+
+  (ours, theirs) = (a.bottom() * b.bottom(), c.bottom() * d.bottom())
+  start_weight = b.bottom() * d.bottom() * blend.bottom() * (fraction.bottom() - fraction.top())
+  end_weight = a.bottom() * c.bottom() * blend.bottom() * fraction.top()
+  multiply_both_sides(
+    blend.top() * (ours * fraction.bottom()),
+    blend_top(a, b, fraction) * blend.bottom(),
+    theirs,
+  )
+  prove overshoot(blend, c, d, fraction) * ours
+    == -gap(a, c) * start_weight - gap(b, d) * end_weight
+  scaling_keeps_order(0, gap(a, c), start_weight)
+  scaling_keeps_order(0, gap(b, d), end_weight)
+  scaling_keeps_order(0, overshoot(blend, c, d, fraction), ours)
+}
+
 pub proof fn end_is_a_blend(number: Ratio, start: Ratio, end: Ratio, one: Ratio) {
   require equal(number, end), one.is_whole(1)
   claim is_blend(number, start, end, one)

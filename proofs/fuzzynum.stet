@@ -31,6 +31,14 @@ pub proof fn Fuzzy.higher_levels_have_inner_ranges(
   }
 }
 
+proof fn Fuzzy.each_level_has_one_range(self, level: Ratio, found: Range, again: Range) {
+  require @has_range(level, found), @has_range(level, again)
+  claim same_range(found, again)
+
+  @higher_levels_have_inner_ranges(level, found, level, again)
+  @higher_levels_have_inner_ranges(level, again, level, found)
+}
+
 proof fn Fuzzy.support_has_all_ranges(self, level: Ratio, found: Range) {
   require @has_range(level, found)
   claim inside(found, @ranges[0])

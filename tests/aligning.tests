@@ -23,3 +23,18 @@ test "estimates are the same if their ranges are, whichever levels they keep" {
   expect ten.is_same_as(Fuzzy.nested([Cut(0, 6, 15), Cut(0.5, 8, 12.5), Cut(1, 10, 10)]))
   expect not ten.is_same_as(Fuzzy.nested([Cut(0, 6, 15), Cut(0.5, 8, 12), Cut(1, 10, 10)]))
 }
+
+test "moving any one end at any level makes a different estimate" {
+  cuts: List<Cut> = [Cut(0, 0, 20), Cut(0.5, 4, 16), Cut(1, 8, 12)]
+  var moved = copy cuts
+  edit cut = moved[each(0..3)]
+  nudge = each(over(-1, 1000), over(1, 1000))
+  if each(true, false) { cut.low = cut.low.add(nudge) } else { cut.high = cut.high.add(nudge) }
+  (a, b) = (Fuzzy.nested(cuts), Fuzzy.nested(moved))
+  expect not a.is_same_as(b) and not b.is_same_as(a)
+}
+
+test "the same ranges at other levels make a different estimate" {
+  a = Fuzzy.nested([Cut(0, 0, 20), Cut(0.5, 4, 16), Cut(1, 8, 12)])
+  expect not a.is_same_as(Fuzzy.nested([Cut(0, 0, 20), Cut(0.6, 4, 16), Cut(1, 8, 12)]))
+}

@@ -29,8 +29,12 @@ test "very never widens and roughly never narrows" (sample: Sample, steps: FewSt
 
 test "each word undoes the other" (sample: Sample, steps: FewSteps) {
   plain = sample.fuzzy()
-  expect plain.very(steps).roughly(steps).is_same_as(plain)
-  expect plain.roughly(steps).very(steps).is_same_as(plain)
+  for restored in [plain.very(steps).roughly(steps), plain.roughly(steps).very(steps)] {
+    expect restored.is_same_as(plain)
+    for cut in restored.cuts() + plain.cuts() {
+      expect restored.range_at(cut.level) == plain.range_at(cut.level)
+    }
+  }
 }
 
 test "each word is as close to its curve as it says" (sample: Sample, steps: FewSteps) {
