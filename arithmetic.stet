@@ -4,7 +4,7 @@
 part of fuzzynum
 
 pub fn Fuzzy.add(self, other: Fuzzy) -> Fuzzy {
-  claim result.combines(:add, self, other)
+  claim result.combines(:add, self, other) and result.always_combines(:add, self, other)
   claim result.scale.includes(@scale) and result.scale.includes(other.scale)
   claim result.scale.comes_from(@scale, other.scale)
 
@@ -12,7 +12,7 @@ pub fn Fuzzy.add(self, other: Fuzzy) -> Fuzzy {
 }
 
 pub fn Fuzzy.sub(self, other: Fuzzy) -> Fuzzy {
-  claim result.combines(:subtract, self, other)
+  claim result.combines(:subtract, self, other) and result.always_combines(:subtract, self, other)
   claim result.scale.includes(@scale) and result.scale.includes(other.scale)
   claim result.scale.comes_from(@scale, other.scale)
 
@@ -72,6 +72,9 @@ fn Fuzzy.is_exact(self) -> Bool { @exact_value() is not none }
 fn Fuzzy.combine(self, operation: Operation, other: Fuzzy, onto: Scale) -> Fuzzy {
   proved require not (operation is :divide and other.ranges[0].holds_zero())
   claim result.combines(operation, self, other) and result.scale.levels == onto.levels
+  claim if operation is :add | :subtract and onto.includes(@scale) and onto.includes(other.scale) {
+    result.always_combines(operation, self, other)
+  }
 
   a = @on(onto).ranges
   b = other.on(onto).ranges
@@ -92,7 +95,12 @@ fn Fuzzy.combine(self, operation: Operation, other: Fuzzy, onto: Scale) -> Fuzzy
     )
   }
 
-  Fuzzy { scale: onto, ranges }
+  combined = Fuzzy { scale: onto, ranges }
+  proof if operation is :add | :subtract and onto.includes(@scale) and onto.includes(other.scale) {
+    combined.sums_are_right_between_levels(operation, self, a, other, b)
+  }
+
+  combined
 }
 
 // At each level that this estimate keeps, its range spans the outcomes of a's and b's ranges there.
@@ -102,6 +110,16 @@ internal spec fn Fuzzy.combines(self, operation: Operation, a: Fuzzy, b: Fuzzy) 
       a.has_range(level, of_a)
         and b.has_range(level, of_b)
         and spans_outcomes(@ranges[i], operation, of_a, of_b)
+    }
+  }
+}
+
+// The same, at every level from 0 to 1.
+internal spec fn Fuzzy.always_combines(self, operation: Operation, a: Fuzzy, b: Fuzzy) -> Bool {
+  opaque
+  every level: Ratio, found: Range, of_a: Range, of_b: Range {
+    if @has_range(level, found) and a.has_range(level, of_a) and b.has_range(level, of_b) {
+      spans_outcomes(found, operation, of_a, of_b)
     }
   }
 }

@@ -177,3 +177,39 @@ proof fn Fuzzy.same_kept_ranges_match(self, other: Fuzzy) {
     other.each_level_has_one_range(level, ours, theirs)
   }
 }
+
+proof fn Fuzzy.sums_are_right_between_levels(
+  self,
+  operation: Operation,
+  a: Fuzzy,
+  a_ranges: [Range],
+  b: Fuzzy,
+  b_ranges: [Range],
+) {
+  require operation is :add | :subtract, @scale.includes(a.scale), @scale.includes(b.scale)
+  require a_ranges.size == @ranges.size, b_ranges.size == @ranges.size
+  require every i, level in @scale.levels {
+    a.has_range(level, a_ranges[i])
+      and b.has_range(level, b_ranges[i])
+      and spans_outcomes(@ranges[i], operation, a_ranges[i], b_ranges[i])
+  }
+
+  claim @always_combines(operation, a, b)
+
+  prove every level: Ratio, found: Range, of_a: Range, of_b: Range, at: Position {
+    if @has_range_at(at, level, found) and a.has_range(level, of_a) and b.has_range(level, of_b) {
+      spans_outcomes(found, operation, of_a, of_b)
+    }
+  } by {
+    (i, j) = (at.step, at.step + 1)
+    a.range_is_a_blend_on_finer_scale(@scale, at, a_ranges[i], a_ranges[j], level, of_a)
+    b.range_is_a_blend_on_finer_scale(@scale, at, b_ranges[i], b_ranges[j], level, of_b)
+    range.blends_span_outcomes(
+      operation,
+      (@ranges[i], @ranges[j], found),
+      (a_ranges[i], a_ranges[j], of_a),
+      (b_ranges[i], b_ranges[j], of_b),
+      at.fraction,
+    )
+  }
+}

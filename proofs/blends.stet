@@ -119,7 +119,7 @@ pub proof fn blends_keep_proportions(
 // As `overshoot`, for whole numbers.
 spec fn whole_overshoot(number: Int, start: Int, end: Int, fraction: Ratio) -> Int {
   opaque
-  number * fraction.bottom() - start * (fraction.bottom() - fraction.top()) - end * fraction.top()
+  number * fraction.bottom() - whole_blend(start, end, fraction)
 }
 
 proof fn lines_keep_proportions(base: Int, slope: Int, r: Int, p: Int, q: Int, fraction: Ratio) {
@@ -198,5 +198,93 @@ proof fn blend_as_fraction(
     blend.top() * (ends * parts),
     (start.top() * end.bottom() * parts + gap(start, end) * top) * blend.bottom(),
     fraction.bottom(),
+  )
+}
+
+// A blend of two sums is the sum of the blends. Each argument is a start, an end and their blend.
+pub proof fn blends_add_up(
+  sum: (Ratio, Ratio, Ratio),
+  a: (Ratio, Ratio, Ratio),
+  b: (Ratio, Ratio, Ratio),
+  fraction: Ratio,
+) {
+  require is_sum(sum.0, a.0, b.0), is_sum(sum.1, a.1, b.1), is_blend(sum.2, sum.0, sum.1, fraction)
+  require is_blend(a.2, a.0, a.1, fraction), is_blend(b.2, b.0, b.1, fraction)
+  claim is_sum(sum.2, a.2, b.2)
+
+  (a_bottoms, b_bottoms) = (a.0.bottom() * a.1.bottom(), b.0.bottom() * b.1.bottom())
+  bottom = a_bottoms * b_bottoms
+  (a_start, a_end) = (a.0.top() * a.1.bottom() * b_bottoms, a.1.top() * a.0.bottom() * b_bottoms)
+  (b_start, b_end) = (b.0.top() * b.1.bottom() * a_bottoms, b.1.top() * b.0.bottom() * a_bottoms)
+  sum_of_fractions(sum.0, a.0, a_start, b.0, b_start, bottom)
+  sum_of_fractions(sum.1, a.1, a_end, b.1, b_end, bottom)
+  blend_of_fractions(a.2, a.0, a_start, a.1, a_end, bottom, fraction)
+  blend_of_fractions(b.2, b.0, b_start, b.1, b_end, bottom, fraction)
+  blend_of_fractions(sum.2, sum.0, a_start + b_start, sum.1, a_end + b_end, bottom, fraction)
+  sum_of_fractions(
+    sum.2,
+    a.2,
+    whole_blend(a_start, a_end, fraction),
+    b.2,
+    whole_blend(b_start, b_end, fraction),
+    bottom * fraction.bottom(),
+  )
+}
+
+// A blend of two whole numbers, times the fraction's denominator.
+spec fn whole_blend(start: Int, end: Int, fraction: Ratio) -> Int {
+  start * (fraction.bottom() - fraction.top()) + end * fraction.top()
+}
+
+proof fn sum_of_fractions(sum: Ratio, a: Ratio, a_top: Int, b: Ratio, b_top: Int, bottom: Int) {
+  require bottom > 0, a.is_fraction(a_top, bottom), b.is_fraction(b_top, bottom)
+  claim is_sum(sum, a, b) == sum.is_fraction(a_top + b_top, bottom)
+
+  both = a.bottom() * b.bottom()
+  multiply_both_sides(a.top() * bottom, a_top * a.bottom(), b.bottom() * sum.bottom())
+  multiply_both_sides(b.top() * bottom, b_top * b.bottom(), a.bottom() * sum.bottom())
+  signs_multiply(
+    sum.top() * both - (a.top() * b.bottom() + b.top() * a.bottom()) * sum.bottom(),
+    bottom,
+    sum.top() * bottom - (a_top + b_top) * sum.bottom(),
+    1,
+    both,
+  )
+}
+
+proof fn blend_of_fractions(
+  blend: Ratio,
+  start: Ratio,
+  start_top: Int,
+  end: Ratio,
+  end_top: Int,
+  bottom: Int,
+  fraction: Ratio,
+) {
+  require is_blend(blend, start, end, fraction)
+  require start.is_fraction(start_top, bottom), end.is_fraction(end_top, bottom)
+  claim blend.is_fraction(whole_blend(start_top, end_top, fraction), bottom * fraction.bottom())
+
+  ends = start.bottom() * end.bottom()
+  rest = fraction.bottom() - fraction.top()
+  multiply_both_sides(
+    blend.top() * (ends * fraction.bottom()),
+    blend_top(start, end, fraction) * blend.bottom(),
+    bottom,
+  )
+  multiply_both_sides(
+    start.top() * bottom,
+    start_top * start.bottom(),
+    end.bottom() * rest * blend.bottom(),
+  )
+  multiply_both_sides(
+    end.top() * bottom,
+    end_top * end.bottom(),
+    start.bottom() * fraction.top() * blend.bottom(),
+  )
+  scaling_keeps_order(
+    blend.top() * (bottom * fraction.bottom()),
+    whole_blend(start_top, end_top, fraction) * blend.bottom(),
+    ends,
   )
 }

@@ -130,3 +130,39 @@ pub proof fn whole_ranges_stay_whole(
 
   prove ends_at_outcomes(range, operation, a, b)
 }
+
+// Each argument is a lower range, an upper one and their blend.
+pub proof fn blends_span_outcomes(
+  operation: Operation,
+  range: (Range, Range, Range),
+  a: (Range, Range, Range),
+  b: (Range, Range, Range),
+  fraction: Ratio,
+) {
+  require operation is :add | :subtract
+  require spans_outcomes(range.0, operation, a.0, b.0), spans_outcomes(range.1, operation, a.1, b.1)
+  require is_range_blend(range.2, range.0, range.1, fraction)
+  require is_range_blend(a.2, a.0, a.1, fraction), is_range_blend(b.2, b.0, b.1, fraction)
+  claim spans_outcomes(range.2, operation, a.2, b.2)
+
+  prove ends_at_outcomes(range.0, operation, a.0, b.0)
+    and ends_at_outcomes(range.1, operation, a.1, b.1)
+
+  if operation is :add {
+    ratio.blends_add_up(lows(range), lows(a), lows(b), fraction)
+    ratio.blends_add_up(highs(range), highs(a), highs(b), fraction)
+    ends_span_sums(range.2, a.2, b.2)
+  } else {
+    ratio.blends_add_up(lows(a), lows(range), highs(b), fraction)
+    ratio.blends_add_up(highs(a), highs(range), lows(b), fraction)
+    ends_span_differences(range.2, a.2, b.2)
+  }
+}
+
+spec fn lows(ranges: (Range, Range, Range)) -> (Ratio, Ratio, Ratio) {
+  (ranges.0.low, ranges.1.low, ranges.2.low)
+}
+
+spec fn highs(ranges: (Range, Range, Range)) -> (Ratio, Ratio, Ratio) {
+  (ranges.0.high, ranges.1.high, ranges.2.high)
+}

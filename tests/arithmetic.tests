@@ -133,12 +133,14 @@ fn outcome(x: Ratio, sign: Sign, y: Ratio) -> Ratio {
   }
 }
 
-test "a sum is exact between its levels too" (first: Sample, second: Sample) {
+test "a sum and a difference are exact between their levels too" (first: Sample, second: Sample) {
   (a, b) = (first.fuzzy(), second.fuzzy())
+  (sums, differences) = (a.add(b), a.sub(b))
   for n in 0..=7 {
     level = over(n, 7)
-    sum = a.add(b).range_at(level)
-    expect sum.low == a.range_at(level).low.add(b.range_at(level).low)
-    expect sum.high == a.range_at(level).high.add(b.range_at(level).high)
+    (of_a, of_b) = (a.range_at(level), b.range_at(level))
+    (sum, difference) = (sums.range_at(level), differences.range_at(level))
+    expect sum.low == of_a.low.add(of_b.low) and sum.high == of_a.high.add(of_b.high)
+    expect difference.low == of_a.low.sub(of_b.high) and difference.high == of_a.high.sub(of_b.low)
   }
 }
