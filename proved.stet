@@ -2,7 +2,7 @@
 // proofs, and users can't import it.
 
 import big { Integer }
-import ./fuzzynum { Fuzzy, Ratio }
+import ./fuzzynum { Fuzzy, Ratio, Steps }
 import ./range { same_range }
 import ./ratio { at_most, is_unit }
 
@@ -52,4 +52,65 @@ pub fn product_of_wholes(m: Integer, n: Integer) -> Ratio? {
   product = a.mul(b)
   proof product.wholes_stay_exact(:multiply, a, m.value(), b, n.value())
   product.exact_value()
+}
+
+// That's so however the two estimates were made, whatever levels they keep, and for any steps.
+pub fn whole_estimates_stay_exact(
+  a: Fuzzy,
+  m: Integer,
+  b: Fuzzy,
+  n: Integer,
+  steps: Steps,
+) -> Bool {
+  claim if is_exactly(a, m) and is_exactly(b, n) { result }
+
+  (sum, difference, product) = (a.add(b), a.sub(b), a.mul(b, steps))
+  proof if a.is_whole(m.value()) and b.is_whole(n.value()) {
+    sum.wholes_stay_exact(:add, a, m.value(), b, n.value())
+    difference.wholes_stay_exact(:subtract, a, m.value(), b, n.value())
+    product.wholes_stay_exact(:multiply, a, m.value(), b, n.value())
+  }
+
+  is_exactly(sum, m.add(n)) and is_exactly(difference, m.sub(n)) and is_exactly(product, m.mul(n))
+}
+
+pub type Sign = plus | minus | times(Steps)
+
+// So a calculation of any length on Ints gives the answer that big integers do.
+pub fn calculations_stay_exact(start: Int, terms: [(Sign, Int)]) -> Bool {
+  claim succeeds and result
+
+  var estimate = Fuzzy.exactly(start), expected = Integer.from_int(start)
+  for (sign, n) in terms {
+    invariant estimate.is_whole(expected.value())
+
+    other = Fuzzy.exactly(n)
+    (next, whole) = match sign {
+      :plus => (estimate.add(other), expected.add_int(n))
+      :minus => (estimate.sub(other), expected.sub_int(n))
+      :times(steps) => (estimate.mul(other, steps), expected.mul_int(n))
+    }
+
+    proof next.wholes_stay_exact(
+      match sign {
+        :plus => :add
+        :minus => :subtract
+        :times(_) => :multiply
+      },
+      estimate,
+      expected.value(),
+      other,
+      n,
+    )
+    estimate = next
+    expected = whole
+  }
+
+  is_exactly(estimate, expected)
+}
+
+fn is_exactly(estimate: Fuzzy, whole: Integer) -> Bool {
+  claim result == estimate.is_whole(whole.value())
+
+  estimate.exact_value() is some(value) and value.compare(Ratio.from_integer(whole)) == 0
 }

@@ -59,14 +59,14 @@ internal proof fn Fuzzy.wholes_stay_exact(
   n: Int,
 ) {
   require @combines(operation, a, b), a.is_whole(m), b.is_whole(n)
-  require operation is :add | :multiply
-  claim @is_whole(if operation is :add { m + n } else { m * n })
+  require operation is not :divide
+  claim @is_whole(range.whole_outcome(operation, m, n))
 
   prove every of_a: Range, of_b: Range {
     if a.has_range(@scale.levels[0], of_a)
         and b.has_range(@scale.levels[0], of_b)
         and spans_outcomes(@ranges[0], operation, of_a, of_b) {
-      @is_whole(if operation is :add { m + n } else { m * n })
+      @is_whole(range.whole_outcome(operation, m, n))
     }
   } by {
     a.support_has_all_ranges(@scale.levels[0], of_a)

@@ -115,6 +115,10 @@ pub proof fn blend_lies_between(blend: Range, outer: Range, inner: Range, fracti
   ratio.blend_reaches_end(blend.high, outer.high, inner.high, fraction)
 }
 
+pub spec fn whole_outcome(operation: Operation, m: Int, n: Int) -> Int {
+  if operation is :add { m + n } else if operation is :subtract { m - n } else { m * n }
+}
+
 pub proof fn whole_ranges_stay_whole(
   range: Range,
   operation: Operation,
@@ -125,8 +129,9 @@ pub proof fn whole_ranges_stay_whole(
 ) {
   require spans_outcomes(range, operation, a, b)
   require a.low.is_whole(m), a.high.is_whole(m), b.low.is_whole(n), b.high.is_whole(n)
-  claim if operation is :add { range.low.is_whole(m + n) and range.high.is_whole(m + n) }
-  claim if operation is :multiply { range.low.is_whole(m * n) and range.high.is_whole(m * n) }
+  require operation is not :divide
+  claim range.low.is_whole(whole_outcome(operation, m, n))
+    and range.high.is_whole(whole_outcome(operation, m, n))
 
   prove ends_at_outcomes(range, operation, a, b)
 }

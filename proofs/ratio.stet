@@ -269,6 +269,17 @@ pub proof fn wholes_add(sum: Ratio, a: Ratio, m: Int, b: Ratio, n: Int) {
   claim if is_sum(sum, a, b) and a.is_whole(m) and b.is_whole(n) { sum.is_whole(m + n) }
 }
 
+pub proof fn wholes_subtract(difference: Ratio, a: Ratio, m: Int, b: Ratio, n: Int) {
+  about is_sum(a, difference, b), a.is_whole(m), b.is_whole(n)
+  claim if is_difference(difference, a, b) and a.is_whole(m) and b.is_whole(n) {
+    difference.is_whole(m - n)
+  }
+
+  minus_b = b.neg()
+  adding_negation_subtracts(difference, a, minus_b, b)
+  wholes_add(difference, a, m, minus_b, -n)
+}
+
 pub proof fn wholes_multiply(product: Ratio, a: Ratio, m: Int, b: Ratio, n: Int) {
   about is_product(product, a, b), a.is_whole(m), b.is_whole(n)
   claim if is_product(product, a, b) and a.is_whole(m) and b.is_whole(n) { product.is_whole(m * n) }

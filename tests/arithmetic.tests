@@ -84,6 +84,24 @@ test "whole numbers add and multiply as usual" (m: Int, n: Int) {
   expect "{a.add(b)} {a.sub(b)} {a.mul(b)}" == "{i128(m) + n} {i128(m) - n} {i128(m) * n}"
 }
 
+test "a whole number stays exact however it was entered" (m: i32, n: i32, steps: FewSteps) {
+  (a, b) = (ways_to_enter(m)[each(0..8)], ways_to_enter(n).reversed()[each(0, 3, 6)])
+  expect "{a.add(b)} {a.sub(b)} {a.mul(b, steps)}" == "{Int(m) + n} {Int(m) - n} {Int(m) * n}"
+}
+
+fn ways_to_enter(whole: Int) -> List<Fuzzy> {
+  [
+    Fuzzy.exactly(F64(whole)),
+    Fuzzy.exactly(over(3 * whole, 3)),
+    Fuzzy.between(whole, Integer.from_int(whole)),
+    Fuzzy.around(whole, 0),
+    Fuzzy.triangle(whole, whole, whole).roughly(),
+    Fuzzy.exactly(-whole).neg().very(3),
+    Fuzzy.nested([Cut(0.3, whole, whole), Cut(1, whole, whole)]),
+    Fuzzy.exactly(7 * whole).div(Fuzzy.exactly(7)),
+  ]
+}
+
 test "whole numbers of any size stay exact" {
   var product = Fuzzy.exactly(1)
   for n in 1..=30 { product = product.mul(Fuzzy.exactly(n)) }
