@@ -15,7 +15,15 @@ import ./ratio {
 }
 import ./scale { Position, Scale, is_rising }
 
-part shapes, cuts, arithmetic, comparing, hedges, reducing, proofs/fuzzynum, proofs/between
+part shapes
+part cuts
+part arithmetic
+part comparing
+part hedges
+part reducing
+part proofs/fuzzynum
+part proofs/between
+part proofs/comparing
 
 pub type Problem = problem.Problem
 pub type Range = range.Range

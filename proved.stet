@@ -3,8 +3,8 @@
 
 import big { Integer }
 import ./fuzzynum { Fuzzy, Ratio, Steps }
-import ./range { same_range }
-import ./ratio { at_most, is_unit }
+import ./range { same_range, spans_outcomes }
+import ./ratio { at_most, below, is_unit }
 
 // A more plausible range always lies inside every less plausible one.
 pub fn ranges_are_nested(estimate: Fuzzy, lower: Ratio, higher: Ratio) -> Bool {
@@ -33,6 +33,35 @@ pub fn same_estimates_have_same_ranges(a: Fuzzy, b: Fuzzy, level: Ratio) -> Bool
     and same_range(of_first, of_second)
     and same_range(of_second, of_b)
   of_a.is_inside(of_b) and of_b.is_inside(of_a)
+}
+
+// The possibility is the level up to which the two ranges let the statement be true, and the
+// certainty is 1 minus the level up to which they let it be false. That leaves one value for each.
+pub fn degrees_follow_ranges(a: Fuzzy, b: Fuzzy, level: Ratio) -> ProofOnly<Bool> {
+  claim if is_unit(level) { succeeds and result }
+
+  (exceeds, at_least) = (a.exceeds(b), a.at_least(b))
+  (of_a, of_b) = (a.range_at(level), b.range_at(level))
+
+  // The proof goes by way of the difference's range.
+  difference = a.sub(b).range_at(level)
+  prove spans_outcomes(difference, :subtract, of_a, of_b)
+  prove range.ends_at_outcomes(difference, :subtract, of_a, of_b)
+  proof ratio.sum_commutes(of_a.low, difference.low, of_b.high)
+  proof ratio.sum_commutes(of_a.high, difference.high, of_b.low)
+  proof_only(
+    exceeds.agree_with(level, below(of_b.low, of_a.high), at_most(of_a.low, of_b.high))
+      and at_least.agree_with(level, at_most(of_b.low, of_a.high), below(of_a.low, of_b.high))
+  )
+}
+
+// A figure's plausibility is the level up to which the ranges have it.
+pub fn plausibility_follows_ranges(estimate: Fuzzy, figure: Ratio, level: Ratio) -> Bool {
+  claim if is_unit(level) { succeeds and result }
+
+  plausibility = estimate.plausibility_of(figure)
+  is_in_range = estimate.range_at(level).has(figure)
+  if is_in_range { not plausibility.is_below(level) } else { not level.is_below(plausibility) }
 }
 
 // Whole numbers with no vagueness add and multiply exactly as usual.

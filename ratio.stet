@@ -182,6 +182,12 @@ pub spec fn is_sum(sum: Ratio, a: Ratio, b: Ratio) -> Bool {
     == (a.top() * b.bottom() + b.top() * a.bottom()) * sum.bottom()
 }
 
+// Has the sign of a + b - 1.
+pub spec fn sum_over_one(a: Ratio, b: Ratio) -> Int {
+  opaque
+  a.top() * b.bottom() + b.top() * a.bottom() - a.bottom() * b.bottom()
+}
+
 pub inline spec fn is_difference(difference: Ratio, a: Ratio, b: Ratio) -> Bool {
   is_sum(a, difference, b)
 }

@@ -60,6 +60,16 @@ pub proof fn overshoot_follows_ends(
   scaling_keeps_order(0, overshoot(blend, c, d, fraction), ours)
 }
 
+pub proof fn negation_keeps_blends(
+  minus: (Ratio, Ratio, Ratio),
+  plus: (Ratio, Ratio, Ratio),
+  fraction: Ratio,
+) {
+  require is_negation(minus.0, plus.0), is_negation(minus.1, plus.1), is_negation(minus.2, plus.2)
+  require is_blend(plus.2, plus.0, plus.1, fraction)
+  claim is_blend(minus.2, minus.0, minus.1, fraction)
+}
+
 pub proof fn end_is_a_blend(number: Ratio, start: Ratio, end: Ratio, one: Ratio) {
   require equal(number, end), one.is_whole(1)
   claim is_blend(number, start, end, one)

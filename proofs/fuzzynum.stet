@@ -50,6 +50,20 @@ proof fn Fuzzy.support_has_all_ranges(self, level: Ratio, found: Range) {
   }
 }
 
+proof fn Fuzzy.all_ranges_have_core(self, level: Ratio, found: Range) {
+  require @has_range(level, found)
+  claim inside(@ranges[@ranges.size - 1], found) and is_unit(level)
+
+  prove every at: Position {
+    if @has_range_at(at, level, found) {
+      inside(@ranges[@ranges.size - 1], found) and is_unit(level)
+    }
+  } by {
+    @scale.position_is_within_step(at, level)
+    range.blend_lies_between(found, @ranges[at.step], @ranges[at.step + 1], at.fraction)
+  }
+}
+
 internal proof fn Fuzzy.wholes_stay_exact(
   self,
   operation: Operation,

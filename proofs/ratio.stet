@@ -94,6 +94,16 @@ pub proof fn difference_keeps_order(
   sum_keeps_order(small, a, minus_b, large, c, minus_d)
 }
 
+pub proof fn complement_adds_to_one(a: Ratio, complement: Ratio, b: Ratio) {
+  require complement.top() == b.bottom() - b.top(), complement.bottom() == b.bottom()
+  claim (sum_over_one(a, complement) < 0) == below(a, b)
+  claim (sum_over_one(a, complement) > 0) == below(b, a)
+}
+
+pub proof fn sum_commutes(sum: Ratio, a: Ratio, b: Ratio) {
+  claim is_sum(sum, a, b) == is_sum(sum, b, a)
+}
+
 pub proof fn sum_follows_sign(sum: Ratio, a: Ratio, b: Ratio) {
   about is_sum(sum, a, b)
   claim if is_sum(sum, a, b) {
