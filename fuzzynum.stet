@@ -23,7 +23,7 @@ part hedges
 part reducing
 part proofs/fuzzynum
 part proofs/between
-part proofs/comparing
+part proofs/comparing, proofs/hedges
 
 pub type Problem = problem.Problem
 pub type Range = range.Range

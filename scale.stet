@@ -144,10 +144,20 @@ pub fn Scale.moved(self, source: Scale, target: Scale) -> Scale {
   claim result.levels.size == @levels.size
   claim if target.is_under(source) { result.is_under(self) }
   claim if source.is_under(target) { @is_under(result) }
+  claim every i, level in @levels, k, from in source.levels {
+    if equal(level, from) { equal(result.levels[i], target.levels[k]) }
+  }
 
   positions = @levels.map(level => source.locate(level))
   levels = positions.map(position => target.level_at(position))
   proof moving_keeps_order(@levels, source, positions, levels, target)
+  prove every i, level in @levels, k, from in source.levels {
+    if equal(level, from) { equal(levels[i], target.levels[k]) }
+  } by {
+    source.position_is_within_step(positions[i], level)
+    target.position_is_within_step(positions[i], levels[i])
+  }
+
   Scale { levels }
 }
 

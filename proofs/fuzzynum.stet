@@ -39,6 +39,35 @@ proof fn Fuzzy.each_level_has_one_range(self, level: Ratio, found: Range, again:
   @higher_levels_have_inner_ranges(level, again, level, found)
 }
 
+proof fn Fuzzy.kept_level_has_kept_range(self, i: Int, level: Ratio, found: Range) {
+  require 0 <= i < @ranges.size, equal(level, @scale.levels[i]), @has_range(level, found)
+  claim same_range(found, @ranges[i])
+
+  prove every at: Position {
+    if @has_range_at(at, level, found) { same_range(found, @ranges[i]) }
+  } by {
+    @scale.position_is_within_step(at, level)
+    range.blend_lies_between(found, @ranges[at.step], @ranges[at.step + 1], at.fraction)
+  }
+}
+
+proof fn Fuzzy.equal_levels_have_one_range(self, level: Ratio, again: Ratio, found: Range) {
+  require @has_range(level, found), equal(level, again)
+  claim @has_range(again, found)
+
+  prove every at: Position {
+    if @has_range_at(at, level, found) { @has_range_at(at, again, found) }
+  } by {
+    ratio.overshoot_orders_blend(
+      again,
+      level,
+      @scale.levels[at.step],
+      @scale.levels[at.step + 1],
+      at.fraction,
+    )
+  }
+}
+
 proof fn Fuzzy.support_has_all_ranges(self, level: Ratio, found: Range) {
   require @has_range(level, found)
   claim inside(found, @ranges[0])
