@@ -41,10 +41,23 @@ pub fn Range.is_inside(self, outer: Range) -> Bool {
   outer.has(@low) and outer.has(@high)
 }
 
-pub fn Range.width(self) -> Ratio { @high.sub(@low) }
+pub fn Range.width(self) -> Ratio {
+  claim is_difference(result, @high, @low) and result.top() >= 0
+
+  @high.sub(@low)
+}
 
 pub fn Range.middle(self) -> Ratio {
-  @low.toward(@high, Ratio.fraction(1, 2) else panic("2 isn't 0"))
+  claim @holds(result)
+
+  half = Ratio.fraction(1, 2) else panic("2 isn't 0")
+  middle = @low.toward(@high, half)
+  proof {
+    ratio.blend_leaves_start(middle, @low, @high, half)
+    ratio.blend_reaches_end(middle, @low, @high, half)
+  }
+
+  middle
 }
 
 // Returns the range whose ends have moved this fraction of the way to those of `inner`.

@@ -4,7 +4,7 @@
 import big { Integer }
 import decimal
 
-part ratio_text, proofs/ratio, proofs/blends
+part ratio_text, proofs/ratio, proofs/blends, proofs/moments
 
 // A Ratio is kept in lowest terms, so `==` compares values.
 pub type Ratio { pub readonly numerator: Integer, pub readonly denominator: Integer }
@@ -87,12 +87,16 @@ pub fn Ratio.add(self, other: Ratio) -> Ratio {
 
 pub fn Ratio.sub(self, other: Ratio) -> Ratio {
   claim is_difference(result, self, other)
+  claim (result.top() >= 0) == at_most(other, self)
 
-  @add(other.neg())
+  difference = @add(other.neg())
+  proof sum_commutes(self, difference, other)
+  difference
 }
 
 pub fn Ratio.mul(self, other: Ratio) -> Ratio {
   claim is_product(result, self, other)
+  claim if @top() >= 0 and other.top() >= 0 { result.top() >= 0 }
 
   in_lowest_terms(@numerator.mul(other.numerator), @denominator.mul(other.denominator))
 }

@@ -3,17 +3,25 @@
 part of fuzzynum
 
 // Returns the middle of the core, and ignores how far the less plausible ranges reach.
-pub fn Fuzzy.most_plausible(self) -> Ratio { @core().middle() }
+pub fn Fuzzy.most_plausible(self) -> Ratio {
+  claim @ranges[@ranges.size - 1].holds(result) and @ranges[0].holds(result)
+
+  @core().middle()
+}
 
 // Returns the average of the ranges' middles over all levels. The average of a sum is the sum of
 // the averages, so this suits figures that have to add up.
 pub fn Fuzzy.average(self) -> Ratio {
+  claim @ranges[0].holds(result)
+
   @weighted_middle(_ => Ratio(1)) else panic("the levels run from 0 to 1")
 }
 
 // Returns the center of gravity of the area under the plausibility curve. A wide range counts for
 // more than a narrow one, so this leans furthest toward a long tail.
 pub fn Fuzzy.centroid(self) -> Ratio {
+  claim @ranges[0].holds(result)
+
   // Only an exact figure has no area.
   @weighted_middle(kept => kept.width()) else @most_plausible()
 }
@@ -21,8 +29,12 @@ pub fn Fuzzy.centroid(self) -> Ratio {
 // Averages the ranges' middles over all levels, with a weight that changes in a straight line from
 // one level to the next, as the middles do. Returns none if there's no weight at any level.
 fn Fuzzy.weighted_middle(self, weight_of: fn(Range) -> Ratio) -> Ratio? {
+  claim if result is some(mean) { @ranges[0].holds(mean) }
+
   var moment = Ratio(0), total = Ratio(0)
   for step in 0..@ranges.size - 1 {
+    invariant ratio.is_moment_within(moment, total, @ranges[0].low, @ranges[0].high)
+
     (lower, upper) = (@ranges[step], @ranges[step + 1])
     rise = @scale.levels[step + 1].sub(@scale.levels[step])
 
@@ -32,7 +44,13 @@ fn Fuzzy.weighted_middle(self, weight_of: fn(Range) -> Ratio) -> Ratio? {
     both = lower_weight.add(upper_weight)
     lower_share = rise.mul(both.add(lower_weight))
     upper_share = rise.mul(both.add(upper_weight))
-    moment = moment.add(lower_share.mul(lower.middle()).add(upper_share.mul(upper.middle())))
+    lower_moment = lower_share.mul(lower.middle())
+    upper_moment = upper_share.mul(upper.middle())
+    prove rise.top() >= 0 and lower_weight.top() >= 0 and upper_weight.top() >= 0
+    prove lower_share.top() >= 0 and upper_share.top() >= 0
+    prove ratio.is_moment_within(lower_moment, lower_share, @ranges[0].low, @ranges[0].high)
+    prove ratio.is_moment_within(upper_moment, upper_share, @ranges[0].low, @ranges[0].high)
+    moment = moment.add(lower_moment.add(upper_moment))
     total = total.add(lower_share.add(upper_share))
   }
 
