@@ -83,6 +83,9 @@ fn Cut.checked_range(self) -> Range fails Problem {
 // Returns the ranges that the estimate keeps, from level 0 up to level 1. `Fuzzy.nested` makes the
 // same estimate from them.
 pub fn Fuzzy.cuts(self) -> List<Cut> {
+  claim result.size == @ranges.size
+  claim every i, cut in result { cut.is_kept_at(i, @scale.levels, @ranges) }
+
   List.filled_by(@ranges.size, i => Cut {
     level: @scale.levels[i],
     low: @ranges[i].low,

@@ -3,7 +3,7 @@
 
 import big { Integer }
 import ./fuzzynum { Fuzzy, Ratio, Steps }
-import ./range { same_range, spans_outcomes }
+import ./range { Operation, same_range, spans_outcomes }
 import ./ratio { at_most, below, is_unit }
 
 // A more plausible range always lies inside every less plausible one.
@@ -17,6 +17,43 @@ pub fn ranges_are_nested(estimate: Fuzzy, lower: Ratio, higher: Ratio) -> Bool {
   }
 
   inner.is_inside(outer)
+}
+
+// Arithmetic never leaves out an outcome: whatever two figures are plausible at a level that the
+// result lists, its range there has what they come to.
+pub fn no_outcome_is_left_out(
+  a: Fuzzy,
+  operation: Operation,
+  b: Fuzzy,
+  steps: Steps,
+  index: Size,
+  x: Ratio,
+  y: Ratio,
+) -> Bool {
+  claim if operation is :divide and b.support().holds_zero() { fails } else { succeeds and result }
+
+  combined = match operation {
+    :add => a.add(b)
+    :subtract => a.sub(b)
+    :multiply => a.mul(b, steps)
+    :divide => a.div(b, steps)
+  }
+
+  cuts = combined.cuts()
+  cut = cuts.get(index) else return true
+  (of_a, of_b) = (a.range_at(cut.level), b.range_at(cut.level))
+  if not (of_a.has(x) and of_b.has(y)) { return true }
+
+  proof combined.cut_spans_outcomes(index, cut, operation, a, of_a, b, of_b)
+  outcome = match operation {
+    :add => x.add(y)
+    :subtract => x.sub(y)
+    :multiply => x.mul(y)
+    :divide => x.div(y) else return false
+  }
+
+  prove range.is_outcome(outcome, operation, x, y)
+  not outcome.is_below(cut.low) and not cut.high.is_below(outcome)
 }
 
 // Two estimates that are called the same have the same range at every level.

@@ -133,3 +133,33 @@ proof fn level_zero_changes_nothing(cuts: [Cut], extended: [Cut]) {
 
   prove every i in 1..extended.size { extended[i] == cuts[i - 1] }
 }
+
+internal proof fn Fuzzy.cut_spans_outcomes(
+  self,
+  i: Int,
+  cut: Cut,
+  operation: Operation,
+  a: Fuzzy,
+  of_a: Range,
+  b: Fuzzy,
+  of_b: Range,
+) {
+  require @combines(operation, a, b), cut.is_kept_at(i, @scale.levels, @ranges)
+  require a.has_range(cut.level, of_a), b.has_range(cut.level, of_b)
+  claim inside(of_b, b.ranges[0])
+  claim every x: Ratio, y: Ratio, outcome: Ratio {
+    if of_a.holds(x) and of_b.holds(y) and range.is_outcome(outcome, operation, x, y) {
+      @ranges[i].holds(outcome)
+    }
+  }
+
+  b.support_has_all_ranges(cut.level, of_b)
+  prove every first: Range, second: Range {
+    if a.has_range(cut.level, first) and b.has_range(cut.level, second) {
+      same_range(first, of_a) and same_range(second, of_b)
+    }
+  } by {
+    a.each_level_has_one_range(cut.level, first, of_a)
+    b.each_level_has_one_range(cut.level, second, of_b)
+  }
+}

@@ -1,5 +1,5 @@
 import big { Integer }
-import fuzzynum { Cut, Fuzzy, Ratio }
+import fuzzynum { Cut, Fuzzy, Problem, Ratio }
 
 test "a triangle narrows to its peak" {
   ten = Fuzzy.triangle(6, 10, 15)
@@ -73,4 +73,14 @@ test "a spread reaches equally far each way" {
   expect Fuzzy.around(10, 2.5).is_same_as(Fuzzy.triangle(7.5, 10, 12.5))
   expect Fuzzy.around(10, 0).exact_value() == Ratio(10)
   expect Fuzzy.around(10, -1) fails :negative_spread
+}
+
+test "each refusal says what's wrong" {
+  problems: List<Problem> = [:not_finite, :out_of_order, :negative_spread, :divisor_may_be_zero]
+  expect problems.map(problem => "{problem}") == [
+    "a figure can't be NaN or infinite",
+    "the figures have to go from the lowest to the highest",
+    "a spread can't be negative",
+    "the divisor's widest range includes 0",
+  ]
 }
