@@ -67,8 +67,6 @@ fn from_rising(cuts: [Cut]) -> Fuzzy fails Problem {
   }
 
   if levels[levels.size - 1].is_below(Ratio(1)) { fail :no_core }
-  prove cuts[cuts.size - 1].level.is_whole(1)
-  prove every i in 0..cuts.size, j in i + 1..cuts.size { cuts[i].surrounds(cuts[j]) }
   Fuzzy { scale: Scale.of(levels), ranges }
 }
 

@@ -148,6 +148,7 @@ pub fn calculations_stay_exact(start: Int, terms: [(Sign, Int)]) -> Bool {
 
   var estimate = Fuzzy.exactly(start), expected = Integer.from_int(start)
   for (sign, n) in terms {
+    // Each answer so far is exact.
     invariant estimate.is_whole(expected.value())
 
     other = Fuzzy.exactly(n)

@@ -34,9 +34,6 @@ pub fn Scale.even(steps: Steps) -> Scale {
   claim every k, level in result.levels { level.is_fraction(k, steps) }
 
   levels = List.filled_by(steps + 1, k => Ratio.fraction(k, steps) else panic("steps isn't 0"))
-  prove every i in 0..levels.size, j in i + 1..levels.size { below(levels[i], levels[j]) } by {
-    ratio.order_of_fractions(levels[j], j, steps, levels[i], i, steps)
-  }
 
   Scale { levels }
 }
@@ -77,7 +74,6 @@ pub fn Scale.merged(self, other: Scale) -> Scale {
   var levels = List<Ratio>(), i = 0, j = 0
   while i < @levels.size and j < other.levels.size {
     decreases @levels.size - i + other.levels.size - j
-    invariant 0 <= i <= @levels.size and 0 <= j <= other.levels.size
     invariant (i == @levels.size) == (j == other.levels.size)
     invariant is_rising(levels)
     invariant if levels.is_empty() { i == 0 and j == 0 } else { levels[0].is_whole(0) }
@@ -88,7 +84,6 @@ pub fn Scale.merged(self, other: Scale) -> Scale {
 
     invariant every k in 0..i { has_level(levels, @levels[k]) }
     invariant every k in 0..j { has_level(levels, other.levels[k]) }
-    invariant every level in levels { has_level(@levels, level) or has_level(other.levels, level) }
 
     order = @levels[i].compare(other.levels[j])
     levels.push(if order <= 0 { @levels[i] } else { other.levels[j] })

@@ -82,6 +82,8 @@ proof fn Fuzzy.range_is_on_step(self, step: Int, position: Position, level: Rati
   if position.step != step {
     range.blend_lies_between(found, @ranges[step + 1], @ranges[step + 2], position.fraction)
     ratio.end_is_a_blend(found.low, @ranges[step].low, @ranges[step + 1].low, fraction)
+
+    // The same goes for the high end.
     ratio.end_is_a_blend(found.high, @ranges[step].high, @ranges[step + 1].high, fraction)
   }
 }
@@ -129,7 +131,6 @@ proof fn Fuzzy.finer_estimate_has_range(
       level,
       found,
     )
-    prove finer.has_range_at(at, level, found)
   }
 
   finer.each_level_has_one_range(level, found, finer_found)
@@ -173,7 +174,6 @@ proof fn Fuzzy.same_kept_ranges_match(self, other: Fuzzy) {
       end.high,
       at.fraction,
     )
-    prove other.has_range_at(at, level, ours)
     other.each_level_has_one_range(level, ours, theirs)
   }
 }

@@ -161,6 +161,8 @@ proof fn overshoot_of_fractions(
   claim (beyond == 0) == (whole == 0) and (beyond > 0) == (whole > 0)
 
   rest = fraction.bottom() - fraction.top()
+
+  // Each fraction's equation is multiplied by the other denominators.
   multiply_both_sides(
     number.top() * bottom,
     top * number.bottom(),
@@ -198,11 +200,6 @@ proof fn blend_as_fraction(
     blend.top() * (ends * fraction.bottom()),
     blend_top(start, end, fraction) * blend.bottom(),
     parts,
-  )
-  multiply_both_sides(
-    fraction.top() * parts,
-    top * fraction.bottom(),
-    gap(start, end) * blend.bottom(),
   )
   scaling_keeps_order(
     blend.top() * (ends * parts),
@@ -251,8 +248,6 @@ proof fn sum_of_fractions(sum: Ratio, a: Ratio, a_top: Int, b: Ratio, b_top: Int
   claim is_sum(sum, a, b) == sum.is_fraction(a_top + b_top, bottom)
 
   both = a.bottom() * b.bottom()
-  multiply_both_sides(a.top() * bottom, a_top * a.bottom(), b.bottom() * sum.bottom())
-  multiply_both_sides(b.top() * bottom, b_top * b.bottom(), a.bottom() * sum.bottom())
   signs_multiply(
     sum.top() * both - (a.top() * b.bottom() + b.top() * a.bottom()) * sum.bottom(),
     bottom,

@@ -1,4 +1,5 @@
-// Why ranges are nested at every level, and not just at those that an estimate keeps.
+// Why ranges are nested at every level, and not just at those that an estimate keeps, and what
+// follows from that.
 
 part of fuzzynum
 
@@ -36,6 +37,8 @@ proof fn Fuzzy.each_level_has_one_range(self, level: Ratio, found: Range, again:
   claim same_range(found, again)
 
   @higher_levels_have_inner_ranges(level, found, level, again)
+
+  // And the other way around.
   @higher_levels_have_inner_ranges(level, again, level, found)
 }
 
@@ -57,14 +60,6 @@ proof fn Fuzzy.equal_levels_have_one_range(self, level: Ratio, again: Ratio, fou
 
   prove every at: Position {
     if @has_range_at(at, level, found) { @has_range_at(at, again, found) }
-  } by {
-    ratio.overshoot_orders_blend(
-      again,
-      level,
-      @scale.levels[at.step],
-      @scale.levels[at.step + 1],
-      at.fraction,
-    )
   }
 }
 
@@ -160,6 +155,8 @@ internal proof fn Fuzzy.cut_spans_outcomes(
     }
   } by {
     a.each_level_has_one_range(cut.level, first, of_a)
+
+    // The same goes for the other side.
     b.each_level_has_one_range(cut.level, second, of_b)
   }
 }

@@ -101,8 +101,6 @@ proof fn Fuzzy.squares_each_step(self, other: Fuzzy, squares: Scale, even: Scale
       same_range(ours, theirs)
     }
   } by {
-    ratio.equal_numbers_are_the_same_fraction(square, k * k, steps * steps, squares.levels[k])
-    ratio.equal_numbers_are_the_same_fraction(level, k, steps, even.levels[k])
     @equal_levels_have_one_range(square, squares.levels[k], ours)
     other.equal_levels_have_one_range(level, even.levels[k], theirs)
   }

@@ -27,8 +27,9 @@ pub proof fn one_moment_is_within(
       and at_most(number, high) {
     is_moment_within(moment, weight, low, high)
   } by {
-    prove excess(number, weight, moment) == 0
     product_keeps_order(low, number, weight, moment)
+
+    // The same goes for the high end.
     product_keeps_order(number, high, weight, moment)
   }
 }
@@ -112,11 +113,6 @@ proof fn excess_follows_quotient(mean: Ratio, moment: Ratio, weight: Ratio, boun
   claim at_most(bound, mean) == (excess(bound, weight, moment) <= 0)
   claim at_most(mean, bound) == (excess(bound, weight, moment) >= 0)
 
-  multiply_both_sides(
-    moment.top() * (mean.bottom() * weight.bottom()),
-    (mean.top() * weight.top()) * moment.bottom(),
-    bound.bottom(),
-  )
   signs_multiply(
     excess(bound, weight, moment),
     mean.bottom(),

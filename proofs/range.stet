@@ -37,7 +37,6 @@ proof fn products_span_quotients(range: Range, a: Range, inverse: Range, b: Rang
     if y.reciprocal() is some(over_y) {
       ratio.reciprocal_reverses_order(inverse.high, b.low, over_y, y)
       ratio.reciprocal_reverses_order(over_y, y, inverse.low, b.high)
-      ratio.multiplying_by_reciprocal_divides(quotient, x, over_y, y)
       prove is_outcome(quotient, :multiply, x, over_y)
     }
   }
@@ -149,9 +148,6 @@ pub proof fn blends_span_outcomes(
   require is_range_blend(range.2, range.0, range.1, fraction)
   require is_range_blend(a.2, a.0, a.1, fraction), is_range_blend(b.2, b.0, b.1, fraction)
   claim spans_outcomes(range.2, operation, a.2, b.2)
-
-  prove ends_at_outcomes(range.0, operation, a.0, b.0)
-    and ends_at_outcomes(range.1, operation, a.1, b.1)
 
   if operation is :add {
     ratio.blends_add_up(lows(range), lows(a), lows(b), fraction)

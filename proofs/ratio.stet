@@ -89,8 +89,6 @@ pub proof fn difference_keeps_order(
   claim at_most(small, large)
 
   (minus_b, minus_d) = (b.neg(), d.neg())
-  adding_negation_subtracts(small, a, minus_b, b)
-  adding_negation_subtracts(large, c, minus_d, d)
   sum_keeps_order(small, a, minus_b, large, c, minus_d)
 }
 
@@ -185,11 +183,6 @@ pub proof fn multiplying_by_reciprocal_divides(outcome: Ratio, a: Ratio, over_b:
       over_b.bottom() * b.bottom(),
       a.top() * outcome.bottom(),
     )
-    prove (
-      outcome.top() * (a.bottom() * over_b.bottom()) - (a.top() * over_b.top()) * outcome.bottom()
-    ) * b.top()
-      == ((outcome.top() * b.top()) * a.bottom() - a.top() * (outcome.bottom() * b.bottom()))
-        * over_b.bottom()
   }
 }
 
@@ -277,6 +270,9 @@ pub proof fn wholes_are_ordered(a: Ratio, whole: Int, b: Ratio) {
 pub proof fn wholes_add(sum: Ratio, a: Ratio, m: Int, b: Ratio, n: Int) {
   about is_sum(sum, a, b), a.is_whole(m), b.is_whole(n)
   claim if is_sum(sum, a, b) and a.is_whole(m) and b.is_whole(n) { sum.is_whole(m + n) }
+
+  // Without this step, the search is a long one.
+  if a.is_whole(m) and b.is_whole(n) { sum_of_fractions(sum, a, m, b, n, 1) }
 }
 
 pub proof fn wholes_subtract(difference: Ratio, a: Ratio, m: Int, b: Ratio, n: Int) {

@@ -89,7 +89,6 @@ pub proof fn Scale.finer_step_stays_within_step(self, finer: Scale, step: Int, p
 
   @position_is_within_step(position, finer.levels[step])
   prove below(finer.levels[step], @levels[position.step + 1])
-  prove has_level(finer.levels, @levels[position.step + 1])
 }
 
 proof fn moving_keeps_order(
@@ -123,6 +122,8 @@ proof fn moving_keeps_order(
   // other.
   prove every i in 0..after.size, j in i + 1..after.size { below(after[i], after[j]) } by {
     source.positions_follow_levels(positions[i], before[i], positions[j], before[j])
+
+    // This is the way back, from positions to levels.
     target.positions_follow_levels(positions[i], after[i], positions[j], after[j])
   }
 
@@ -132,6 +133,8 @@ proof fn moving_keeps_order(
       and (if source.is_under(target) { at_most(before[i], after[i]) })
   } by {
     source.lower_scale_has_lower_level(position, before[i], target, after[i])
+
+    // This is for when the target is the lower one.
     target.lower_scale_has_lower_level(position, after[i], source, before[i])
   }
 }
