@@ -10,7 +10,7 @@
 2. Whole numbers with no vagueness add and multiply exactly as usual, however large they are.
 3. The certainty that one value exceeds another is never greater than the possibility that it does.
 4. Arithmetic never leaves out an outcome: at each level that a result keeps, its range holds whatever the two figures could come to. A result keeps every level of both its sides. A product of two vague estimates, or a quotient by a vague one, also keeps a level at each of its equal steps, whatever the signs.
-5. "Very" never widens an estimate, and "roughly" never narrows one.
+5. "Very" never widens an estimate, and "roughly" never narrows one, at any level.
 6. The one figure that an estimate is reduced to is never one that it rules out.
 7. Ranges that make no sense are refused, and never quietly mended.
 

@@ -42,23 +42,27 @@ demo/main.stet is a longer program, which prices a job and draws its ranges.
 
 ## What's proved
 
-- A more plausible range lies inside every less plausible one, for any two levels of any estimate, however it was made.
-- Whole numbers with no vagueness add and multiply exactly as usual, whatever their size.
-- The certainty that one value exceeds another is never greater than the possibility, and both are from 0 to 1. That they're the right degrees is only tested.
-- A sum or a product keeps every level of both its sides. At each level that it keeps, its range holds every outcome, and is no wider than that takes.
-- Aligning gives both estimates every level of either, each with the range that it already had there.
-- Division fails exactly when the divisor's widest range includes 0.
-- At each level that the result keeps, `very` never widens a range, and `roughly` never narrows one.
-- If `Fuzzy.nested` accepts your ranges, it keeps each one unchanged at its level.
+Each of these holds for any estimates, however they were made.
 
-The proofs are about calls that return. They rely on one check at run time: whenever a fraction is put in lowest terms, the common divisor is checked to leave no remainder.
+- **Nesting.** A more plausible range lies inside every less plausible one, for any two levels.
+- **Whole numbers** with no vagueness add, subtract and multiply exactly as usual, whatever their size, their levels or the `steps`, and in a calculation of any length.
+- **Arithmetic.** At each level that a sum, a difference, a product or a quotient keeps, its range holds every outcome, and is no wider than that takes. For sums and differences, that's so between those levels too. Division fails exactly when the divisor's widest range includes 0.
+- **The levels of a result.** It keeps every level of both its sides. A product of two vague estimates, or a quotient by a vague one, also keeps each of its `steps`. Any other result gains no levels.
+- **Aligning** gives both estimates every level of either, and changes no range at any level. `is_same_as` is true exactly when the ranges match at every level.
+- **Degrees.** For `exceeds` and `at_least`, the possibility is the level up to which the two ranges let the statement be true, and the certainty is 1 minus the level up to which they let it be false. Both are from 0 to 1, and the certainty is never greater than the possibility. `plausibility_of` is the level up to which the ranges have the figure.
+- **Hedges.** At every level, `very` never widens a range, and `roughly` never narrows one. `very` moves the range at each of its equal steps to the square of that level, and `roughly` moves the range at each of those squares to its root.
+- **One figure.** `average` and `centroid` are in the widest range, and `most_plausible` is in the core.
+- **Entering an estimate.** The shapes accept finite figures exactly when they're in order, or for `around`, when the spread isn't negative, and they move no corner. `Fuzzy.nested` accepts your ranges exactly when they make sense, and keeps each one unchanged at its level.
+
+The proofs are about calls that return, so they don't rule out a panic or running out of memory. They start from the fraction that a figure was converted to, and take the claims of the `big` and standard libraries as given. They rely on one check at run time: whenever a fraction is put in lowest terms, the common divisor is checked to leave no remainder.
 
 ## What's only tested
 
-- The ranges of differences and quotients, and of sums between their levels.
-- That aligning changes no range between the levels that it keeps.
-- The values of the degrees, and of `plausibility_of`.
-- How close the hedges are to their curves, that each undoes the other, and that they never go the wrong way between levels.
-- The three ways to get one figure, and that none gives a figure that's ruled out.
-- That the shapes and `Fuzzy.nested` accept good input, and name the right fault in bad input.
-- Reading and printing numbers, converting floats, and that `==` on two Ratios compares their values.
+The generated estimates have whole, fractional, tiny and huge ends, and may have been through arithmetic or a hedge.
+
+- That scaling by an exact figure is exact between its levels, that a curve gains no levels but its steps, and that there are 10 of those by default. Nothing checks how close a product or a quotient is to its curve between its levels.
+- How close the hedges are to their curves between steps, and that each undoes the other.
+- Which figure each of the three reductions gives, and that its plausibility is above 0, so it's never at the very end of a sloping side.
+- Which `Problem` a refusal gives, and that NaN and the infinities are refused.
+- That `Fuzzy.nested` adds no range but the one at level 0, and that `Cut(…)` holds the figures that it's given.
+- Reading and printing numbers, JSON, converting floats, and that `==` on two Ratios compares their values.
