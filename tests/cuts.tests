@@ -70,3 +70,9 @@ test "a cut in JSON can have numbers or text" {
   expect json.decode<Cut>(`{"level": 0.5, "low": "1/3", "high": 2}`) == Cut(0.5, over(1, 3), 2)
   expect json.try_decode<Cut>(`{"level": 0.5, "low": 0, "high": 1e99999999999}`) is none
 }
+
+test "a cut in JSON can have the exponents that other programs write" {
+  // JavaScript and Stet write the first and the last, and Python the second.
+  cut = json.decode<Cut>(`{"level": 1e-7, "low": -1e-05, "high": 1.5e+21}`)
+  expect "{cut.level} {cut.low} {cut.high}" == "0.0000001 -0.00001 1500000000000000000000"
+}
