@@ -76,3 +76,12 @@ test "a cut in JSON can have the exponents that other programs write" {
   cut = json.decode<Cut>(`{"level": 1e-7, "low": -1e-05, "high": 1.5e+21}`)
   expect "{cut.level} {cut.low} {cut.high}" == "0.0000001 -0.00001 1500000000000000000000"
 }
+
+test "a float means the same in JSON as it does in a call" (drawn: F64) {
+  float = each(drawn, F64.max_value(), -F64.max_value(), F64.from_bits(1))
+  if not float.is_finite() { return }
+
+  number = json.encode(float)
+  expect json.decode<Cut>("\{\"level\": {number}, \"low\": {number}, \"high\": {number}}")
+    == Cut(float, float, float)
+}
