@@ -19,5 +19,5 @@
 - If none of them is at level 0, the widest is used there too, so figures outside it are ruled out.
 - A figure at the very end of a sloping side is in the range at level 0, and has a plausibility of 0. A divisor with such an end at 0 is still refused.
 - Multiplying or dividing by an exact figure adds no levels, since the sides stay straight.
-- `Ratio.read` refuses a number whose exponent isn't 0, such as 1e3, since a short text could then fill the memory. The same goes for the numbers of a Cut in JSON.
+- `Ratio.read` takes an exponent from -324 to 324, as in 1e-7, which is enough for any float. It refuses any other, since a short text could then fill the memory. The same goes for the numbers of a Cut in JSON.
 - `to_fixed` rounds a half away from 0, unless it's given another rounding.

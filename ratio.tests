@@ -33,6 +33,13 @@ test "text that isn't a plain number is refused" {
     is none
 }
 
+test "an exponent can be as large as a float's, and no larger" {
+  expect Ratio.read("1.5E3") == Ratio(1500) and Ratio.read("-25e-1") == over(-5, 2)
+  expect Ratio.read("1e324") == Ratio.read("1" + "0".repeat(324))
+  expect Ratio.read("1e-324") == Ratio.read("1/1" + "0".repeat(324))
+  expect Ratio.read(each("1e325", "1e-325", "1e-99999999999999999999", "1e2/3", "1e")) is none
+}
+
 test "a fraction reads back as it was written" (top: Int, bottom: Divisor) {
   expect Ratio.read("{over(top, bottom)}") == over(top, bottom)
 }

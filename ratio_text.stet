@@ -2,9 +2,12 @@
 
 part of ratio
 
+// No float is written with an exponent further from 0 than that of the smallest, 5e-324.
+const max_exponent = 324
+
 pub Ratio is Shown, FromText {
   is_number = true
-  misfit = "must be a number such as 2.5 or 1/3"
+  misfit = "must be a number such as 2.5 or 1/3, with no exponent under -324 or over 324"
 
   // The text is exact: a decimal such as 2.5 if there is one, and otherwise a fraction such as 1/3.
   fn text(self) -> Text {
@@ -14,8 +17,8 @@ pub Ratio is Shown, FromText {
     @to_fixed(places).without_trailing_zeros()
   }
 
-  // Reads a decimal or a fraction. An exponent is refused, since one as short as 1e99999999999
-  // would fill the memory.
+  // Reads a decimal or a fraction. An exponent beyond any float's is refused, since a text as short
+  // as 1e99999999999 would fill the memory.
   fn read(text: Str) -> Ratio? {
     (top, bottom) = text.cut('/')
     if bottom is some(divisor) {
@@ -23,7 +26,7 @@ pub Ratio is Shown, FromText {
     }
 
     written = try decimal.split(text)
-    if written.exponent != 0 { return none }
+    if written.exponent.abs() > max_exponent { return none }
     from_written(written)
   }
 }
