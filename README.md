@@ -44,7 +44,7 @@ demo/main.stet is a longer program, which prices a job and draws its ranges.
 
 Each of these holds for any estimates, however they were made.
 
-- **Nesting.** A more plausible range lies inside every less plausible one, for any two levels.
+- **Nesting.** A more plausible range lies inside every less plausible one, for any two levels. `support()` is the range at level 0, and `core()` is the one at level 1.
 - **Whole numbers** with no vagueness add, subtract and multiply exactly as usual, whatever their size, their levels or the `steps`, and in a calculation of any length.
 - **Arithmetic.** At each level that a sum, a difference, a product or a quotient keeps, its range holds every outcome, and is no wider than that takes. For sums and differences, that's so between those levels too. Division fails exactly when the divisor's widest range includes 0.
 - **The levels of a result.** It keeps every level of both its sides. A product of two vague estimates, or a quotient by a vague one, also keeps each of its `steps`. Any other result gains no levels.

@@ -19,6 +19,18 @@ pub fn ranges_are_nested(estimate: Fuzzy, lower: Ratio, higher: Ratio) -> Bool {
   inner.is_inside(outer)
 }
 
+// The support is the range at level 0, and the core is the one at level 1.
+pub fn support_and_core_are_the_end_ranges(estimate: Fuzzy) -> ProofOnly<Bool> {
+  claim succeeds and result
+
+  (zero, one) = (Ratio(0), Ratio(1))
+  (widest, narrowest) = (estimate.range_at(zero), estimate.range_at(one))
+  proof estimate.end_levels_have_end_ranges(zero, widest)
+  proof estimate.end_levels_have_end_ranges(one, narrowest)
+  (support, core) = (estimate.support(), estimate.core())
+  proof_only(same_range(support, widest) and same_range(core, narrowest))
+}
+
 // Arithmetic never leaves out an outcome: whatever two figures are plausible at a level that the
 // result lists, its range there has what they come to.
 pub fn no_outcome_is_left_out(

@@ -54,6 +54,15 @@ proof fn Fuzzy.kept_level_has_kept_range(self, i: Int, level: Ratio, found: Rang
   }
 }
 
+internal proof fn Fuzzy.end_levels_have_end_ranges(self, level: Ratio, found: Range) {
+  require @has_range(level, found)
+  claim if level.is_whole(0) { same_range(found, @ranges[0]) }
+  claim if level.is_whole(1) { same_range(found, @ranges[@ranges.size - 1]) }
+
+  if level.is_whole(0) { @kept_level_has_kept_range(0, level, found) }
+  if level.is_whole(1) { @kept_level_has_kept_range(@ranges.size - 1, level, found) }
+}
+
 proof fn Fuzzy.equal_levels_have_one_range(self, level: Ratio, again: Ratio, found: Range) {
   require @has_range(level, found), equal(level, again)
   claim @has_range(again, found)

@@ -61,6 +61,11 @@ test "a more plausible range is inside a less plausible one" (
   expect estimate.range_at(over(max(a, b), 12)).is_inside(estimate.range_at(over(min(a, b), 13)))
 }
 
+test "the support is the range at level 0, and the core is the one at level 1" (sample: Sample) {
+  estimate = sample.fuzzy()
+  expect estimate.support() == estimate.range_at(0) and estimate.core() == estimate.range_at(1)
+}
+
 test "an estimate can be saved as its cuts" (sample: Sample) {
   cuts = sample.fuzzy().cuts()
   expect Fuzzy.nested(json.decode<List<Cut>>(json.encode(cuts))).cuts() == cuts

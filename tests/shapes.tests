@@ -12,6 +12,7 @@ test "a triangle narrows to its peak" {
 
 test "a trapezoid narrows to its core" {
   expect "{Fuzzy.trapezoid(-1, 0.5, 2, 6).range_at(0.75)}" == "0.125 to 3"
+  expect "{Fuzzy.trapezoid(-1, 0.5, 2, 6).core()}" == "0.5 to 2"
 }
 
 test "a plain range is the same at every level" {
