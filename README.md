@@ -52,7 +52,7 @@ Each of these holds for any estimates, however they were made.
 - **Degrees.** For `exceeds` and `at_least`, the possibility is the level up to which the two ranges let the statement be true, and the certainty is 1 minus the level up to which they let it be false. Both are from 0 to 1, and the certainty is never greater than the possibility. `plausibility_of` is the level up to which the ranges have the figure.
 - **Hedges.** At every level, `very` never widens a range, and `roughly` never narrows one. `very` moves the range at each of its equal steps to the square of that level, and `roughly` moves the range at each of those squares to its root.
 - **One figure.** `average` and `centroid` are in the widest range, and `most_plausible` is in the core.
-- **Entering an estimate.** The shapes accept finite figures exactly when they're in order, or for `around`, when the spread isn't negative, and they move no corner. `Fuzzy.nested` accepts your ranges exactly when they make sense, and keeps each one unchanged at its level.
+- **Entering an estimate.** The shapes accept finite figures exactly when they're in order, or for `around`, when the spread isn't negative, and they move no corner. `Fuzzy.nested` accepts your ranges exactly when they make sense, keeps each one unchanged at its level, and adds none but a copy of the widest at level 0. `Cut(…)` holds the figures that it's given.
 
 The proofs are about calls that return, so they don't rule out a panic or running out of memory. They start from the fraction that a figure was converted to, and take the claims of the `big` and standard libraries as given. They rely on one check at run time: whenever a fraction is put in lowest terms, the common divisor is checked to leave no remainder.
 
@@ -64,5 +64,4 @@ The generated estimates have whole, fractional, tiny and huge ends, and may have
 - How close the hedges are to their curves between steps, and that each undoes the other.
 - Which figure each of the three reductions gives, and that its plausibility is above 0, so it's never at the very end of a sloping side.
 - Which `Problem` a refusal gives, and that NaN and the infinities are refused.
-- That `Fuzzy.nested` adds no range but the one at level 0, and that `Cut(…)` holds the figures that it's given.
 - Reading and printing numbers, JSON, converting floats, and that `==` on two Ratios compares their values.

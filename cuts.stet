@@ -9,6 +9,10 @@ pub data Cut { level: Ratio, low: Ratio, high: Ratio }
 Cut is Json
 
 pub fn Cut.new(level: any Figure, low: any Figure, high: any Figure) -> Cut fails Problem {
+  claim if level.to_ratio() returns x and low.to_ratio() returns a and high.to_ratio() returns b {
+    succeeds and result.level == x and result.low == a and result.high == b
+  }
+
   Cut { level: level.to_ratio(), low: low.to_ratio(), high: high.to_ratio() }
 }
 
@@ -24,6 +28,8 @@ pub fn Fuzzy.nested(cuts: [Cut]) -> Fuzzy fails Problem {
   claim if succeeds {
     every cut in cuts { result.keeps(cut) }
   }
+
+  claim if succeeds { result.adds_nothing_to(cuts) }
 
   var rising = copy cuts
   rising.sort_with((a, b) => a.level.is_below(b.level))
@@ -46,6 +52,7 @@ fn from_rising(cuts: [Cut]) -> Fuzzy fails Problem {
   proved require cuts.size > 0 and cuts[0].level.is_whole(0)
   claim if succeeds { make_sense(cuts) }
   claim if make_sense(cuts) and is_in_order(cuts) { succeeds }
+  claim if succeeds { result.ranges.size == cuts.size }
   claim if succeeds {
     every i, cut in cuts { cut.is_kept_at(i, result.scale.levels, result.ranges) }
   }
@@ -118,6 +125,14 @@ spec fn is_in_order(cuts: [Cut]) -> Bool {
 // Whether the estimate has that very range at that level.
 pub spec fn Fuzzy.keeps(self, cut: Cut) -> Bool {
   any i in 0..@ranges.size { cut.is_kept_at(i, @scale.levels, @ranges) }
+}
+
+// Each range that the estimate keeps is one of these, or else repeats the widest at level 0.
+pub spec fn Fuzzy.adds_nothing_to(self, cuts: [Cut]) -> Bool {
+  every i in 0..@ranges.size {
+    (any cut in cuts { cut.is_kept_at(i, @scale.levels, @ranges) })
+      or (i == 0 and @ranges[0] == @ranges[1])
+  }
 }
 
 spec fn Cut.is_kept_at(self, i: Int, levels: [Ratio], ranges: [Range]) -> Bool {

@@ -21,6 +21,8 @@ test "a refusal names the level that's at fault" {
   expect refusal([core, Cut(50, 4, 5)]) == "a level has to be from 0 to 1, and 50 isn't"
   expect refusal([core, Cut(-0.5, 4, 5)]) == "a level has to be from 0 to 1, and -0.5 isn't"
   expect refusal([core, Cut(0, 9, 1)]) == "the range at level 0 has its low end above its high end"
+  expect refusal([core, Cut(0.5, 9, 1)])
+    == "the range at level 0.5 has its low end above its high end"
   expect refusal([core, Cut(0, 1, 9), Cut(0, 2, 8)]) == "level 0 has more than one range"
   expect refusal([core, Cut(1, 4, 4)]) == "level 1 has more than one range"
   expect refusal([core, each(Cut(0.5, 4.5, 9), Cut(0.5, 1, 4.5))])
