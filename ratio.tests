@@ -44,6 +44,13 @@ test "a fraction reads back as it was written" (top: Int, bottom: Divisor) {
   expect Ratio.read("{over(top, bottom)}") == over(top, bottom)
 }
 
+type Piece = Int where 0 <= it <= 10
+
+test "any text is refused, or read as a number that reads back" (pieces: List<Piece>, rest: Text) {
+  text = pieces.map(at => ["0", "1", "7", "324", "-", "+", ".", "/", "e", "E", rest][at]).join("")
+  if Ratio.read(text) is some(number) { expect Ratio.read("{number}") == number }
+}
+
 test "a number with thousands of digits reads back" {
   long = Ratio.from_integer(Integer.from_int(7).pow(9000)).mul(each(over(1, 3), over(1, 8)))
   expect Ratio.read("{long}") == long
@@ -61,11 +68,25 @@ test "the largest and smallest floats come back too" {
   expect Ratio.from_float(float)?.to_float() == float
 }
 
+// Both numbers fit in a float, so dividing those rounds only once.
+test "a fraction becomes the nearest float" (top: i32, bottom: Divisor) {
+  expect over(top, bottom).to_float() == F64(top) / F64(bottom)
+}
+
 expect over(6, 2).to_int() == 3 and over(7, 2).to_int() is none
 expect Ratio(Int.max_value()).add(Ratio(1)).to_int() is none
 
 expect over(2, 3).to_fixed(2) == "0.67" and over(2, 3).to_fixed(2, :floor) == "0.66"
 expect over(-5, 2).to_fixed(0) == "-3" and over(-1, 1000).to_fixed(2) == "0.00"
+
+test "fixed places round as an Int's division does" (top: i16, drawn: Divisor, rounding: Round) {
+  // Over 2000, an odd number is a tie at three places.
+  (bottom, places) = (each(Int(drawn), 2, 2000), each(0..=3))
+  units = Int(top).mul_div(10.pow(places), bottom, rounding) else panic("it fits")
+  written = over(top, bottom).to_fixed(places, rounding)
+  expect Ratio.read(written) == over(units, 10.pow(places))
+  expect (written.cut('.').1 else "").size == places
+}
 
 expect Ratio(6).toward(Ratio(10), over(1, 4)) == Ratio(7)
 expect Ratio(1).is_proportion() and Ratio(0).is_proportion()

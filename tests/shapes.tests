@@ -85,3 +85,18 @@ test "each refusal says what's wrong" {
     "the divisor's widest range includes 0",
   ]
 }
+
+test "any finite float is accepted, and comes back as it was" (drawn: F64) {
+  float = each(drawn, F64.max_value(), -F64.max_value(), F64.from_bits(1))
+  if float.is_finite() {
+    expect Fuzzy.exactly(float).exact_value()?.to_float() == float
+  } else {
+    expect Fuzzy.exactly(float) fails :not_finite
+  }
+}
+
+test "a whole float past 2^53 means what it prints as, like any other" {
+  expect "{Fuzzy.exactly(F64(1 << 53))}" == "9007199254740992"
+  expect "{Fuzzy.exactly(F64(1 << 60))}" == "1152921504606847000"
+  expect "{Fuzzy.exactly(1e23)}" == "100000000000000000000000"
+}
