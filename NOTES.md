@@ -1,6 +1,7 @@
 # Notes
 
 ## Open questions about the spec
+- **How close does a product or a quotient have to be to its curve?** The spec sets no bound. Here it's drawn in 10 equal steps, so between them a range can leave out an outcome, and a certainty can be too high. If a divisor comes near 0, one figure can be far out: the average of 1 divided by `triangle(0.001, 1, 2)` is 26.8, where the true one is 3.8. The alternatives are to add levels until a tolerance is met, which makes results larger and slower, or to draw the sides outside the curve, which loses no outcome but makes ranges wider than they need be.
 - **What lies between two levels?** The spec doesn't say. Here the ends of a range move in a straight line from one level to the next, so a triangle needs only two levels.
 - **What do "very" and "roughly" do?** Here they square a plausibility and take its square root, as is usual for fuzzy sets. So they never move the outermost limits, and "roughly" leaves an exact 10 exact.
 - **Does a tie count as exceeding?** Here it doesn't, so it's impossible that an exact 10 exceeds an exact 10.
@@ -9,7 +10,7 @@
 1. A more plausible range always lies inside every less plausible one.
 2. Whole numbers with no vagueness add and multiply exactly as usual, however large they are.
 3. The certainty that one value exceeds another is never greater than the possibility that it does.
-4. Arithmetic never leaves out an outcome: at each level that a result keeps, its range holds whatever the two figures could come to. A result keeps every level of both its sides. A product of two vague estimates, or a quotient by a vague one, also keeps a level at each of its equal steps, whatever the signs.
+4. Arithmetic leaves out no outcome at a level that a result keeps: its range there holds whatever a figure from each side's range could come to. A result keeps every level of both its sides. A product of two vague estimates, or a quotient by a vague one, also keeps a level at each of its equal steps, whatever the signs.
 5. "Very" never widens an estimate, and "roughly" never narrows one, at any level.
 6. The one figure that an estimate is reduced to is never one that it rules out.
 7. Ranges that make no sense are refused, and never quietly mended.

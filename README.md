@@ -36,7 +36,9 @@ demo/main.stet is a longer program, which prices a job and draws its ranges.
 
 - **Figures and levels** go in as an Int, an F64, a `big.Integer` or a `Ratio`. A float means what it prints as, so 0.1 is a tenth. They come out as a `Ratio`, which prints exactly, as 2.5 or 1/3, and has `to_fixed(places)`, `to_float()` and `to_int()`. `Ratio.read` takes such a text.
 - **Bad input fails** with a `Problem` that says what's wrong, such as ranges that aren't nested, or a divisor whose widest range includes 0.
-- **Between two levels,** a range's ends move in straight lines. Products, quotients and hedges really have curved sides, so `mul`, `div`, `very` and `roughly` draw them in 10 steps, or in as many as you ask for with `steps:`. A product or a quotient is exact at each level in its `cuts()`, and approximate between them. `very` is within 0.0025 of the true square, and `roughly` within 0.025 of the true root.
+- **Between two levels,** a range's ends move in straight lines. Products, quotients and hedges really have curved sides, so `mul`, `div`, `very` and `roughly` draw them in 10 steps, or in as many as you ask for with `steps:`. At 10 steps, one `very` is within 0.0025 of the true square, and one `roughly` within 0.025 of the true root.
+- **A product or a quotient is approximate between the levels in its `cuts()`,** and later calls build on that. A figure's plausibility is off by at most one step, or 0.1 by default, for each `mul` or `div`. So a range there can leave out an outcome: `triangle(0, 10, 20)` has 0.5 at level 0.05, but its product with itself starts at 0.5 there, and not at 0.25.
+- **Ask for more `steps` if a divisor comes near 0,** or `average` and `centroid` can be far out. For 1 divided by `triangle(0.01, 1, 2)`, they give 4.2 and 26.5 at 10 steps, and the true 2.7 and 12.6 at 1,000.
 - **The two sides of a sum or a comparison vary independently,** so `x.sub(x)` is only 0 if x is exact.
 - **Exact fractions grow.** Adding up 100,000 triangles, multiplying 360 of them, or adding two estimates of 100,000 levels each takes under a second. The centroid of a quotient takes 0.1 s at 1,000 steps, and 3 s at 4,000.
 
@@ -46,7 +48,7 @@ Each of these holds for any estimates, however they were made.
 
 - **Nesting.** A more plausible range lies inside every less plausible one, for any two levels. `support()` is the range at level 0, and `core()` is the one at level 1.
 - **Whole numbers** with no vagueness add, subtract and multiply exactly as usual, whatever their size, their levels or the `steps`, and in a calculation of any length.
-- **Arithmetic.** At each level that a sum, a difference, a product or a quotient keeps, its range holds every outcome, and is no wider than that takes. For sums and differences, that's so between those levels too. Division fails exactly when the divisor's widest range includes 0.
+- **Arithmetic.** At each level that a sum, a difference, a product or a quotient keeps, its range holds every outcome of its two sides' ranges there, and is no wider than that takes. For sums and differences, that's so between those levels too. This is about one operation, so a side that's itself a product or a quotient counts as it was drawn. Division fails exactly when the divisor's widest range includes 0.
 - **The levels of a result.** It keeps every level of both its sides. A product of two vague estimates, or a quotient by a vague one, also keeps each of its `steps`. Any other result gains no levels.
 - **Aligning** gives both estimates every level of either, and changes no range at any level. `is_same_as` is true exactly when the ranges match at every level.
 - **Degrees.** For `exceeds` and `at_least`, the possibility is the level up to which the two ranges let the statement be true, and the certainty is 1 minus the level up to which they let it be false. Both are from 0 to 1, and the certainty is never greater than the possibility. `plausibility_of` is the level up to which the ranges have the figure.
@@ -60,7 +62,8 @@ The proofs are about calls that return, so they don't rule out a panic or runnin
 
 The generated estimates have whole, fractional, tiny and huge ends, and may have been through arithmetic or a hedge.
 
-- That scaling by an exact figure is exact between its levels, that a curve gains no levels but its steps, and that there are 10 of those by default. Nothing checks how close a product or a quotient is to its curve between its levels.
+- That scaling by an exact figure is exact between its levels, that a curve gains no levels but its steps, and that there are 10 of those by default.
+- That between its levels, a product or a quotient is within a step of its curve. Nothing bounds how far that moves its `average` or its `centroid`.
 - How close the hedges are to their curves between steps, and that each undoes the other.
 - Which figure each of the three reductions gives, and that its plausibility is above 0, so it's never at the very end of a sloping side.
 - Which `Problem` a refusal gives, and that NaN and the infinities are refused.

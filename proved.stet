@@ -31,8 +31,8 @@ pub fn support_and_core_are_the_end_ranges(estimate: Fuzzy) -> ProofOnly<Bool> {
   proof_only(same_range(support, widest) and same_range(core, narrowest))
 }
 
-// Arithmetic never leaves out an outcome: whatever two figures are plausible at a level that the
-// result lists, its range there has what they come to.
+// Arithmetic leaves out no outcome at a level that the result lists: whatever two figures are
+// plausible there, its range has what they come to.
 pub fn no_outcome_is_left_out(
   a: Fuzzy,
   operation: Operation,

@@ -1,5 +1,5 @@
 import big { Integer }
-import fuzzynum { Cut, Fuzzy, Ratio }
+import fuzzynum { Cut, Fuzzy, Range, Ratio }
 import ./samples { FewSteps, Sample, away_from_zero, over }
 
 test "triangles add and subtract corner by corner" {
@@ -131,15 +131,40 @@ test "each level runs from the lowest outcome of two ends to the highest" (
   levels = combined.cuts().map(cut => cut.level)
   expect (a.cuts() + b.cuts()).all(cut => levels.has(cut.level))
   for cut in combined.cuts() {
-    (of_a, of_b) = (a.range_at(cut.level), b.range_at(cut.level))
-    var outcomes = List<Ratio>()
-    for x in [of_a.low, of_a.high] {
-      for y in [of_b.low, of_b.high] { outcomes.push(outcome(x, sign, y)) }
-    }
-
-    outcomes.sort_with((x, y) => x.is_below(y))
-    expect cut.low == outcomes[0] and cut.high == outcomes[3]
+    exact = outcomes_at(cut.level, a, sign, b)
+    expect cut.low == exact.low and cut.high == exact.high
   }
+}
+
+// So no figure's plausibility is further than one step from what the true curve gives it.
+test "between its levels, a product or a quotient is within a step of its curve" (
+  first: Sample,
+  second: Sample,
+  steps: FewSteps,
+  is_quotient: Bool,
+) {
+  sign: Sign = if is_quotient { :divided } else { :times }
+  a = first.fuzzy()
+  b = if is_quotient { away_from_zero(second.fuzzy()) } else { second.fuzzy() }
+  drawn = if is_quotient { a.div(b, steps) } else { a.mul(b, steps) }
+  for n in 0..=13 {
+    level = over(n, 13)
+    a_step_lower = over(max(n * steps - 13, 0), 13 * steps)
+    expect outcomes_at(level, a, sign, b).is_inside(drawn.range_at(a_step_lower))
+    expect drawn.range_at(level).is_inside(outcomes_at(a_step_lower, a, sign, b))
+  }
+}
+
+// From the lowest that an end of each range at the level comes to, up to the highest.
+fn outcomes_at(level: Ratio, a: Fuzzy, sign: Sign, b: Fuzzy) -> Range {
+  (of_a, of_b) = (a.range_at(level), b.range_at(level))
+  var outcomes = List<Ratio>()
+  for x in [of_a.low, of_a.high] {
+    for y in [of_b.low, of_b.high] { outcomes.push(outcome(x, sign, y)) }
+  }
+
+  outcomes.sort_with((x, y) => x.is_below(y))
+  Range.between(outcomes[0], outcomes[3]) else panic("they're sorted")
 }
 
 fn outcome(x: Ratio, sign: Sign, y: Ratio) -> Ratio {

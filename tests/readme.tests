@@ -8,3 +8,17 @@ test "the README's example" {
   expect "{total.exceeds(Fuzzy.exactly(10))}" == "certainty 0.25, possibility 1"
   expect total.centroid().to_fixed(1) == "12.3"
 }
+
+test "a product can leave out an outcome between its levels" {
+  side = Fuzzy.triangle(0, 10, 20)
+  expect "{side.range_at(0.05)}" == "0.5 to 19.5"
+  expect "{side.mul(side).range_at(0.05)}" == "0.5 to 380.5"
+  expect "{side.mul(side, steps: 20).range_at(0.05)}" == "0.25 to 380.25"
+}
+
+test "a divisor that comes near 0 needs more steps" {
+  (one, divisor) = (Fuzzy.exactly(1), Fuzzy.triangle(0.01, 1, 2))
+  (coarse, fine) = (one.div(divisor), one.div(divisor, steps: 1000))
+  expect "{coarse.average().to_fixed(1)} {coarse.centroid().to_fixed(1)}" == "4.2 26.5"
+  expect "{fine.average().to_fixed(1)} {fine.centroid().to_fixed(1)}" == "2.7 12.6"
+}
