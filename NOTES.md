@@ -5,6 +5,7 @@
 - **What lies between two levels?** The spec doesn't say. Here the ends of a range move in a straight line from one level to the next, so a triangle needs only two levels.
 - **What do "very" and "roughly" do?** Here they square a plausibility and take its square root, as is usual for fuzzy sets. So they never move the outermost limits, and "roughly" leaves an exact 10 exact.
 - **Does a tie count as exceeding?** Here it doesn't, so it's impossible that an exact 10 exceeds an exact 10.
+- **Which whole number is a float past 2^53?** Here it's the one that it prints as, so 1e23 is 10^23, but the float 2^60 is 1152921504606847000, which is 24 too many. The alternatives are its exact binary value, which makes 1e23 99999999999999991611392, or to refuse it. An Int or a `big.Integer` is always exact.
 
 ## Rules that must always hold
 1. A more plausible range always lies inside every less plausible one.

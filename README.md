@@ -40,7 +40,7 @@ demo/main.stet is a longer program, which prices a job and draws its ranges.
 - **A product or a quotient is approximate between the levels in its `cuts()`,** and later calls build on that. A figure's plausibility is off by at most one step, or 0.1 by default, for each `mul` or `div`. So a range there can leave out an outcome: `triangle(0, 10, 20)` has 0.5 at level 0.05, but its product with itself starts at 0.5 there, and not at 0.25.
 - **Ask for more `steps` if a divisor comes near 0,** or `average` and `centroid` can be far out. For 1 divided by `triangle(0.01, 1, 2)`, they give 4.2 and 26.5 at 10 steps, and the true 2.7 and 12.6 at 1,000.
 - **The two sides of a sum or a comparison vary independently,** so `x.sub(x)` is only 0 if x is exact.
-- **Exact fractions grow.** Adding up 100,000 triangles, multiplying 360 of them, or adding two estimates of 100,000 levels each takes under a second. The centroid of a quotient takes 0.1 s at 1,000 steps, and 3 s at 4,000.
+- **Exact fractions grow.** Adding up 100,000 triangles, multiplying 360 whose corners have 4 digits, or adding two estimates of 100,000 levels each takes under a second. Multiplying 360 whose corners are floats of 17 digits takes 4 s. The centroid of a quotient takes 0.1 s at 1,000 steps, and 3 s at 4,000.
 
 ## What's proved
 
