@@ -26,7 +26,10 @@ pub fn support_and_core_are_the_end_ranges(estimate: Fuzzy) -> ProofOnly<Bool> {
   (zero, one) = (Ratio(0), Ratio(1))
   (widest, narrowest) = (estimate.range_at(zero), estimate.range_at(one))
   proof estimate.end_levels_have_end_ranges(zero, widest)
+
+  // The same goes for level 1.
   proof estimate.end_levels_have_end_ranges(one, narrowest)
+
   (support, core) = (estimate.support(), estimate.core())
   proof_only(same_range(support, widest) and same_range(core, narrowest))
 }

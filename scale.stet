@@ -82,7 +82,10 @@ pub fn Scale.merged(self, other: Scale) -> Scale {
       below(levels[levels.size - 1], @levels[i]) and below(levels[levels.size - 1], other.levels[j])
     }
 
+    // No level of this scale has been skipped.
     invariant every k in 0..i { has_level(levels, @levels[k]) }
+
+    // Nor has one of the other's.
     invariant every k in 0..j { has_level(levels, other.levels[k]) }
 
     order = @levels[i].compare(other.levels[j])

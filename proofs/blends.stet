@@ -246,15 +246,6 @@ spec fn whole_blend(start: Int, end: Int, fraction: Ratio) -> Int {
 proof fn sum_of_fractions(sum: Ratio, a: Ratio, a_top: Int, b: Ratio, b_top: Int, bottom: Int) {
   require bottom > 0, a.is_fraction(a_top, bottom), b.is_fraction(b_top, bottom)
   claim is_sum(sum, a, b) == sum.is_fraction(a_top + b_top, bottom)
-
-  both = a.bottom() * b.bottom()
-  signs_multiply(
-    sum.top() * both - (a.top() * b.bottom() + b.top() * a.bottom()) * sum.bottom(),
-    bottom,
-    sum.top() * bottom - (a_top + b_top) * sum.bottom(),
-    1,
-    both,
-  )
 }
 
 proof fn blend_of_fractions(

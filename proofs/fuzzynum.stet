@@ -60,6 +60,8 @@ internal proof fn Fuzzy.end_levels_have_end_ranges(self, level: Ratio, found: Ra
   claim if level.is_whole(1) { same_range(found, @ranges[@ranges.size - 1]) }
 
   if level.is_whole(0) { @kept_level_has_kept_range(0, level, found) }
+
+  // The same goes for the last level.
   if level.is_whole(1) { @kept_level_has_kept_range(@ranges.size - 1, level, found) }
 }
 
