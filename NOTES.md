@@ -2,10 +2,6 @@
 
 ## Open questions about the spec
 - **How close does a product or a quotient have to be to its curve?** The spec sets no bound. Here it's drawn in 10 equal steps, so between them a range can leave out an outcome, and a certainty can be too high. If a divisor comes near 0, one figure can be far out: the average of 1 divided by `triangle(0.001, 1, 2)` is 26.8, where the true one is 3.8. The alternatives are to add levels until a tolerance is met, which makes results larger and slower, or to draw the sides outside the curve, which loses no outcome but makes ranges wider than they need be.
-- **What lies between two levels?** The spec doesn't say. Here the ends of a range move in a straight line from one level to the next, so a triangle needs only two levels.
-- **What do "very" and "roughly" do?** Here they square a plausibility and take its square root, as is usual for fuzzy sets. So they never move the outermost limits, and "roughly" leaves an exact 10 exact.
-- **Does a tie count as exceeding?** Here it doesn't, so it's impossible that an exact 10 exceeds an exact 10.
-- **Which whole number is a float past 2^53?** Here it's the one that it prints as, so 1e23 is 10^23, but the float 2^60 is 1152921504606847000, which is 24 too many. The alternatives are its exact binary value, which makes 1e23 99999999999999991611392, or to refuse it. An Int or a `big.Integer` is always exact.
 
 ## Rules that must always hold
 1. A more plausible range always lies inside every less plausible one.
@@ -17,6 +13,10 @@
 7. Ranges that make no sense are refused, and never quietly mended.
 
 ## Other rules
+- Between two levels, a range's ends move in straight lines, so a triangle needs only two levels.
+- "Very" squares a plausibility, and "roughly" takes its square root. So they never move the outermost limits, and an exact 10 stays exact.
+- A tie doesn't count as exceeding, so it's impossible that an exact 10 exceeds an exact 10.
+- A float means what it prints as, also past 2^53. So 1e23 is 10^23, and the float 2^60 is 1152921504606847000, which is 24 too many.
 - Ranges of your own can come in any order, but need one at level 1, and no level can be given twice.
 - If none of them is at level 0, the widest is used there too, so figures outside it are ruled out.
 - A figure at the very end of a sloping side is in the range at level 0, and has a plausibility of 0. A divisor with such an end at 0 is still refused.

@@ -34,7 +34,7 @@ demo/main.stet is a longer program, which prices a job and draws its ranges.
 | Reduce it to one figure | `most_plausible()`, `average()`, `centroid()` |
 | Save it | `cuts()` can be written as JSON, and `Fuzzy.nested` takes them back |
 
-- **Figures and levels** go in as an Int, an F64, a `big.Integer` or a `Ratio`. A float means what it prints as, so 0.1 is a tenth. They come out as a `Ratio`, which prints exactly, as 2.5 or 1/3, and has `to_fixed(places)`, `to_float()` and `to_int()`. `Ratio.read` takes such a text.
+- **Figures and levels** go in as an Int, an F64, a `big.Integer` or a `Ratio`. A float means what it prints as, so 0.1 is a tenth. Give a whole number past 2^53 as an Int or a `big.Integer`, since a float that large may print as another. Figures and levels come out as a `Ratio`, which prints exactly, as 2.5 or 1/3, and has `to_fixed(places)`, `to_float()` and `to_int()`. `Ratio.read` takes such a text.
 - **Bad input fails** with a `Problem` that says what's wrong, such as ranges that aren't nested, or a divisor whose widest range includes 0.
 - **Between two levels,** a range's ends move in straight lines. Products, quotients and hedges really have curved sides, so `mul`, `div`, `very` and `roughly` draw them in 10 steps, or in as many as you ask for with `steps:`. At 10 steps, one `very` is within 0.0025 of the true square, and one `roughly` within 0.025 of the true root.
 - **A product or a quotient is approximate between the levels in its `cuts()`,** and later calls build on that. A figure's plausibility is off by at most one step, or 0.1 by default, for each `mul` or `div`. So a range there can leave out an outcome: `triangle(0, 10, 20)` has 0.5 at level 0.05, but its product with itself starts at 0.5 there, and not at 0.25.
