@@ -1,5 +1,6 @@
 import big { Integer }
-import fuzzynum { Cut, Fuzzy, Range, Ratio }
+import fuzzynum { Cut, Fuzzy, Ratio }
+import ./model { Sign, in_order, levels_of, outcomes_at }
 import ./samples { FewSteps, Sample, away_from_zero, over }
 
 test "triangles add and subtract corner by corner" {
@@ -45,14 +46,6 @@ test "a result keeps both sides' levels, and the steps of a curve, and no others
   expect levels_of(a.add(b)) == straight and levels_of(a.sub(b)) == straight
   expect levels_of(a.mul(b, steps)) == if is_a_vague and is_b_vague { curved } else { straight }
   expect levels_of(a.div(divisor, steps)) == if is_b_vague { curved } else { straight }
-}
-
-fn levels_of(estimate: Fuzzy) -> List<Ratio> { estimate.cuts().map(cut => cut.level) }
-
-fn in_order(take levels: List<Ratio>) -> List<Ratio> {
-  levels.sort_with((x, y) => x.is_below(y))
-  levels.dedup()
-  levels
 }
 
 test "scaling by an exact figure is exact between the levels too" (sample: Sample) {
@@ -108,8 +101,6 @@ test "whole numbers of any size stay exact" {
   expect "{product.add(Fuzzy.exactly(1))}" == "265252859812191058636308480000001"
 }
 
-type Sign = plus | minus | times | divided
-
 test "each level runs from the lowest outcome of two ends to the highest" (
   first: Sample,
   second: Sample,
@@ -152,27 +143,6 @@ test "between its levels, a product or a quotient is within a step of its curve"
     a_step_lower = over(max(n * steps - 13, 0), 13 * steps)
     expect outcomes_at(level, a, sign, b).is_inside(drawn.range_at(a_step_lower))
     expect drawn.range_at(level).is_inside(outcomes_at(a_step_lower, a, sign, b))
-  }
-}
-
-// From the lowest that an end of each range at the level comes to, up to the highest.
-fn outcomes_at(level: Ratio, a: Fuzzy, sign: Sign, b: Fuzzy) -> Range {
-  (of_a, of_b) = (a.range_at(level), b.range_at(level))
-  var outcomes = List<Ratio>()
-  for x in [of_a.low, of_a.high] {
-    for y in [of_b.low, of_b.high] { outcomes.push(outcome(x, sign, y)) }
-  }
-
-  outcomes.sort_with((x, y) => x.is_below(y))
-  Range.between(outcomes[0], outcomes[3]) else panic("they're sorted")
-}
-
-fn outcome(x: Ratio, sign: Sign, y: Ratio) -> Ratio {
-  match sign {
-    :plus => x.add(y)
-    :minus => x.sub(y)
-    :times => x.mul(y)
-    :divided => x.div(y) else panic("the divisor isn't 0")
   }
 }
 
