@@ -19,6 +19,10 @@ pub Range is Shown {
 
 pub type Operation = add | subtract | multiply | divide
 
+// A product or a quotient of two ranges. Its corners are what their ends come to: the two low ends,
+// low and high, high and low, and the two high ends.
+pub data Outcomes { range: Range, corners: [Ratio; 4] }
+
 // Returns none if the ends are the wrong way around.
 pub fn Range.between(take low: Ratio, take high: Ratio) -> Range? {
   claim (result is none) == below(old high, old low)
@@ -82,8 +86,8 @@ internal fn Range.apply(self, operation: Operation, other: Range) -> Range {
   match operation {
     :add => @add(other)
     :subtract => @sub(other)
-    :multiply => @mul(other)
-    :divide => @div(other)
+    :multiply => @mul(other).range
+    :divide => @div(other).range
   }
 }
 
@@ -107,8 +111,8 @@ fn Range.sub(self, other: Range) -> Range {
 }
 
 // Either range may have negative numbers, so any two ends could give the lowest or highest product.
-fn Range.mul(self, other: Range) -> Range {
-  claim spans_outcomes(result, :multiply, self, other)
+internal fn Range.mul(self, other: Range) -> Outcomes {
+  claim result.are_of(:multiply, self, other)
 
   low_low = @low.mul(other.low)
   low_high = @low.mul(other.high)
@@ -116,17 +120,21 @@ fn Range.mul(self, other: Range) -> Range {
   high_high = @high.mul(other.high)
   range = spanning(low_low, low_high).joined(spanning(high_low, high_high))
   proof corners_span_products(range, self, other, low_low, low_high, high_low, high_high)
-  range
+  Outcomes { range, corners: [low_low, low_high, high_low, high_high] }
 }
 
-fn Range.div(self, divisor: Range) -> Range {
+internal fn Range.div(self, divisor: Range) -> Outcomes {
   proved require not divisor.holds_zero()
-  claim spans_outcomes(result, :divide, self, divisor)
+  claim result.are_of(:divide, self, divisor)
 
   inverse = divisor.reciprocal()
-  range = @mul(inverse)
-  proof products_span_quotients(range, self, inverse, divisor)
-  range
+  var outcomes = @mul(inverse)
+  proof products_span_quotients(outcomes.range, self, inverse, divisor)
+
+  // The reciprocal's low end comes from the divisor's high one.
+  outcomes.corners.swap(0, 1)
+  outcomes.corners.swap(2, 3)
+  outcomes
 }
 
 fn spanning(a: Ratio, b: Ratio) -> Range {
@@ -198,6 +206,14 @@ pub spec fn spans_outcomes(range: Range, operation: Operation, a: Range, b: Rang
   ends_at_outcomes(range, operation, a, b) and every x: Ratio, y: Ratio, outcome: Ratio {
     if a.holds(x) and b.holds(y) and is_outcome(outcome, operation, x, y) { range.holds(outcome) }
   }
+}
+
+pub spec fn Outcomes.are_of(self, operation: Operation, a: Range, b: Range) -> Bool {
+  spans_outcomes(@range, operation, a, b)
+    and is_outcome(@corners[0], operation, a.low, b.low)
+    and is_outcome(@corners[1], operation, a.low, b.high)
+    and is_outcome(@corners[2], operation, a.high, b.low)
+    and is_outcome(@corners[3], operation, a.high, b.high)
 }
 
 // Each end of the range is what an end of `a` and an end of `b` come to.

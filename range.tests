@@ -39,6 +39,12 @@ test "a result runs from the lowest outcome to the highest" (
   expect range.high.mul(Ratio(60)).to_int() == outcomes.max()
 }
 
+test "a product and a quotient say what each two ends come to" {
+  (a, b) = (range_of(-2, 3), range_of(4, 5))
+  expect "{a.mul(b).corners}" == "[-8, -10, 12, 15]"
+  expect "{a.div(b).corners}" == "[-0.5, -0.4, 0.75, 0.6]"
+}
+
 test "both ends move toward an inner range" {
   half = Ratio.fraction(1, 2) else panic("not over 0")
   expect "{range_of(6, 15).toward(range_of(10, 10), half)}" == "8 to 12.5"
