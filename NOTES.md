@@ -1,16 +1,17 @@
 # Notes
 
 ## Open questions about the spec
-- **How close does a product or a quotient have to be to its curve?** The spec sets no bound. Here it's drawn in 10 equal steps, so between them a range can leave out an outcome, and a certainty can be too high. If a divisor comes near 0, one figure can be far out: the average of 1 divided by `triangle(0.001, 1, 2)` is 26.8, where the true one is 3.8. The alternatives are to add levels until a tolerance is met, which makes results larger and slower, or to draw the sides outside the curve, which loses no outcome but makes ranges wider than they need be.
+None.
 
 ## Rules that must always hold
 1. A more plausible range always lies inside every less plausible one.
 2. Whole numbers with no vagueness add and multiply exactly as usual, however large they are.
 3. The certainty that one value exceeds another is never greater than the possibility that it does.
-4. Arithmetic leaves out no outcome at a level that a result keeps: its range there holds whatever a figure from each side's range could come to. A result keeps every level of both its sides. A product of two vague estimates, or a quotient by a vague one, also keeps a level at each of its equal steps, whatever the signs.
+4. At each level that a result keeps, its range is exactly the true one: from the least to the greatest outcome of the two sides' ranges there. A result keeps every level of both its sides. A product of two vague estimates, or a quotient by a vague one, also keeps a level at each of its equal steps, whatever the signs.
 5. "Very" never widens an estimate, and "roughly" never narrows one, at any level.
 6. The one figure that an estimate is reduced to is never one that it rules out.
 7. Ranges that make no sense are refused, and never quietly mended.
+8. At every level, kept or not, each end of a product or a quotient is within its allowance of the true end, however few steps are asked for. A product's allowance is 1% of the largest size in its widest range. A quotient's is 1% of the largest size in the dividend's widest range, divided by the smallest size in the divisor's range at that level.
 
 ## Other rules
 - Between two levels, a range's ends move in straight lines, so a triangle needs only two levels.
@@ -20,6 +21,8 @@
 - Ranges of your own can come in any order, but need one at level 1, and no level can be given twice.
 - If none of them is at level 0, the widest is used there too, so figures outside it are ruled out.
 - A figure at the very end of a sloping side is in the range at level 0, and has a plausibility of 0. A divisor with such an end at 0 is still refused.
+- A product or a quotient gains any other level by halving a step, and only where that step's straight line would use more than 99.9% of the allowance. The margin is there because a line that just touches its allowance can't always be told from one that passes it.
+- The order of a product's two sides makes no difference to it, not even to its levels.
 - Multiplying or dividing by an exact figure adds no levels, since the sides stay straight.
 - `Ratio.read` takes an exponent from -324 to 324, as in 1e-7, which is enough for any float. It refuses any other, since a short text could then fill the memory. The same goes for the numbers of a Cut in JSON.
 - `to_fixed` rounds a half away from 0, unless it's given another rounding.

@@ -29,7 +29,8 @@ pub fn Fuzzy.neg(self) -> Fuzzy {
 }
 
 // The product of two vague estimates has curved sides, so it also gets a level at each of `steps`
-// equal steps. It's exact at the levels that it keeps, and approximate between them.
+// equal steps, and more where it bends too much for those. It's exact at the levels that it keeps.
+// Between them, each end is off by at most 1% of the largest size in the product's widest range.
 pub fn Fuzzy.mul(self, other: Fuzzy, steps: Steps = default_steps) -> Fuzzy {
   claim result.combines(:multiply, self, other)
   claim result.scale.includes(@scale) and result.scale.includes(other.scale)
@@ -41,11 +42,13 @@ pub fn Fuzzy.mul(self, other: Fuzzy, steps: Steps = default_steps) -> Fuzzy {
 
   shared_scale = @scale.merged(other.scale)
   if @is_exact() or other.is_exact() { return @combine(:multiply, other, shared_scale) }
-  @combine(:multiply, other, shared_scale.with_steps(steps))
+  @follow_curve(:multiply, other, shared_scale.with_steps(steps))
 }
 
-// A vague divisor gives curved sides, and `steps` is as in `mul`. This fails if the divisor's
-// widest range has 0, even at an end, since no range could hold the quotients.
+// A vague divisor gives curved sides, and `steps` is as in `mul`. At any level, each end is off by
+// at most 1% of the largest size in this estimate's widest range, over the smallest size in the
+// divisor's range at that level. This fails if the divisor's widest range has 0, even at an end,
+// since no range could hold the quotients.
 pub fn Fuzzy.div(self, divisor: Fuzzy, steps: Steps = default_steps) -> Fuzzy fails Problem {
   claim fails == divisor.ranges[0].holds_zero()
   claim if succeeds { result.combines(:divide, self, divisor) }
@@ -62,9 +65,9 @@ pub fn Fuzzy.div(self, divisor: Fuzzy, steps: Steps = default_steps) -> Fuzzy fa
   }
 
   if divisor.support().has(Ratio(0)) { fail :divisor_may_be_zero }
-  var shared_scale = @scale.merged(divisor.scale)
-  if not divisor.is_exact() { shared_scale = shared_scale.with_steps(steps) }
-  @combine(:divide, divisor, shared_scale)
+  shared_scale = @scale.merged(divisor.scale)
+  if divisor.is_exact() { return @combine(:divide, divisor, shared_scale) }
+  @follow_curve(:divide, divisor, shared_scale.with_steps(steps))
 }
 
 fn Fuzzy.is_exact(self) -> Bool { @exact_value() is not none }
@@ -101,6 +104,36 @@ fn Fuzzy.combine(self, operation: Operation, other: Fuzzy, onto: Scale) -> Fuzzy
   }
 
   combined
+}
+
+// Multiplies or divides at each of these levels, and halves any step that's too far from the curve.
+// Halving gives different results many of the same levels, so a sum of them doesn't have too many.
+fn Fuzzy.follow_curve(self, operation: Operation, other: Fuzzy, onto: Scale) -> Fuzzy {
+  var levels: List<Ratio> = [onto.levels[0]]
+  var lower = @section(operation, other, levels[0])
+  var ranges: List<Range> = [lower.outcomes.range]
+  curve = Curve(operation, lower)
+
+  // The levels still to reach, with the next one last.
+  var pending = onto.levels[1..].reversed()
+  while pending.pop() is some(level) {
+    upper = @section(operation, other, level)
+    if curve.is_nearly_straight(lower, upper) {
+      levels.push(level)
+      ranges.push(upper.outcomes.range)
+      lower = upper
+    } else {
+      middle = levels[levels.size - 1].halfway_to(level)
+      pending.push(level)
+      pending.push(middle)
+    }
+  }
+
+  Fuzzy { scale: Scale.of(levels), ranges }
+}
+
+fn Fuzzy.section(self, operation: Operation, other: Fuzzy, level: Ratio) -> Section {
+  Section(operation, @cut(level), other.cut(level))
 }
 
 // At each level that this estimate keeps, its range spans the outcomes of a's and b's ranges there.

@@ -7,6 +7,7 @@
 pub module
 
 import json { Json }
+import ./curve { Curve, Section }
 import ./figure { Figure }
 import ./problem
 import ./range { Operation, inside, is_range_blend, same_range, spans_outcomes }

@@ -145,6 +145,10 @@ internal fn Ratio.toward(self, end: Ratio, fraction: Ratio) -> Ratio {
   in_lowest_terms(start_part.add(end_part), bottom)
 }
 
+internal fn Ratio.halfway_to(self, end: Ratio) -> Ratio {
+  @toward(end, Ratio.fraction(1, 2) else panic("2 isn't 0"))
+}
+
 // Returns how far this number is along the way from `start` to `end`, which undoes `toward`.
 internal fn Ratio.progress(self, start: Ratio, end: Ratio) -> Ratio {
   proved require not equal(start, end)

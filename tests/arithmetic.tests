@@ -14,7 +14,8 @@ test "triangles add and subtract corner by corner" {
 test "a product and a quotient follow their curves" {
   (a, b) = (Fuzzy.triangle(6, 10, 15), Fuzzy.triangle(2, 3, 5))
   expect "{a.mul(b, steps: 2)}" == "12 to 75 at 0, 20 to 50 at 0.5, 30 to 30 at 1"
-  expect "{a.div(b, steps: 2)}" == "1.2 to 7.5 at 0, 2 to 5 at 0.5, 10/3 to 10/3 at 1"
+  expect "{a.div(b, steps: 2)}"
+    == "1.2 to 7.5 at 0, 14/9 to 55/9 at 0.25, 2 to 5 at 0.5, 18/7 to 45/11 at 0.75, 10/3 to 10/3 at 1"
   expect a.mul(b).cuts().size == 11 and a.div(b).cuts().size == 11
   expect "{Fuzzy.exactly(1).div(b).range_at(0.5)}" == "0.25 to 0.4"
 }
@@ -32,7 +33,8 @@ test "the curves are drawn whatever the signs" {
   expect levels_of(signs[each(0..3)].div(signs[each(0..2)])) == tenths
 }
 
-test "a result keeps both sides' levels, and the steps of a curve, and no others" (
+// curves.tests checks the other levels that a curve gains.
+test "a result keeps both sides' levels, and only a curve gains its steps and any others" (
   first: Sample,
   second: Sample,
   steps: FewSteps,
@@ -44,8 +46,9 @@ test "a result keeps both sides' levels, and the steps of a curve, and no others
   (is_a_vague, is_b_vague) = (a.support().width().sign() > 0, b.support().width().sign() > 0)
 
   expect levels_of(a.add(b)) == straight and levels_of(a.sub(b)) == straight
-  expect levels_of(a.mul(b, steps)) == if is_a_vague and is_b_vague { curved } else { straight }
-  expect levels_of(a.div(divisor, steps)) == if is_b_vague { curved } else { straight }
+  (product, quotient) = (levels_of(a.mul(b, steps)), levels_of(a.div(divisor, steps)))
+  expect product == if is_a_vague and is_b_vague { in_order(curved + product) } else { straight }
+  expect quotient == if is_b_vague { in_order(curved + quotient) } else { straight }
 }
 
 test "scaling by an exact figure is exact between the levels too" (sample: Sample) {

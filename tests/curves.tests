@@ -1,7 +1,7 @@
 // How close a product or a quotient is to its curve.
 
 import fuzzynum { Cut, Fuzzy, Range, Ratio }
-import ./model { Sign, levels_of, outcomes_at }
+import ./model { Sign, in_order, levels_of, outcomes_at }
 import ./samples { FewSteps, Sample, away_from_zero, over, ten_to_the }
 
 fn decimal(figure: F64) -> Ratio { Ratio.from_float(figure) else panic("it's finite") }
@@ -59,6 +59,18 @@ test "ordinary work stays as it is" {
   product = Fuzzy.triangle(6, 10, 15).mul(Fuzzy.triangle(2, 3, 5))
   expect product.cuts().size == 11 and "{product.range_at(0.05)}" == "12.72 to 72.3"
   expect Fuzzy.triangle(50, 100, 200).div(Fuzzy.triangle(5, 10, 20)).cuts().size == 11
+}
+
+test "300 quotients add up, and share most of their levels" {
+  var sum = Fuzzy.exactly(0), peak = Ratio(0)
+  for k in 1..=300 {
+    divisor = Fuzzy.triangle(over(k, 300), over(1000 + k, 100), 20)
+    sum = sum.add(Fuzzy.triangle(80, 100, 140).div(divisor))
+    peak = peak.add(over(10_000, 1000 + k))
+  }
+
+  expect sum.core().low == peak and sum.core().high == peak
+  expect sum.cuts().size <= 100 and peak.is_below(sum.centroid())
 }
 
 type Digits = Int where 0 <= it <= 4
@@ -149,4 +161,78 @@ test "each end is the true one at a level that's kept, and within its allowance 
       expect question.accepts(level, found.low, found.high)
     }
   }
+}
+
+test "a step is only halved if its straight line is too far from the curve" (recipe: Recipe) {
+  question = recipe.question()
+  levels = levels_of(question.answer())
+  equal_steps = List.filled_by(question.steps + 1, k => over(k, question.steps))
+  plain = in_order(levels_of(question.a) + levels_of(question.b) + equal_steps)
+  var steps = List.filled_by(plain.size - 1, i => (plain[i], plain[i + 1]))
+  while steps.pop() is some((from, to)) {
+    next = levels[levels.partition_point(level => not from.is_below(level))]
+    if not next.is_below(to) { continue }
+    middle = part_way(from, to, over(1, 2))
+    expect question.strays_between(from, to) and levels.has(middle)
+    steps.extend([(from, middle), (middle, to)])
+  }
+}
+
+// Whether a straight line uses over 99% of the allowance at any of 1,023 levels, widest apart
+// first.
+fn Question.strays_between(self, from: Ratio, to: Ratio) -> Bool {
+  (lower, upper) = (@true_range(from), @true_range(to))
+  for halvings in 1..=10 {
+    for n in 1..1 << halvings by 2 {
+      fraction = over(n, 1 << halvings)
+      low = part_way(lower.low, upper.low, fraction)
+      high = part_way(lower.high, upper.high, fraction)
+      if not @accepts(part_way(from, to, fraction), low, high, over(99, 100)) { return true }
+    }
+  }
+
+  false
+}
+
+test "a straight side gains no level, however far the other ends move" {
+  product = Fuzzy.triangle(1, 1, 100).mul(Fuzzy.triangle(1, 100, 100), steps: 1)
+  expect "{product}" == "1 to 10000 at 0, 100 to 100 at 1"
+}
+
+test "a line that's off by just its allowance gains no level" {
+  side = Fuzzy.triangle(0, 0, 10)
+  expect side.mul(side, steps: 5).cuts().size == 6 and side.mul(side, steps: 4).cuts().size == 9
+}
+
+// The high end goes from one corner to another at level 1/3, where a line is off by just 3.
+test "a kink that's off by just its allowance doesn't stall the search" {
+  (a, b) = (Fuzzy.triangle(-100, -9, 4.5), Fuzzy.between(2, 3))
+  question = Question { a, sign: :times, b, steps: 1 }
+  found = question.answer().range_at(over(1, 3))
+  expect question.accepts(over(1, 3), found.low, found.high)
+}
+
+test "a kink that's just within its allowance gains no level" {
+  product = Fuzzy.triangle(-100, -9, 4.49).mul(Fuzzy.between(2, 3), steps: 1)
+  expect "{product}" == "-300 to 13.47 at 0, -27 to -18 at 1"
+}
+
+test "the order of a product's sides makes no difference" (a: Side, b: Side, steps: FewSteps) {
+  expect a.fuzzy().mul(b.fuzzy(), steps).cuts() == b.fuzzy().mul(a.fuzzy(), steps).cuts()
+}
+
+type Percent = Int where 0 <= it <= 100
+
+// A triangle whose ends are from half to twice its peak.
+data Ordinary { peak: i16, toward_half: Percent, toward_twice: Percent }
+
+fn Ordinary.fuzzy(self) -> Fuzzy {
+  shape = Fuzzy.triangle(over(200 - @toward_half, 200), 1, over(100 + @toward_twice, 100))
+  shape.mul(Fuzzy.exactly(Int(@peak)))
+}
+
+test "ordinary triangles gain no level" (first: Ordinary, second: Ordinary) {
+  (a, b) = (first.fuzzy(), second.fuzzy())
+  expect a.mul(b).cuts().size <= 11
+  if second.peak != 0 { expect a.div(b).cuts().size <= 11 }
 }

@@ -16,9 +16,8 @@ test "a product can leave out an outcome between its levels" {
   expect "{side.mul(side, steps: 20).range_at(0.05)}" == "0.25 to 380.25"
 }
 
-test "a divisor that comes near 0 needs more steps" {
+test "a divisor that comes near 0 needs no more steps" {
   (one, divisor) = (Fuzzy.exactly(1), Fuzzy.triangle(0.01, 1, 2))
-  (coarse, fine) = (one.div(divisor), one.div(divisor, steps: 1000))
-  expect "{coarse.average().to_fixed(1)} {coarse.centroid().to_fixed(1)}" == "4.2 26.5"
-  expect "{fine.average().to_fixed(1)} {fine.centroid().to_fixed(1)}" == "2.7 12.6"
+  quotient = one.div(divisor, steps: each(10, 1000))
+  expect "{quotient.average().to_fixed(1)} {quotient.centroid().to_fixed(1)}" == "2.7 12.6"
 }

@@ -1,0 +1,126 @@
+// Whether one straight step is close enough to the curve of a product or a quotient.
+//
+// Both sides' ends are straight on a step, so each corner of their outcomes follows a smooth arc,
+// and each true end follows whichever corner is furthest out.
+
+import ./amount { Amount, distance, larger, size_of, smaller }
+import ./range { Operation, Outcomes, Range }
+import ./ratio { Ratio }
+
+// A product or a quotient. Its allowance at any level is worked out from `share`.
+pub type Curve { operation: Operation, share: Amount }
+
+// The two sides' ranges at one level, and what they truly come to.
+pub data Section { a: Range, b: Range, outcomes: Outcomes }
+
+// A section within a step, and the range that the step's straight lines give there.
+data Probe { section: Section, drawn: Range }
+
+pub fn Section.new(operation: Operation, take a: Range, take b: Range) -> Section {
+  proved require operation is :multiply or (operation is :divide and not b.holds_zero())
+
+  outcomes = if operation is :divide { a.div(b) } else { a.mul(b) }
+  Section { a, b, outcomes }
+}
+
+pub fn Curve.new(operation: Operation, widest: Section) -> Curve {
+  measure = if operation is :divide { widest.a } else { widest.outcomes.range }
+  largest = larger(size_of(measure.low), size_of(measure.high))
+  Curve { operation, share: largest.mul(Amount.fraction(1, 100)) }
+}
+
+// A divisor only moves away from 0 as the level rises, so this is within the allowance at every
+// lower level too.
+fn Curve.allowance_at(self, section: Section) -> Amount {
+  if @operation is not :divide { return @share }
+  over_smaller_size(@share, section.b.low, section.b.high)
+}
+
+// Whether straight lines from one section's range to the other's stay within the allowance. It's
+// only false if they use more than 99.9% of it somewhere.
+pub fn Curve.is_nearly_straight(self, lower: Section, upper: Section) -> Bool {
+  if @bend(lower, upper).is_at_most(@allowance_at(upper)) { return true }
+
+  // `bend` can be far too high, but less so on a shorter piece. So the step is searched in halves,
+  // until each piece is cleared or a level is found that's too far off.
+  var pieces: List<(Probe, Probe)> = [(Probe.at_end(lower), Probe.at_end(upper))]
+  while pieces.pop() is some((from, to)) {
+    worst = larger(from.error(), to.error()).add(@bend(from.section, to.section))
+    if worst.is_at_most(@allowance_at(to.section)) { continue }
+
+    // Without a margin, a line that just touches its allowance could be searched forever.
+    middle = @halfway(from, to)
+    limit = @allowance_at(middle.section).mul(Amount.fraction(999, 1000))
+    if not middle.error().is_at_most(limit) { return false }
+    pieces.push((middle, to))
+    pieces.push((from, middle))
+  }
+
+  true
+}
+
+fn Probe.at_end(section: Section) -> Probe { Probe { section, drawn: section.outcomes.range } }
+
+fn Probe.error(self) -> Amount { shift(@drawn, @section.outcomes.range) }
+
+fn Curve.halfway(self, from: Probe, to: Probe) -> Probe {
+  half = Ratio.fraction(1, 2) else panic("2 isn't 0")
+  a = from.section.a.toward(to.section.a, half)
+  b = from.section.b.toward(to.section.b, half)
+  Probe { section: Section(@operation, a, b), drawn: from.drawn.toward(to.drawn, half) }
+}
+
+// Returns a limit on how far either true end strays from a straight line between the two sections.
+fn Curve.bend(self, lower: Section, upper: Section) -> Amount {
+  (outer, inner) = (lower.outcomes, upper.outcomes)
+
+  // An end that changes corners has a kink, but it still stays between where it starts and stops.
+  if not follows_same_corners(outer, inner) { return shift(outer.range, inner.range) }
+
+  // At a fraction t of the way, x * y is t * (1 - t) * dx * dy from its line, where dx is how far x
+  // moves in all. For z = x / y, that's t * (1 - t) * dz * dy / y. And t * (1 - t) is at most 1/4.
+  moves = if @operation is :divide {
+    low_move = relative_distance(lower.b.low, upper.b.low)
+    high_move = relative_distance(lower.b.high, upper.b.high)
+    corner_shift(outer, inner).mul(larger(low_move, high_move))
+  } else {
+    shift(lower.a, upper.a).mul(shift(lower.b, upper.b))
+  }
+
+  moves.mul(Amount.fraction(1, 4))
+}
+
+// Whether each end comes from the same corner in both.
+fn follows_same_corners(outer: Outcomes, inner: Outcomes) -> Bool {
+  shares_corner(outer, outer.range.low, inner, inner.range.low)
+    and shares_corner(outer, outer.range.high, inner, inner.range.high)
+}
+
+fn shares_corner(outer: Outcomes, start: Ratio, inner: Outcomes, end: Ratio) -> Bool {
+  for k in 0..4 {
+    if outer.corners[k] == start and inner.corners[k] == end { return true }
+  }
+
+  false
+}
+
+// Returns the furthest that either end moves.
+fn shift(from: Range, to: Range) -> Amount {
+  larger(distance(from.low, to.low), distance(from.high, to.high))
+}
+
+// Returns the furthest that any corner moves.
+fn corner_shift(from: Outcomes, to: Outcomes) -> Amount {
+  var furthest = distance(from.corners[0], to.corners[0])
+  for k in 1..4 {
+    furthest = larger(furthest, distance(from.corners[k], to.corners[k]))
+  }
+
+  furthest
+}
+
+fn relative_distance(x: Ratio, y: Ratio) -> Amount { over_smaller_size(distance(x, y), x, y) }
+
+fn over_smaller_size(amount: Amount, x: Ratio, y: Ratio) -> Amount {
+  amount.div(smaller(size_of(x), size_of(y))) else panic("no end of a divisor is 0")
+}
