@@ -109,31 +109,50 @@ fn Fuzzy.combine(self, operation: Operation, other: Fuzzy, onto: Scale) -> Fuzzy
 // Multiplies or divides at each of these levels, and halves any step that's too far from the curve.
 // Halving gives different results many of the same levels, so a sum of them doesn't have too many.
 fn Fuzzy.follow_curve(self, operation: Operation, other: Fuzzy, onto: Scale) -> Fuzzy {
+  proved require is_curved(operation, other.ranges[0])
+  claim result.combines(operation, self, other) and result.scale.includes(onto)
+
   var levels: List<Ratio> = [onto.levels[0]]
   var lower = @section(operation, other, levels[0])
   var ranges: List<Range> = [lower.outcomes.range]
-  curve = Curve(operation, lower)
+  spec var sections: List<Section> = [lower]
+  curve = Curve(operation, if operation is :divide { @support() } else { ranges[0] })
 
   // The levels still to reach, with the next one last.
   var pending = onto.levels[1..].reversed()
-  while pending.pop() is some(level) {
+  while pending.last() is some(level) {
+    invariant scale.is_partway(levels, pending, onto)
+    invariant @has_sections(operation, other, levels, sections, ranges)
+    invariant lower == sections[sections.size - 1]
+
     upper = @section(operation, other, level)
+    proof @higher_levels_have_inner_ranges(levels[levels.size - 1], lower.a, level, upper.a)
+    proof other.higher_levels_have_inner_ranges(levels[levels.size - 1], lower.b, level, upper.b)
     if curve.is_nearly_straight(lower, upper) {
+      proof scale.reaching_a_level(levels, pending, onto)
       levels.push(level)
       ranges.push(upper.outcomes.range)
+      spec sections = sections + [upper]
       lower = upper
+      _ = pending.pop()
     } else {
       middle = levels[levels.size - 1].halfway_to(level)
-      pending.push(level)
+      proof scale.adding_a_level(levels, pending, onto, middle)
       pending.push(middle)
     }
   }
 
+  proof @sections_are_nested(operation, other, levels, sections, ranges)
   Fuzzy { scale: Scale.of(levels), ranges }
 }
 
 fn Fuzzy.section(self, operation: Operation, other: Fuzzy, level: Ratio) -> Section {
-  Section(operation, @cut(level), other.cut(level))
+  proved require is_unit(level), is_curved(operation, other.ranges[0])
+  claim @has_section(operation, other, level, result)
+
+  of_other = other.cut(level)
+  proof other.support_has_all_ranges(level, of_other)
+  Section(operation, @cut(level), of_other)
 }
 
 // At each level that this estimate keeps, its range spans the outcomes of a's and b's ranges there.

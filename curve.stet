@@ -4,11 +4,13 @@
 // and each true end follows whichever corner is furthest out.
 
 import ./amount { Amount, distance, larger, size_of, smaller }
-import ./range { Operation, Outcomes, Range }
+import ./range { Operation, Outcomes, Range, inside }
 import ./ratio { Ratio }
 
+part proofs/curve
+
 // A product or a quotient. Its allowance at any level is worked out from `share`.
-pub type Curve { operation: Operation, share: Amount }
+pub type Curve { pub readonly operation: Operation, share: Amount }
 
 // The two sides' ranges at one level, and what they truly come to.
 pub data Section { a: Range, b: Range, outcomes: Outcomes }
@@ -17,15 +19,16 @@ pub data Section { a: Range, b: Range, outcomes: Outcomes }
 data Probe { section: Section, drawn: Range }
 
 pub fn Section.new(operation: Operation, take a: Range, take b: Range) -> Section {
-  proved require operation is :multiply or (operation is :divide and not b.holds_zero())
+  proved require is_curved(operation, b)
+  claim result.a == old a and result.b == old b and result.is_of(operation)
 
   outcomes = if operation is :divide { a.div(b) } else { a.mul(b) }
   Section { a, b, outcomes }
 }
 
-pub fn Curve.new(operation: Operation, widest: Section) -> Curve {
-  measure = if operation is :divide { widest.a } else { widest.outcomes.range }
-  largest = larger(size_of(measure.low), size_of(measure.high))
+// The range is the product's widest one, or the dividend's.
+pub fn Curve.new(operation: Operation, widest: Range) -> Curve {
+  largest = larger(size_of(widest.low), size_of(widest.high))
   Curve { operation, share: largest.mul(Amount.fraction(1, 100)) }
 }
 
@@ -39,12 +42,17 @@ fn Curve.allowance_at(self, section: Section) -> Amount {
 // Whether straight lines from one section's range to the other's stay within the allowance. It's
 // only false if they use more than 99.9% of it somewhere.
 pub fn Curve.is_nearly_straight(self, lower: Section, upper: Section) -> Bool {
+  proved require is_step(@operation, lower, upper)
+
   if @bend(lower, upper).is_at_most(@allowance_at(upper)) { return true }
 
   // `bend` can be far too high, but less so on a shorter piece. So the step is searched in halves,
   // until each piece is cleared or a level is found that's too far off.
+  proof step_is_nested(@operation, lower, upper)
   var pieces: List<(Probe, Probe)> = [(Probe.at_end(lower), Probe.at_end(upper))]
   while pieces.pop() is some((from, to)) {
+    invariant every piece in pieces { @is_piece(piece.0, piece.1) }
+
     worst = larger(from.error(), to.error()).add(@bend(from.section, to.section))
     if worst.is_at_most(@allowance_at(to.section)) { continue }
 
@@ -64,10 +72,12 @@ fn Probe.at_end(section: Section) -> Probe { Probe { section, drawn: section.out
 fn Probe.error(self) -> Amount { shift(@drawn, @section.outcomes.range) }
 
 fn Curve.halfway(self, from: Probe, to: Probe) -> Probe {
-  half = Ratio.fraction(1, 2) else panic("2 isn't 0")
-  a = from.section.a.toward(to.section.a, half)
-  b = from.section.b.toward(to.section.b, half)
-  Probe { section: Section(@operation, a, b), drawn: from.drawn.toward(to.drawn, half) }
+  proved require @is_piece(from, to)
+  claim @is_piece(from, result) and @is_piece(result, to)
+
+  a = from.section.a.halfway_to(to.section.a)
+  b = from.section.b.halfway_to(to.section.b)
+  Probe { section: Section(@operation, a, b), drawn: from.drawn.halfway_to(to.drawn) }
 }
 
 // Returns a limit on how far either true end strays from a straight line between the two sections.
@@ -123,4 +133,26 @@ fn relative_distance(x: Ratio, y: Ratio) -> Amount { over_smaller_size(distance(
 
 fn over_smaller_size(amount: Amount, x: Ratio, y: Ratio) -> Amount {
   amount.div(smaller(size_of(x), size_of(y))) else panic("no end of a divisor is 0")
+}
+
+// The terms that claims use.
+
+// It's a product, or a quotient by a range that doesn't have 0.
+pub spec fn is_curved(operation: Operation, b: Range) -> Bool {
+  operation is :multiply or (operation is :divide and not b.holds_zero())
+}
+
+pub spec fn Section.is_of(self, operation: Operation) -> Bool {
+  is_curved(operation, @b) and @outcomes.are_of(operation, @a, @b)
+}
+
+pub spec fn is_step(operation: Operation, lower: Section, upper: Section) -> Bool {
+  lower.is_of(operation)
+    and upper.is_of(operation)
+    and inside(upper.a, lower.a)
+    and inside(upper.b, lower.b)
+}
+
+spec fn Curve.is_piece(self, from: Probe, to: Probe) -> Bool {
+  is_step(@operation, from.section, to.section) and inside(to.drawn, from.drawn)
 }

@@ -7,7 +7,7 @@
 pub module
 
 import json { Json }
-import ./curve { Curve, Section }
+import ./curve { Curve, Section, is_curved }
 import ./figure { Figure }
 import ./problem
 import ./range { Operation, inside, is_range_blend, same_range, spans_outcomes }
@@ -23,7 +23,7 @@ part comparing
 part hedges
 part reducing
 part proofs/fuzzynum
-part proofs/between
+part proofs/between, proofs/sections
 part proofs/comparing, proofs/hedges
 
 pub type Problem = problem.Problem

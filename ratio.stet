@@ -146,7 +146,16 @@ internal fn Ratio.toward(self, end: Ratio, fraction: Ratio) -> Ratio {
 }
 
 internal fn Ratio.halfway_to(self, end: Ratio) -> Ratio {
-  @toward(end, Ratio.fraction(1, 2) else panic("2 isn't 0"))
+  claim if below(self, end) { below(self, result) and below(result, end) }
+
+  half = Ratio.fraction(1, 2) else panic("2 isn't 0")
+  middle = @toward(end, half)
+  proof {
+    blend_leaves_start(middle, self, end, half)
+    blend_reaches_end(middle, self, end, half)
+  }
+
+  middle
 }
 
 // Returns how far this number is along the way from `start` to `end`, which undoes `toward`.

@@ -169,3 +169,25 @@ pub proof fn squares_are_under_even_levels(squares: Scale, even: Scale, steps: I
   require every k, level in even.levels { level.is_fraction(k, steps) }
   claim squares.is_under(even)
 }
+
+// The levels that were reached, and then the pending ones from last to first, make a finer scale.
+pub spec fn is_partway(reached: [Ratio], pending: [Ratio], onto: Scale) -> Bool {
+  reached.size > 0
+    and reached[0].is_whole(0)
+    and is_rising(reached)
+    and (every level in pending { is_unit(level) and below(reached[reached.size - 1], level) })
+    and (every i in 0..pending.size, j in i + 1..pending.size { below(pending[j], pending[i]) })
+    and (if pending.size > 0 { pending[0] } else { reached[reached.size - 1] }).is_whole(1)
+    and every level in onto.levels { has_level(reached, level) or has_level(pending, level) }
+}
+
+pub proof fn reaching_a_level(reached: [Ratio], pending: [Ratio], onto: Scale) {
+  require is_partway(reached, pending, onto), pending.size > 0
+  claim is_partway(reached + [pending[pending.size - 1]], pending[..pending.size - 1], onto)
+}
+
+pub proof fn adding_a_level(reached: [Ratio], pending: [Ratio], onto: Scale, level: Ratio) {
+  require is_partway(reached, pending, onto), pending.size > 0
+  require below(reached[reached.size - 1], level), below(level, pending[pending.size - 1])
+  claim is_partway(reached, pending + [level], onto)
+}
