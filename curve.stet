@@ -6,8 +6,9 @@
 import ./amount { Amount, distance, larger, size_of, smaller }
 import ./range { Operation, Outcomes, Range, inside }
 import ./ratio { Ratio }
+import ./rational { Path, Rational, one_over, value_of }
 
-part proofs/curve
+part proofs/bends, proofs/curve
 
 // A product or a quotient. Its allowance at any level is worked out from `share`.
 pub type Curve { pub readonly operation: Operation, share: Amount }
@@ -82,31 +83,41 @@ fn Curve.halfway(self, from: Probe, to: Probe) -> Probe {
 
 // Returns a limit on how far either true end strays from a straight line between the two sections.
 fn Curve.bend(self, lower: Section, upper: Section) -> Amount {
+  proved require is_step(@operation, lower, upper)
+  claim bends_within(@operation, lower, upper, result.value())
+
   (outer, inner) = (lower.outcomes, upper.outcomes)
 
   // An end that changes corners has a kink, but it still stays between where it starts and stops.
-  if not follows_same_corners(outer, inner) { return shift(outer.range, inner.range) }
+  if not follows_same_corners(outer, inner) {
+    limit = shift(outer.range, inner.range)
+    proof kinks_are_limited(@operation, lower, upper, limit.value())
+    return limit
+  }
 
   // At a fraction t of the way, x * y is t * (1 - t) * dx * dy from its line, where dx is how far x
   // moves in all. For z = x / y, that's t * (1 - t) * dz * dy / y. And t * (1 - t) is at most 1/4.
-  moves = if @operation is :divide {
-    low_move = relative_distance(lower.b.low, upper.b.low)
-    high_move = relative_distance(lower.b.high, upper.b.high)
-    corner_shift(outer, inner).mul(larger(low_move, high_move))
+  (first_move, second_move) = if @operation is :divide {
+    (corner_shift(outer, inner), relative_shift(lower.b, upper.b))
   } else {
-    shift(lower.a, upper.a).mul(shift(lower.b, upper.b))
+    (shift(lower.a, upper.a), shift(lower.b, upper.b))
   }
 
-  moves.mul(Amount.fraction(1, 4))
+  proof arcs_are_limited(@operation, lower, upper, first_move.value(), second_move.value())
+  first_move.mul(second_move).mul(Amount.fraction(1, 4))
 }
 
 // Whether each end comes from the same corner in both.
 fn follows_same_corners(outer: Outcomes, inner: Outcomes) -> Bool {
+  claim result == keeps_corners(outer, inner)
+
   shares_corner(outer, outer.range.low, inner, inner.range.low)
     and shares_corner(outer, outer.range.high, inner, inner.range.high)
 }
 
 fn shares_corner(outer: Outcomes, start: Ratio, inner: Outcomes, end: Ratio) -> Bool {
+  claim result == any k in 0..4 { outer.corners[k] == start and inner.corners[k] == end }
+
   for k in 0..4 {
     if outer.corners[k] == start and inner.corners[k] == end { return true }
   }
@@ -116,11 +127,15 @@ fn shares_corner(outer: Outcomes, start: Ratio, inner: Outcomes, end: Ratio) -> 
 
 // Returns the furthest that either end moves.
 fn shift(from: Range, to: Range) -> Amount {
+  claim ends_are_near(from, to, result.value())
+
   larger(distance(from.low, to.low), distance(from.high, to.high))
 }
 
 // Returns the furthest that any corner moves.
 fn corner_shift(from: Outcomes, to: Outcomes) -> Amount {
+  claim corners_are_near(from, to, result.value())
+
   var furthest = distance(from.corners[0], to.corners[0])
   for k in 1..4 {
     furthest = larger(furthest, distance(from.corners[k], to.corners[k]))
@@ -129,9 +144,18 @@ fn corner_shift(from: Outcomes, to: Outcomes) -> Amount {
   furthest
 }
 
-fn relative_distance(x: Ratio, y: Ratio) -> Amount { over_smaller_size(distance(x, y), x, y) }
+// Returns the furthest that either end of a divisor moves, for its size.
+fn relative_shift(from: Range, to: Range) -> Amount {
+  claim ends_move_by_share(from, to, result.value())
+
+  low_move = over_smaller_size(distance(from.low, to.low), from.low, to.low)
+  high_move = over_smaller_size(distance(from.high, to.high), from.high, to.high)
+  larger(low_move, high_move)
+}
 
 fn over_smaller_size(amount: Amount, x: Ratio, y: Ratio) -> Amount {
+  claim result.value() == amount.value().over(smaller_size(x, y))
+
   amount.div(smaller(size_of(x), size_of(y))) else panic("no end of a divisor is 0")
 }
 
@@ -155,4 +179,13 @@ pub spec fn is_step(operation: Operation, lower: Section, upper: Section) -> Boo
 
 spec fn Curve.is_piece(self, from: Probe, to: Probe) -> Bool {
   is_step(@operation, from.section, to.section) and inside(to.drawn, from.drawn)
+}
+
+spec fn smaller_size(x: Ratio, y: Ratio) -> Rational {
+  value_of(x).size().or_smaller(value_of(y).size())
+}
+
+pub spec fn ends_are_near(a: Range, b: Range, room: Rational) -> Bool {
+  value_of(a.low).is_near(value_of(b.low), room)
+    and value_of(a.high).is_near(value_of(b.high), room)
 }

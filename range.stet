@@ -224,6 +224,13 @@ pub spec fn Outcomes.are_of(self, operation: Operation, a: Range, b: Range) -> B
     and is_outcome(@corners[1], operation, a.low, b.high)
     and is_outcome(@corners[2], operation, a.high, b.low)
     and is_outcome(@corners[3], operation, a.high, b.high)
+    and @span_corners()
+}
+
+pub spec fn Outcomes.span_corners(self) -> Bool {
+  (every corner in @corners { @range.holds(corner) })
+    and (any corner in @corners { corner == @range.low })
+    and any corner in @corners { corner == @range.high }
 }
 
 // Each end of the range is what an end of `a` and an end of `b` come to.

@@ -307,3 +307,53 @@ proof fn factor_cancels(a: Rational, b: Rational, room: Rational, factor: Ration
   scaling_keeps_order(n.c, (n.a - n.b).abs(), factor.top.abs())
   nearness_of_fractions(a, n.a, b, n.b, room, n.c, n.bottom)
 }
+
+pub spec fn Path.is_under(self, other: Path) -> Bool {
+  @start.is_at_most(other.start) and @end.is_at_most(other.end) and @at.is_at_most(other.at)
+}
+
+pub proof fn one_way_path_is_nearly_straight(path: Path, room: Rational, t: Rational) {
+  require t.is_unit(), path.start.is_near(path.end, room)
+  require (path.start.is_at_most(path.at) and path.at.is_at_most(path.end))
+    or (path.end.is_at_most(path.at) and path.at.is_at_most(path.start))
+  claim path.is_nearly_straight(t, room)
+
+  line_lies_between_its_ends(path.start, path.end, t)
+  line = path.start.toward(path.end, t)
+  if path.start.is_at_most(path.end) {
+    inner_numbers_are_nearer(path.at, line, path.start, path.end, room)
+  } else {
+    inner_numbers_are_nearer(path.at, line, path.end, path.start, room)
+  }
+}
+
+// The path is on the same side of two others. It meets one of them at t, and the other at its ends.
+pub proof fn outermost_path_is_nearly_straight(
+  path: Path,
+  at_t: Path,
+  at_ends: Path,
+  room: Rational,
+  t: Rational,
+) {
+  require t.is_unit(), at_t.is_nearly_straight(t, room), at_ends.is_nearly_straight(t, room)
+  require path.at == at_t.at, path.start == at_ends.start, path.end == at_ends.end
+  require (path.is_under(at_t) and path.is_under(at_ends))
+    or (at_t.is_under(path) and at_ends.is_under(path))
+  claim path.is_nearly_straight(t, room)
+
+  if path.is_under(at_t) {
+    lines_keep_order(path.start, path.end, at_t.start, at_t.end, t)
+  }
+
+  if at_t.is_under(path) {
+    lines_keep_order(at_t.start, at_t.end, path.start, path.end, t)
+  }
+
+  outermost_numbers_are_near(
+    path.at,
+    path.start.toward(path.end, t),
+    at_t.start.toward(at_t.end, t),
+    at_ends.at,
+    room,
+  )
+}
