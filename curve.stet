@@ -29,6 +29,8 @@ pub fn Section.new(operation: Operation, take a: Range, take b: Range) -> Sectio
 
 // The range is the product's widest one, or the dividend's.
 pub fn Curve.new(operation: Operation, widest: Range) -> Curve {
+  claim result.operation == operation and result.is_measured_by(widest)
+
   largest = larger(size_of(widest.low), size_of(widest.high))
   Curve { operation, share: largest.mul(Amount.fraction(1, 100)) }
 }
@@ -36,6 +38,8 @@ pub fn Curve.new(operation: Operation, widest: Range) -> Curve {
 // A divisor only moves away from 0 as the level rises, so this is within the allowance at every
 // lower level too.
 fn Curve.allowance_at(self, section: Section) -> Amount {
+  claim result.value() == @allowance(section.b)
+
   if @operation is not :divide { return @share }
   over_smaller_size(@share, section.b.low, section.b.high)
 }
@@ -44,8 +48,13 @@ fn Curve.allowance_at(self, section: Section) -> Amount {
 // only false if they use more than 99.9% of it somewhere.
 pub fn Curve.is_nearly_straight(self, lower: Section, upper: Section) -> Bool {
   proved require is_step(@operation, lower, upper)
+  claim if result { @is_close_on_step(lower, upper) }
 
-  if @bend(lower, upper).is_at_most(@allowance_at(upper)) { return true }
+  bend = @bend(lower, upper)
+  if bend.is_at_most(@allowance_at(upper)) {
+    proof @cleared_step_is_close(lower, upper, bend.value())
+    return true
+  }
 
   // `bend` can be far too high, but less so on a shorter piece. So the step is searched in halves,
   // until each piece is cleared or a level is found that's too far off.
@@ -53,9 +62,14 @@ pub fn Curve.is_nearly_straight(self, lower: Section, upper: Section) -> Bool {
   var pieces: List<(Probe, Probe)> = [(Probe.at_end(lower), Probe.at_end(upper))]
   while pieces.pop() is some((from, to)) {
     invariant every piece in pieces { @is_piece(piece.0, piece.1) }
+    invariant @is_close_on_step(lower, upper)
+      or any piece in pieces { not @is_close(piece.0, piece.1) }
 
-    worst = larger(from.error(), to.error()).add(@bend(from.section, to.section))
-    if worst.is_at_most(@allowance_at(to.section)) { continue }
+    (error, piece_bend) = (larger(from.error(), to.error()), @bend(from.section, to.section))
+    if error.add(piece_bend).is_at_most(@allowance_at(to.section)) {
+      proof @cleared_piece_is_close(from, to, error.value(), piece_bend.value())
+      continue
+    }
 
     // Without a margin, a line that just touches its allowance could be searched forever.
     middle = @halfway(from, to)
@@ -70,15 +84,43 @@ pub fn Curve.is_nearly_straight(self, lower: Section, upper: Section) -> Bool {
 
 fn Probe.at_end(section: Section) -> Probe { Probe { section, drawn: section.outcomes.range } }
 
-fn Probe.error(self) -> Amount { shift(@drawn, @section.outcomes.range) }
+fn Probe.error(self) -> Amount {
+  claim @is_off_by_at_most(result.value())
+
+  shift(@drawn, @section.outcomes.range)
+}
 
 fn Curve.halfway(self, from: Probe, to: Probe) -> Probe {
   proved require @is_piece(from, to)
   claim @is_piece(from, result) and @is_piece(result, to)
+  claim if @is_close(from, result) and @is_close(result, to) { @is_close(from, to) }
 
-  a = from.section.a.halfway_to(to.section.a)
-  b = from.section.b.halfway_to(to.section.b)
-  Probe { section: Section(@operation, a, b), drawn: from.drawn.halfway_to(to.drawn) }
+  a = halfway_between(from.section.a, to.section.a)
+  b = halfway_between(from.section.b, to.section.b)
+  middle = Probe {
+    section: Section(@operation, a, b),
+    drawn: halfway_between(from.drawn, to.drawn),
+  }
+
+  proof @close_halves_make_a_close_piece(from, middle, to)
+  middle
+}
+
+fn halfway_between(outer: Range, inner: Range) -> Range {
+  proved require inside(inner, outer)
+  claim inside(inner, result)
+    and inside(result, outer)
+    and is_along(result, outer, inner, one_over(2))
+
+  half = Ratio.fraction(1, 2) else panic("2 isn't 0")
+  middle = outer.toward(inner, half)
+  proof {
+    range.blend_lies_between(middle, outer, inner, half)
+    rational.values_keep_middles(middle.low, outer.low, inner.low, half)
+    rational.values_keep_middles(middle.high, outer.high, inner.high, half)
+  }
+
+  middle
 }
 
 // Returns a limit on how far either true end strays from a straight line between the two sections.
@@ -160,6 +202,14 @@ fn over_smaller_size(amount: Amount, x: Ratio, y: Ratio) -> Amount {
 }
 
 // The terms that claims use.
+
+// How far an end may be from the true one, where the second side has this range. `widest` is the
+// product's widest range, or the dividend's.
+pub spec fn allowance(operation: Operation, widest: Range, b: Range) -> Rational {
+  one_percent =
+    value_of(widest.low).size().or_larger(value_of(widest.high).size()).times(one_over(100))
+  if operation is :divide { one_percent.over(smaller_size(b.low, b.high)) } else { one_percent }
+}
 
 // It's a product, or a quotient by a range that doesn't have 0.
 pub spec fn is_curved(operation: Operation, b: Range) -> Bool {

@@ -79,16 +79,6 @@ internal fn Range.toward(self, inner: Range, fraction: Ratio) -> Range {
   Range { low, high }
 }
 
-internal fn Range.halfway_to(self, inner: Range) -> Range {
-  proved require inside(inner, self)
-  claim inside(inner, result) and inside(result, self)
-
-  half = Ratio.fraction(1, 2) else panic("2 isn't 0")
-  middle = @toward(inner, half)
-  proof blend_lies_between(middle, self, inner, half)
-  middle
-}
-
 internal fn Range.apply(self, operation: Operation, other: Range) -> Range {
   proved require not (operation is :divide and other.holds_zero())
   claim spans_outcomes(result, operation, self, other)

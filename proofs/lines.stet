@@ -357,3 +357,20 @@ pub proof fn outermost_path_is_nearly_straight(
     room,
   )
 }
+
+pub proof fn line_is_near_path(
+  line: Path,
+  path: Path,
+  error: Rational,
+  bend: Rational,
+  t: Rational,
+) {
+  require t.is_unit(), line.is_straight(t), path.is_nearly_straight(t, bend)
+  require line.start.is_near(path.start, error), line.end.is_near(path.end, error)
+  claim line.at.is_near(path.at, error.plus(bend))
+
+  chord = path.start.toward(path.end, t)
+  lines_stay_near(line.start, line.end, path.start, path.end, error, t)
+  equal_numbers_are_as_near(line.at, line.start.toward(line.end, t), chord, error)
+  distances_add_up(line.at, chord, path.at, error, bend)
+}

@@ -33,6 +33,16 @@ pub proof fn values_keep_blends(blend: Ratio, start: Ratio, end: Ratio, fraction
   claim value_of(blend).equals(value_of(start).toward(value_of(end), value_of(fraction)))
 }
 
+pub proof fn values_keep_middles(middle: Ratio, start: Ratio, end: Ratio, half: Ratio) {
+  require is_blend(middle, start, end, half), half.is_fraction(1, 2)
+  claim value_of(middle).equals(value_of(start).toward(value_of(end), one_over(2)))
+
+  values_keep_blends(middle, start, end, half)
+  prove value_of(start)
+    .toward(value_of(end), value_of(half))
+    .equals(value_of(start).toward(value_of(end), one_over(2)))
+}
+
 // The proofs below put their numbers over one denominator, and then work with whole numbers.
 spec fn Rational.is_fraction(self, top: Int, bottom: Int) -> Bool {
   opaque
