@@ -35,7 +35,7 @@ pub fn Fuzzy.mul(self, other: Fuzzy, steps: Steps = default_steps) -> Fuzzy {
   claim result.combines(:multiply, self, other)
   claim result.scale.includes(@scale) and result.scale.includes(other.scale)
   claim if @is_vague() and other.is_vague() {
-    result.scale.has_steps(steps)
+    result.scale.has_steps(steps) and result.is_within_allowance(:multiply, self, other)
   } else {
     result.scale.comes_from(@scale, other.scale)
   }
@@ -58,7 +58,7 @@ pub fn Fuzzy.div(self, divisor: Fuzzy, steps: Steps = default_steps) -> Fuzzy fa
 
   claim if succeeds {
     if divisor.is_vague() {
-      result.scale.has_steps(steps)
+      result.scale.has_steps(steps) and result.is_within_allowance(:divide, self, divisor)
     } else {
       result.scale.comes_from(@scale, divisor.scale)
     }
@@ -111,11 +111,15 @@ fn Fuzzy.combine(self, operation: Operation, other: Fuzzy, onto: Scale) -> Fuzzy
 fn Fuzzy.follow_curve(self, operation: Operation, other: Fuzzy, onto: Scale) -> Fuzzy {
   proved require is_curved(operation, other.ranges[0])
   claim result.combines(operation, self, other) and result.scale.includes(onto)
+  claim if onto.includes(@scale) and onto.includes(other.scale) {
+    result.is_within_allowance(operation, self, other)
+  }
 
   var levels: List<Ratio> = [onto.levels[0]]
   var lower = @section(operation, other, levels[0])
   var ranges: List<Range> = [lower.outcomes.range]
   spec var sections: List<Section> = [lower]
+  spec widest = ranges[0]
   curve = Curve(operation, if operation is :divide { @support() } else { ranges[0] })
 
   // The levels still to reach, with the next one last.
@@ -123,7 +127,8 @@ fn Fuzzy.follow_curve(self, operation: Operation, other: Fuzzy, onto: Scale) -> 
   while pending.last() is some(level) {
     invariant scale.is_partway(levels, pending, onto)
     invariant @has_sections(operation, other, levels, sections, ranges)
-    invariant lower == sections[sections.size - 1]
+    invariant lower == sections[sections.size - 1] and ranges[0] == widest
+    invariant every i in 1..sections.size { curve.is_close_on_step(sections[i - 1], sections[i]) }
 
     upper = @section(operation, other, level)
     proof @higher_levels_have_inner_ranges(levels[levels.size - 1], lower.a, level, upper.a)
@@ -143,7 +148,12 @@ fn Fuzzy.follow_curve(self, operation: Operation, other: Fuzzy, onto: Scale) -> 
   }
 
   proof @sections_are_nested(operation, other, levels, sections, ranges)
-  Fuzzy { scale: Scale.of(levels), ranges }
+  drawn = Fuzzy { scale: Scale.of(levels), ranges }
+  proof if onto.includes(@scale) and onto.includes(other.scale) {
+    drawn.close_steps_make_a_close_curve(curve, self, other, sections)
+  }
+
+  drawn
 }
 
 fn Fuzzy.section(self, operation: Operation, other: Fuzzy, level: Ratio) -> Section {
@@ -174,4 +184,26 @@ internal spec fn Fuzzy.always_combines(self, operation: Operation, a: Fuzzy, b: 
       spans_outcomes(found, operation, of_a, of_b)
     }
   }
+}
+
+// At every level from 0 to 1, each end is within its allowance of the true one.
+internal spec fn Fuzzy.is_within_allowance(self, operation: Operation, a: Fuzzy, b: Fuzzy) -> Bool {
+  opaque
+  widest = if operation is :divide { a.ranges[0] } else { @ranges[0] }
+  every level: Ratio, found: Range, truth: Section {
+    if @has_range(level, found) and a.has_section(operation, b, level, truth) {
+      ends_are_near(found, truth.outcomes.range, allowance(operation, widest, truth.b))
+    }
+  }
+}
+
+// The section has the two sides' ranges at the level, and what they truly come to.
+spec fn Fuzzy.has_section(
+  self,
+  operation: Operation,
+  other: Fuzzy,
+  level: Ratio,
+  section: Section,
+) -> Bool {
+  @has_range(level, section.a) and other.has_range(level, section.b) and section.is_of(operation)
 }

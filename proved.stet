@@ -2,9 +2,11 @@
 // proofs, and users can't import it.
 
 import big { Integer }
-import ./fuzzynum { Fuzzy, Ratio, Steps }
+import ./curve { Section, ends_are_near }
+import ./fuzzynum { Fuzzy, Range, Ratio, Steps }
 import ./range { Operation, same_range, spans_outcomes }
 import ./ratio { at_most, below, is_unit }
+import ./rational { Rational, one_over, value_of }
 
 // A more plausible range always lies inside every less plausible one.
 pub fn ranges_are_nested(estimate: Fuzzy, lower: Ratio, higher: Ratio) -> Bool {
@@ -69,6 +71,62 @@ pub fn no_outcome_is_left_out(
 
   prove range.is_outcome(outcome, operation, x, y)
   not outcome.is_below(cut.low) and not cut.high.is_below(outcome)
+}
+
+// At any level, each end of a product is within 1% of the largest size in its widest range.
+pub fn product_is_close_to_its_curve(
+  a: Fuzzy,
+  b: Fuzzy,
+  steps: Steps,
+  level: Ratio,
+) -> ProofOnly<Bool> {
+  claim if a.is_vague() and b.is_vague() and is_unit(level) { succeeds and result }
+
+  product = a.mul(b, steps)
+  (found, widest) = (product.range_at(level), product.support())
+  truth = Section(:multiply, a.range_at(level), b.range_at(level))
+  proof if a.is_vague() and b.is_vague() {
+    product.level_is_within_allowance(:multiply, a, b, level, found, truth)
+  }
+
+  proof_only(ends_are_near(found, truth.outcomes.range, largest_size(widest).times(one_over(100))))
+}
+
+// For a quotient, it's 1% of the largest size in the dividend's widest range, divided by the
+// smallest size in the divisor's range at that level.
+pub fn quotient_is_close_to_its_curve(
+  a: Fuzzy,
+  b: Fuzzy,
+  steps: Steps,
+  level: Ratio,
+) -> ProofOnly<Bool> {
+  claim if b.is_vague() and not b.support().holds_zero() and is_unit(level) { succeeds and result }
+
+  quotient = a.div(b, steps)
+  (found, widest) = (quotient.range_at(level), a.support())
+  divisor = b.range_at(level)
+  proof b.support_has_all_ranges(level, divisor)
+  truth = Section(:divide, a.range_at(level), divisor)
+  proof if b.is_vague() {
+    quotient.level_is_within_allowance(:divide, a, b, level, found, truth)
+  }
+
+  proof_only(
+    ends_are_near(
+      found,
+      truth.outcomes.range,
+      largest_size(widest).times(one_over(100)).over(smallest_size(truth.b)),
+    )
+  )
+}
+
+spec fn largest_size(range: Range) -> Rational {
+  value_of(range.low).size().or_larger(value_of(range.high).size())
+}
+
+// This is for a range that doesn't have 0.
+spec fn smallest_size(range: Range) -> Rational {
+  value_of(range.low).size().or_smaller(value_of(range.high).size())
 }
 
 // Two estimates that are called the same have the same range at every level.

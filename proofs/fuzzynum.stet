@@ -74,7 +74,7 @@ proof fn Fuzzy.equal_levels_have_one_range(self, level: Ratio, again: Ratio, fou
   }
 }
 
-proof fn Fuzzy.support_has_all_ranges(self, level: Ratio, found: Range) {
+internal proof fn Fuzzy.support_has_all_ranges(self, level: Ratio, found: Range) {
   require @has_range(level, found)
   claim inside(found, @ranges[0])
 
