@@ -46,6 +46,7 @@ fn exact_quotient(dividend: Integer, divisor: Integer) -> Integer {
   claim result.value() * divisor.value() == dividend.value()
   claim divisor.value() != 0
 
+  if divisor.to_int() == 1 { return dividend }
   division = dividend.div_rem_truncated(divisor) else panic("a common divisor isn't 0")
   if not division.remainder.is_zero() { panic("a common divisor leaves no remainder") }
   division.quotient
@@ -81,8 +82,13 @@ pub fn Ratio.neg(self) -> Ratio {
 pub fn Ratio.add(self, other: Ratio) -> Ratio {
   claim is_sum(result, self, other)
 
-  top = @numerator.mul(other.denominator).add(other.numerator.mul(@denominator))
-  in_lowest_terms(top, @denominator.mul(other.denominator))
+  // Only a factor that the denominators share can cancel. Looking for no other is much quicker when
+  // a long total gains a short term, as in the average of a quotient that has many levels.
+  common =
+    Integer.from_sign_and_magnitude(false, @denominator.magnitude.gcd(other.denominator.magnitude))
+  (ours, theirs) = (exact_quotient(@denominator, common), exact_quotient(other.denominator, common))
+  reduced = in_lowest_terms(@numerator.mul(theirs).add(other.numerator.mul(ours)), common)
+  Ratio { numerator: reduced.numerator, denominator: reduced.denominator.mul(ours).mul(theirs) }
 }
 
 pub fn Ratio.sub(self, other: Ratio) -> Ratio {

@@ -17,6 +17,12 @@ test "arithmetic follows the schoolbook rules" (a: i16, b: Divisor, c: i16, d: D
   expect x.compare(y) == x.sub(y).sign()
 }
 
+test "a sum is in lowest terms when its denominators share a factor" (a: i8, b: i8, c: i8, d: i8) {
+  (first, second) = (12 * (Int(b).abs() + 1), 18 * (Int(d).abs() + 1))
+  expect over(a, first).add(over(c, second)) == over(a * second + c * first, first * second)
+  expect over(a, first).sub(over(a, first)) == Ratio(0)
+}
+
 test "a whole number can outgrow an Int" {
   largest = Ratio(Int.max_value())
   expect "{largest.mul(largest).numerator}" == "85070591730234615847396907784232501249"
