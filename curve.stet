@@ -10,6 +10,8 @@ import ./rational { Path, Rational, one_over, value_of }
 
 part proofs/bends, proofs/curve
 
+const quarter = Amount.fraction(1, 4)
+
 // A product or a quotient. Its allowance at any level is worked out from `share`.
 pub type Curve { pub readonly operation: Operation, share: Amount }
 
@@ -146,7 +148,7 @@ fn Curve.bend(self, lower: Section, upper: Section) -> Amount {
   }
 
   proof arcs_are_limited(@operation, lower, upper, first_move.value(), second_move.value())
-  first_move.mul(second_move).mul(Amount.fraction(1, 4))
+  first_move.mul(second_move).mul(quarter)
 }
 
 // Whether each end comes from the same corner in both.

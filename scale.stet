@@ -101,6 +101,9 @@ pub fn Scale.locate(self, level: Ratio) -> Position {
   proved require is_unit(level)
   claim @is_at(result, level)
 
+  // Most estimates are shapes, whose one step runs from 0 to 1.
+  if @levels.size == 2 { return Position { step: 0, fraction: level } }
+
   // Level 1 is at the end of the last step, since no step starts there.
   step = @levels[1..@levels.size - 1].partition_point(start => not level.is_below(start))
   fraction = level.progress(@levels[step], @levels[step + 1])
