@@ -36,11 +36,24 @@ demo/main.stet is a longer program, which prices a job and draws its ranges.
 
 - **Figures and levels** go in as an Int, an F64, a `big.Integer` or a `Ratio`. A float means what it prints as, so 0.1 is a tenth. Give a whole number past 2^53 as an Int or a `big.Integer`, since a float that large may print as another. Figures and levels come out as a `Ratio`, which prints exactly, as 2.5 or 1/3, and has `to_fixed(places)`, `to_float()` and `to_int()`. `Ratio.read` takes such a text.
 - **Bad input fails** with a `Problem` that says what's wrong, such as ranges that aren't nested, or a divisor whose widest range includes 0.
-- **Between two levels,** a range's ends move in straight lines. Products, quotients and hedges really have curved sides, so `mul`, `div`, `very` and `roughly` draw them in 10 steps, or in as many as you ask for with `steps:`. At 10 steps, one `very` is within 0.0025 of the true square, and one `roughly` within 0.025 of the true root.
-- **A product or a quotient is approximate between the levels in its `cuts()`,** and later calls build on that. A figure's plausibility is off by at most one step, or 0.1 by default, for each `mul` or `div`. So a range there can leave out an outcome: `triangle(0, 10, 20)` has 0.5 at level 0.05, but its product with itself starts at 0.5 there, and not at 0.25.
-- **Ask for more `steps` if a divisor comes near 0,** or `average` and `centroid` can be far out. For 1 divided by `triangle(0.01, 1, 2)`, they give 4.2 and 26.5 at 10 steps, and the true 2.7 and 12.6 at 1,000.
+- **Between two levels,** a range's ends move in straight lines. Products, quotients and hedges really have curved sides, so `mul`, `div`, `very` and `roughly` draw them in 10 steps, or in as many as you ask for with `steps:`. `mul` and `div` then halve any step that's too far from the curve. At 10 steps, one `very` is within 0.0025 of the true square, and one `roughly` within 0.025 of the true root.
+- **A product or a quotient is within an allowance of its curve,** however few `steps` you ask for, since it gains more levels wherever it needs them. At the levels in its `cuts()` it's exact. Between them, each end of a range can be off either way, so a range can leave out an outcome: `triangle(0, 10, 20)` has 0.5 at level 0.05, but its product with itself starts at 0.5 there, and not at 0.25. A figure's size is its distance from 0.
+  - For a product, the allowance is 1% of the largest size in its widest range, at every level.
+  - For a quotient, it's 1% of the largest size in the dividend's widest range, divided by the smallest size in the divisor's range at that level.
+- **A long chain of operations can drift further.** The allowance is for one operation, with each side taken as it was drawn, so later calls build on its error. Ask for more `steps` to keep that small.
+- **A divisor very near 0 costs levels and time.** Each power of ten nearer adds about 17 levels, and later calls work on all of them. Dividing stays quick, but `average` and `centroid` don't, since they add up a fraction for each level. For 1 divided by `triangle(x, 1, 2)`:
+
+  | x | Levels | `div` | `average` | `centroid` |
+  |-|-|-|-|-|
+  | 0.001 | 51 | 1 ms | under 1 ms | under 1 ms |
+  | 1e-12 | 201 | 3 ms | 2 ms | 8 ms |
+  | 1e-50 | 832 | 25 ms | 0.2 s | 0.8 s |
+  | 1e-100 | 1,663 | 80 ms | 2 s | 12 s |
+
+  At 1e-300, dividing takes a second or two, but `average` and `centroid` take over 8 minutes together.
+
 - **The two sides of a sum or a comparison vary independently,** so `x.sub(x)` is only 0 if x is exact.
-- **Exact fractions grow.** Adding up 100,000 triangles, multiplying 360 whose corners have 4 digits, or adding two estimates of 100,000 levels each takes under a second. Multiplying 360 whose corners are floats of 17 digits takes 4 s. The centroid of a quotient takes 0.1 s at 1,000 steps, and 3 s at 4,000.
+- **Exact fractions grow.** Adding up 100,000 triangles, multiplying 360 whose corners have 4 digits, or adding two estimates of 100,000 levels each takes under a second. Multiplying 360 whose corners are floats of 17 digits takes 4 s. The centroid of a quotient takes 0.02 s at 1,000 steps, and 0.2 s at 4,000.
 
 ## What's proved
 
@@ -49,6 +62,7 @@ Each of these holds for any estimates, however they were made.
 - **Nesting.** A more plausible range lies inside every less plausible one, for any two levels. `support()` is the range at level 0, and `core()` is the one at level 1.
 - **Whole numbers** with no vagueness add, subtract and multiply exactly as usual, whatever their size, their levels or the `steps`, and in a calculation of any length.
 - **Arithmetic.** At each level that a sum, a difference, a product or a quotient keeps, its range holds every outcome of its two sides' ranges there, and is no wider than that takes. For sums and differences, that's so between those levels too. This is about one operation, so a side that's itself a product or a quotient counts as it was drawn. Division fails exactly when the divisor's widest range includes 0.
+- **The allowance.** At every level from 0 to 1, each end of a product of two vague estimates, or of a quotient by a vague one, is within its allowance of the true end, for any `steps`. Scaling by an exact figure is only tested between its levels.
 - **The levels of a result.** It keeps every level of both its sides. A product of two vague estimates, or a quotient by a vague one, also keeps each of its `steps`. Any other result gains no levels.
 - **Aligning** gives both estimates every level of either, and changes no range at any level. `is_same_as` is true exactly when the ranges match at every level.
 - **Degrees.** For `exceeds` and `at_least`, the possibility is the level up to which the two ranges let the statement be true, and the certainty is 1 minus the level up to which they let it be false. Both are from 0 to 1, and the certainty is never greater than the possibility. `plausibility_of` is the level up to which the ranges have the figure.
@@ -56,14 +70,16 @@ Each of these holds for any estimates, however they were made.
 - **One figure.** `average` and `centroid` are in the widest range, and `most_plausible` is in the core.
 - **Entering an estimate.** The shapes accept finite figures exactly when they're in order, or for `around`, when the spread isn't negative, and they move no corner. `Fuzzy.nested` accepts your ranges exactly when they make sense, keeps each one unchanged at its level, and adds none but a copy of the widest at level 0. `Cut(…)` holds the figures that it's given.
 
-The proofs are about calls that return, so they don't rule out a panic or running out of memory. They start from the fraction that a figure was converted to, and take the claims of the `big` and standard libraries as given. They rely on one check at run time: whenever a fraction is put in lowest terms, the common divisor is checked to leave no remainder.
+The proofs are about calls that return, so they don't rule out a panic, running out of memory, or `mul` or `div` halving forever. They start from the fraction that a figure was converted to, and take the claims of the `big` and standard libraries as given. They rely on one check at run time: whenever a fraction is put in lowest terms, the common divisor is checked to leave no remainder.
 
 ## What's only tested
 
 The generated estimates have whole, fractional, tiny and huge ends, and may have been through arithmetic or a hedge.
 
-- That scaling by an exact figure is exact between its levels, that a curve gains no levels but its steps, and that there are 10 of those by default.
-- That between its levels, a product or a quotient is within a step of its curve. Nothing bounds how far that moves its `average` or its `centroid`.
+- That scaling by an exact figure is exact between its levels, and that there are 10 steps by default.
+- That `mul` and `div` finish, that they only halve a step whose curve calls for it, that ordinary triangles gain no level, and that the order of a product's sides makes no difference.
+- That a figure's plausibility in a product or a quotient is within a step of what its curve gives it.
+- How close a quotient's `average` and `centroid` are to the true ones, in a few examples. The allowance is about the ends of ranges, and says nothing direct about those.
 - How close the hedges are to their curves between steps, and that each undoes the other.
 - Which figure each of the three reductions gives, and that its plausibility is above 0, so it's never at the very end of a sloping side.
 - Which `Problem` a refusal gives, and that NaN and the infinities are refused.

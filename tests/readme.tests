@@ -21,3 +21,8 @@ test "a divisor that comes near 0 needs no more steps" {
   quotient = one.div(divisor, steps: each(10, 1000))
   expect "{quotient.average().to_fixed(1)} {quotient.centroid().to_fixed(1)}" == "2.7 12.6"
 }
+
+test "each power of ten nearer to 0 adds about 17 levels" {
+  (low, levels) = each((0.001, 51), (1e-12, 201), (1e-50, 832))
+  expect Fuzzy.exactly(1).div(Fuzzy.triangle(low, 1, 2)).cuts().size == levels
+}
