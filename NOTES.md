@@ -22,6 +22,7 @@ None.
 - If none of them is at level 0, the widest is used there too, so figures outside it are ruled out.
 - A figure at the very end of a sloping side is in the range at level 0, and has a plausibility of 0. A divisor with such an end at 0 is still refused.
 - A product or a quotient gains any other level by halving a step, and only where that step's straight line would use more than 99.9% of the allowance. The margin is there because a line that just touches its allowance can't always be told from one that passes it.
+- Ordinary triangles, whose ends are from half to twice their peak, gain no level in a product or a quotient at the default steps.
 - The order of a product's two sides makes no difference to it, not even to its levels.
 - Multiplying or dividing by an exact figure adds no levels, since the sides stay straight.
 - `Ratio.read` takes an exponent from -324 to 324, as in 1e-7, which is enough for any float. It refuses any other, since a short text could then fill the memory. The same goes for the numbers of a Cut in JSON.

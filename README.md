@@ -77,7 +77,7 @@ The proofs are about calls that return, so they don't rule out a panic, running 
 The generated estimates have whole, fractional, tiny and huge ends, and may have been through arithmetic or a hedge.
 
 - That scaling by an exact figure is exact between its levels, and that there are 10 steps by default.
-- That `mul` and `div` finish, that they only halve a step whose curve calls for it, that ordinary triangles gain no level, and that the order of a product's sides makes no difference.
+- That `mul` and `div` finish, that they only halve a step whose curve calls for it, that triangles whose ends are from half to twice their peak gain no level at the default steps, and that the order of a product's sides makes no difference.
 - That a figure's plausibility in a product or a quotient is within a step of what its curve gives it.
 - How close a quotient's `average` and `centroid` are to the true ones, in a few examples. The allowance is about the ends of ranges, and says nothing direct about those.
 - How close the hedges are to their curves between steps, and that each undoes the other.
