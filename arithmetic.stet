@@ -131,10 +131,11 @@ fn Fuzzy.follow_curve(self, operation: Operation, other: Fuzzy, onto: Scale) -> 
     invariant every i in 1..sections.size { curve.is_close_on_step(sections[i - 1], sections[i]) }
 
     upper = @section(operation, other, level)
+
+    // Both sides' ranges narrow from one section to the next.
     proof @higher_levels_have_inner_ranges(levels[levels.size - 1], lower.a, level, upper.a)
     proof other.higher_levels_have_inner_ranges(levels[levels.size - 1], lower.b, level, upper.b)
     if curve.is_nearly_straight(lower, upper) {
-      proof scale.reaching_a_level(levels, pending, onto)
       levels.push(level)
       ranges.push(upper.outcomes.range)
       spec sections = sections + [upper]
@@ -142,7 +143,6 @@ fn Fuzzy.follow_curve(self, operation: Operation, other: Fuzzy, onto: Scale) -> 
       _ = pending.pop()
     } else {
       middle = levels[levels.size - 1].halfway_to(level)
-      proof scale.adding_a_level(levels, pending, onto, middle)
       pending.push(middle)
     }
   }

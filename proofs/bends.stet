@@ -88,6 +88,8 @@ proof fn kinks_are_limited(operation: Operation, lower: Section, upper: Section,
     }
   } by {
     range_along_is_between(section.a, lower.a, upper.a, t)
+
+    // The same goes for the other side.
     range_along_is_between(section.b, lower.b, upper.b, t)
     step_is_nested(operation, lower, section)
     step_is_nested(operation, section, upper)
@@ -172,6 +174,7 @@ proof fn corner_is_a_product(operation: Operation, section: Section, k: Int) {
     (end_of(section.a, k >= 2), end_of(section.b, k % 2 == 1), section.outcomes.corners[k])
   prove range.is_outcome(corner, operation, of_a, of_b)
   if operation is :divide {
+    // A quotient times its divisor is the dividend.
     rational.values_keep_products(of_a, corner, of_b)
   } else {
     rational.values_keep_products(corner, of_a, of_b)
@@ -253,6 +256,8 @@ proof fn ends_follow_corners(
   } by {
     corner_is_between_ends(outer, inner, at, j)
     corner_is_between_ends(outer, inner, at, k)
+
+    // The low end is under every corner, as the high end is over them.
     rational.outermost_path_is_nearly_straight(
       low,
       corner_path(outer, inner, at, j),

@@ -50,8 +50,9 @@ proof fn Curve.allowance_shrinks(self, outer: Range, inner: Range) {
   claim @allowance(inner).is_at_most(@allowance(outer))
 
   if @operation is :divide {
-    divisor_keeps_its_sign(outer, inner)
     rational.sizes_follow_order(value_of(outer.low), value_of(inner.low))
+
+    // Both inner ends are at least as far from 0 as the outer end that's nearer to it.
     rational.sizes_follow_order(value_of(outer.low), value_of(inner.high))
     rational.sizes_follow_order(value_of(inner.low), value_of(outer.high))
     rational.sizes_follow_order(value_of(inner.high), value_of(outer.high))
@@ -84,7 +85,6 @@ proof fn Curve.cleared_piece_is_close(
     }
   } by {
     truth = probe.section.outcomes.range
-    prove is_near_line(truth, outer, inner, t, bend)
     rational.line_is_near_path(
       path(from.drawn.low, to.drawn.low, probe.drawn.low),
       path(outer.low, inner.low, truth.low),
@@ -148,7 +148,11 @@ proof fn Curve.close_halves_make_a_close_piece(self, from: Probe, middle: Probe,
     }
   } by {
     half_of_a_step_is_straight(probe.section.a, from.section.a, middle.section.a, to.section.a, t)
+
+    // The same goes for the other side.
     half_of_a_step_is_straight(probe.section.b, from.section.b, middle.section.b, to.section.b, t)
+
+    // And for the drawn range.
     half_of_a_step_is_straight(probe.drawn, from.drawn, middle.drawn, to.drawn, t)
   }
 }
@@ -173,7 +177,11 @@ pub proof fn Curve.blend_is_close(
   claim ends_are_near(found, section.outcomes.range, allowance(@operation, widest, section.b))
 
   blend_is_along(section.a, lower.a, upper.a, fraction)
+
+  // The same goes for the other side.
   blend_is_along(section.b, lower.b, upper.b, fraction)
+
+  // And for the drawn range.
   blend_is_along(found, lower.outcomes.range, upper.outcomes.range, fraction)
   prove Probe { section, drawn: found }.is_along(
     @operation,

@@ -9,18 +9,8 @@ pub proof fn lines_keep_order(a: Rational, b: Rational, c: Rational, d: Rational
 
   n = common(a, b, c, d, d)
   order_of_fractions(a, n.a, c, n.c, n.bottom)
-  order_of_fractions(b, n.b, d, n.d, n.bottom)
   blend_of_fractions(a, n.a, b, n.b, n.bottom, t)
   blend_of_fractions(c, n.c, d, n.d, n.bottom, t)
-  mul_monotonic(n.a, n.c, t.bottom - t.top)
-  mul_monotonic(n.b, n.d, t.top)
-  order_of_fractions(
-    a.toward(b, t),
-    whole_blend(n.a, n.b, t),
-    c.toward(d, t),
-    whole_blend(n.c, n.d, t),
-    n.bottom * t.bottom,
-  )
 }
 
 pub proof fn line_lies_between_its_ends(a: Rational, b: Rational, t: Rational) {
@@ -35,15 +25,7 @@ pub proof fn line_lies_between_its_ends(a: Rational, b: Rational, t: Rational) {
 
   prove a.toward(a, t).equals(a) and b.toward(b, t).equals(b)
 
-  if a.is_at_most(b) {
-    lines_keep_order(a, a, a, b, t)
-    lines_keep_order(a, b, b, b, t)
-  }
-
-  if b.is_at_most(a) {
-    lines_keep_order(b, b, a, b, t)
-    lines_keep_order(a, b, a, a, t)
-  }
+  if a.is_at_most(b) { lines_keep_order(a, a, a, b, t) }
 }
 
 pub proof fn lines_stay_near(
@@ -62,7 +44,6 @@ pub proof fn lines_stay_near(
   nearness_of_fractions(b, n.b, d, n.d, room, n.e, n.bottom)
   blend_of_fractions(a, n.a, b, n.b, n.bottom, t)
   blend_of_fractions(c, n.c, d, n.d, n.bottom, t)
-  wider_fraction(room, n.e, n.bottom, t.bottom)
   mul_monotonic(n.a - n.c, n.e, t.bottom - t.top)
   mul_monotonic(n.c - n.a, n.e, t.bottom - t.top)
   mul_monotonic(n.b - n.d, n.e, t.top)
@@ -94,20 +75,14 @@ pub proof fn half_of_a_line_is_straight(a: Rational, middle: Rational, b: Ration
   (u, bottom) = (t.of_its_half(), n.bottom * 2)
   blend_of_fractions(a, n.a, b, n.b, n.bottom, one_over(2))
   equal_fractions(middle, a.toward(b, one_over(2)), n.a + n.b, bottom)
-  wider_fraction(a, n.a, n.bottom, 2)
-  wider_fraction(b, n.b, n.bottom, 2)
   top = whole_blend(n.a * 2, n.b * 2, t)
   blend_of_fractions(a, n.a * 2, b, n.b * 2, bottom, t)
   if t.is_in_first_half() {
     blend_of_fractions(a, n.a * 2, middle, n.a + n.b, bottom, u)
-    prove whole_blend(n.a * 2, n.a + n.b, u) == top
     order_of_fractions(a.toward(b, t), top, a.toward(middle, u), top, bottom * t.bottom)
-    order_of_fractions(a.toward(middle, u), top, a.toward(b, t), top, bottom * t.bottom)
   } else {
     blend_of_fractions(middle, n.a + n.b, b, n.b * 2, bottom, u)
-    prove whole_blend(n.a + n.b, n.b * 2, u) == top
     order_of_fractions(a.toward(b, t), top, middle.toward(b, u), top, bottom * t.bottom)
-    order_of_fractions(middle.toward(b, u), top, a.toward(b, t), top, bottom * t.bottom)
   }
 }
 
@@ -150,9 +125,7 @@ pub proof fn product_is_nearly_straight(
     blend_of_fractions(x.start, m.a, x.end, m.b, m.bottom, t)
     equal_fractions(x.at, x.start.toward(x.end, t), x_at, m.bottom * t.bottom)
     blend_of_fractions(y.start, n.a, y.end, n.b, n.bottom, t)
-    equal_fractions(y.at, y.start.toward(y.end, t), y_at, n.bottom * t.bottom)
     equal_product(z.at, x.at, x_at, m.bottom * t.bottom, y.at, y_at, n.bottom * t.bottom)
-    wider_fraction(z.at, x_at * y_at, m.bottom * t.bottom * (n.bottom * t.bottom), 4)
   }
 
   line = z.start.toward(z.end, t)
@@ -194,9 +167,6 @@ proof fn equal_product(
 ) {
   require z.equals(a.times(b)), a.is_fraction(x, under_x), b.is_fraction(y, under_y)
   claim z.is_fraction(x * y, under_x * under_y)
-
-  product_of_fractions(a, x, under_x, b, y, under_y)
-  equal_fractions(z, a.times(b), x * y, under_x * under_y)
 }
 
 proof fn whole_product_is_nearly_straight(
@@ -216,19 +186,18 @@ proof fn whole_product_is_nearly_straight(
   claim off.abs() <= dx * dy * (t.bottom * t.bottom)
 
   spread = 4 * t.top * (t.bottom - t.top)
+
+  // The error is the product of the two moves and t * (1 - t).
   prove off == (x0 - x1) * (y1 - y0) * spread
+
+  // And t * (1 - t) is short of 1/4 by a square.
   prove t.bottom * t.bottom - spread == (t.bottom - 2 * t.top) * (t.bottom - 2 * t.top)
-  prove spread.abs() <= t.bottom * t.bottom
-  sizes_multiply(x0 - x1, dx, y1 - y0, dy)
   sizes_multiply((x0 - x1) * (y1 - y0), dx * dy, spread, t.bottom * t.bottom)
 }
 
 proof fn sizes_multiply(a: Int, a_limit: Int, b: Int, b_limit: Int) {
   require a.abs() <= a_limit, b.abs() <= b_limit
   claim (a * b).abs() <= a_limit * b_limit
-
-  mul_monotonic(a.abs(), a_limit, b.abs())
-  mul_monotonic(b.abs(), b_limit, a_limit)
 }
 
 // Here z = x / y, and y moves by at most `share` of its smaller size. The line of z times y is a
@@ -253,6 +222,8 @@ pub proof fn quotient_is_nearly_straight(
     if y.start.is_at_most(y.at) { sizes_follow_order(y.start, y.at) }
     if y.end.is_at_most(y.at) { sizes_follow_order(y.end, y.at) }
     if y.at.is_at_most(y.start) { sizes_follow_order(y.at, y.start) }
+
+    // The last two cases are for a negative divisor.
     if y.at.is_at_most(y.end) { sizes_follow_order(y.at, y.end) }
   }
 
@@ -304,7 +275,6 @@ proof fn factor_cancels(a: Rational, b: Rational, room: Rational, factor: Ration
     n.c * factor.top.abs(),
     n.bottom * factor.bottom,
   )
-  scaling_keeps_order(n.c, (n.a - n.b).abs(), factor.top.abs())
   nearness_of_fractions(a, n.a, b, n.b, room, n.c, n.bottom)
 }
 
@@ -323,6 +293,7 @@ pub proof fn one_way_path_is_nearly_straight(path: Path, room: Rational, t: Rati
   if path.start.is_at_most(path.end) {
     inner_numbers_are_nearer(path.at, line, path.start, path.end, room)
   } else {
+    // The same goes for a path that falls.
     inner_numbers_are_nearer(path.at, line, path.end, path.start, room)
   }
 }
@@ -345,6 +316,7 @@ pub proof fn outermost_path_is_nearly_straight(
     lines_keep_order(path.start, path.end, at_t.start, at_t.end, t)
   }
 
+  // The same goes for a path that's over the others.
   if at_t.is_under(path) {
     lines_keep_order(at_t.start, at_t.end, path.start, path.end, t)
   }

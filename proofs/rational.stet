@@ -62,13 +62,6 @@ proof fn equal_fractions(a: Rational, b: Rational, top: Int, bottom: Int) {
 proof fn distance_of_fractions(a: Rational, x: Int, b: Rational, y: Int, bottom: Int) {
   require a.is_fraction(x, bottom), b.is_fraction(y, bottom)
   claim a.distance_to(b).is_fraction((x - y).abs(), bottom)
-
-  prove a.minus(b).is_fraction(x - y, bottom)
-}
-
-proof fn sum_of_fractions(a: Rational, x: Int, b: Rational, y: Int, bottom: Int) {
-  require a.is_fraction(x, bottom), b.is_fraction(y, bottom)
-  claim a.plus(b).is_fraction(x + y, bottom)
 }
 
 proof fn product_of_fractions(
@@ -121,16 +114,11 @@ spec fn common(a: Rational, b: Rational, c: Rational, d: Rational, e: Rational) 
 pub proof fn products_keep_order(a: Rational, b: Rational, c: Rational, d: Rational) {
   require a.top >= 0, b.top >= 0, a.is_at_most(c), b.is_at_most(d)
   claim a.times(b).is_at_most(c.times(d)) and a.times(b).top >= 0
-
-  mul_monotonic(a.top * c.bottom, c.top * a.bottom, b.top * d.bottom)
-  mul_monotonic(b.top * d.bottom, d.top * b.bottom, c.top * a.bottom)
 }
 
 pub proof fn larger_divisor_gives_less(a: Rational, small: Rational, large: Rational) {
   require a.top >= 0, small.top > 0, small.is_at_most(large)
   claim a.over(large).is_at_most(a.over(small))
-
-  mul_monotonic(small.top * large.bottom, large.top * small.bottom, a.top * a.bottom)
 }
 
 pub proof fn sizes_follow_order(a: Rational, b: Rational) {
@@ -152,7 +140,6 @@ proof fn nearness_of_fractions(
   claim a.is_near(b, room) == ((x - y).abs() <= z)
 
   distance_of_fractions(a, x, b, y, bottom)
-  order_of_fractions(a.distance_to(b), (x - y).abs(), room, z, bottom)
 }
 
 pub proof fn distances_commute(a: Rational, b: Rational) {
@@ -173,7 +160,6 @@ pub proof fn distances_add_up(
   n = common(a, b, c, first, second)
   nearness_of_fractions(a, n.a, b, n.b, first, n.d, n.bottom)
   nearness_of_fractions(b, n.b, c, n.c, second, n.e, n.bottom)
-  sum_of_fractions(first, n.d, second, n.e, n.bottom)
   nearness_of_fractions(a, n.a, c, n.c, first.plus(second), n.d + n.e, n.bottom)
 }
 
@@ -191,9 +177,6 @@ pub proof fn inner_numbers_are_nearer(
 
   n = common(a, b, low, high, room)
   order_of_fractions(low, n.c, a, n.a, n.bottom)
-  order_of_fractions(low, n.c, b, n.b, n.bottom)
-  order_of_fractions(a, n.a, high, n.d, n.bottom)
-  order_of_fractions(b, n.b, high, n.d, n.bottom)
   nearness_of_fractions(low, n.c, high, n.d, room, n.e, n.bottom)
   nearness_of_fractions(a, n.a, b, n.b, room, n.e, n.bottom)
 }
@@ -213,9 +196,6 @@ pub proof fn outermost_numbers_are_near(
 
   n = common(a, b, near_a, near_b, room)
   order_of_fractions(near_a, n.c, b, n.b, n.bottom)
-  order_of_fractions(near_b, n.d, a, n.a, n.bottom)
-  order_of_fractions(b, n.b, near_a, n.c, n.bottom)
-  order_of_fractions(a, n.a, near_b, n.d, n.bottom)
   nearness_of_fractions(a, n.a, near_a, n.c, room, n.e, n.bottom)
   nearness_of_fractions(b, n.b, near_b, n.d, room, n.e, n.bottom)
   nearness_of_fractions(a, n.a, b, n.b, room, n.e, n.bottom)
@@ -226,7 +206,5 @@ pub proof fn equal_numbers_are_as_near(a: Rational, again: Rational, b: Rational
   claim a.is_near(b, room) == again.is_near(b, room)
 
   n = common(again, b, room, room, room)
-  equal_fractions(a, again, n.a, n.bottom)
   nearness_of_fractions(a, n.a, b, n.b, room, n.c, n.bottom)
-  nearness_of_fractions(again, n.a, b, n.b, room, n.c, n.bottom)
 }

@@ -180,14 +180,3 @@ pub spec fn is_partway(reached: [Ratio], pending: [Ratio], onto: Scale) -> Bool 
     and (if pending.size > 0 { pending[0] } else { reached[reached.size - 1] }).is_whole(1)
     and every level in onto.levels { has_level(reached, level) or has_level(pending, level) }
 }
-
-pub proof fn reaching_a_level(reached: [Ratio], pending: [Ratio], onto: Scale) {
-  require is_partway(reached, pending, onto), pending.size > 0
-  claim is_partway(reached + [pending[pending.size - 1]], pending[..pending.size - 1], onto)
-}
-
-pub proof fn adding_a_level(reached: [Ratio], pending: [Ratio], onto: Scale, level: Ratio) {
-  require is_partway(reached, pending, onto), pending.size > 0
-  require below(reached[reached.size - 1], level), below(level, pending[pending.size - 1])
-  claim is_partway(reached, pending + [level], onto)
-}
