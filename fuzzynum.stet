@@ -15,6 +15,7 @@ import ./ratio {
   at_most, below, equal, is_difference, is_negation, is_blend, is_sum, is_unit, overshoot,
 }
 import ./scale { Position, Scale, is_rising }
+import ./sheet { Cell, Rule, Sheet }
 
 part shapes
 part cuts
@@ -22,6 +23,7 @@ part arithmetic
 part comparing
 part hedges
 part reducing
+part formulas, working
 part proofs/fuzzynum
 part proofs/between, proofs/sections
 part proofs/comparing, proofs/hedges

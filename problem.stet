@@ -13,6 +13,7 @@ pub type Problem =
   | not_nested(Ratio)
   | no_core
   | divisor_may_be_zero
+  | conflicting_name(Text)
 
 pub Problem is Shown {
   fn text(self) -> Text {
@@ -26,6 +27,7 @@ pub Problem is Shown {
       :not_nested(level) => "the range at level {level} isn't inside the less plausible ones"
       :no_core => "there has to be a range at level 1"
       :divisor_may_be_zero => "the divisor's widest range includes 0"
+      :conflicting_name(name) => "the name {name} is given to two different estimates"
     }
   }
 }

@@ -64,6 +64,14 @@ pub fn Range.middle(self) -> Ratio {
   middle
 }
 
+// Returns the numbers that are in both, or none if there aren't any.
+internal fn Range.overlap(self, other: Range) -> Range? {
+  Range.between(
+    if @low.is_below(other.low) { other.low } else { @low },
+    if other.high.is_below(@high) { other.high } else { @high },
+  )
+}
+
 // Returns the range whose ends have moved this fraction of the way to those of `inner`.
 internal fn Range.toward(self, inner: Range, fraction: Ratio) -> Range {
   proved require inside(inner, self), is_unit(fraction)

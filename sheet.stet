@@ -1,0 +1,69 @@
+// A formula at one level, laid out like a column of a spreadsheet. Each cell is either given or
+// derived from two earlier ones, and the last is the answer.
+
+import ./problem { Problem }
+import ./range { Operation, Range }
+import ./ratio { Ratio }
+
+// How a cell is derived from the cells at two earlier places.
+pub data Rule { operation: Operation, left: Size, right: Size }
+
+pub type Cell = given(Range) | derived(Rule)
+
+// A cell's range holds all that it can come to when each given cell takes one figure from its own.
+pub type Sheet { rules: List<Rule?>, ranges: List<Range> }
+
+// Fails if a divisor can't be shown to stay clear of 0.
+pub fn Sheet.new(cells: [Cell]) -> Sheet fails Problem {
+  var sheet = Sheet { rules: [], ranges: [] }
+  for cell in cells {
+    match cell {
+      :given(given) => sheet.push(none, given)
+      :derived(rule) => {
+        if rule.operation is :divide and sheet.ranges[rule.right].has(Ratio(0)) {
+          fail :divisor_may_be_zero
+        }
+
+        sheet.push(rule, rule.apply(sheet.ranges))
+      }
+    }
+  }
+
+  sheet
+}
+
+fn Sheet.push(edit self, rule: Rule?, take range: Range) {
+  @rules.push(rule)
+  @ranges.push(range)
+}
+
+fn Rule.apply(self, ranges: [Range]) -> Range { ranges[@left].apply(@operation, ranges[@right]) }
+
+// Returns the rule for when each cell has moved to the place that's listed at its old one.
+pub fn Rule.moved(self, places: [Size]) -> Rule {
+  Rule { operation: @operation, left: places[@left], right: places[@right] }
+}
+
+pub fn Sheet.answer(self) -> Range { @ranges[@ranges.size - 1] }
+
+// Returns the sheet with some given cells narrowed to these ranges. No cell gets any wider, so a
+// divisor that's clear of 0 stays so.
+pub fn Sheet.narrowed(take self, given: [(Size, Range)]) -> Sheet {
+  for (place, narrower) in given { @narrow(place, narrower) }
+  for place in 0..@rules.size {
+    if @live_rule(place) is some(rule) { @narrow(place, rule.apply(@ranges)) }
+  }
+
+  self
+}
+
+fn Sheet.narrow(edit self, place: Size, narrower: Range) {
+  @ranges[place] = @ranges[place].overlap(narrower) else panic("both hold the cell's outcomes")
+}
+
+// Returns none for a given cell, and for one that can only be one figure, whatever it comes from.
+fn Sheet.live_rule(self, place: Size) -> Rule? {
+  if @varies(place) { @rules[place] } else { none }
+}
+
+fn Sheet.varies(self, place: Size) -> Bool { @ranges[place].low != @ranges[place].high }

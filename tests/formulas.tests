@@ -1,0 +1,83 @@
+// Examples of formulas, starting with the ticket's.
+
+import fuzzynum { Cut, Formula, Fuzzy, Problem, Ratio }
+import ./model { levels_of }
+import ./samples { FewSteps, Sample, away_from_zero, over }
+
+fn triangle(name: Str, low: F64, peak: F64, high: F64) -> Formula {
+  Formula.input(name, Fuzzy.triangle(low, peak, high))
+}
+
+fn q() -> Formula { triangle("q", 80.0, 100.0, 130.0) }
+fn p() -> Formula { triangle("p", 11.0, 12.0, 14.0) }
+fn exact(figure: Int) -> Formula { Formula.exactly(figure) }
+
+test "different names vary independently" {
+  difference = q().sub(triangle("r", 80.0, 100.0, 130.0))
+  expect "{difference.work_out().estimate}" == "-50 to 50 at 0, 0 to 0 at 1"
+  expect "{difference.add(p()).neg().work_out().estimate}" == "-64 to 39 at 0, -12 to -12 at 1"
+}
+
+test "a name that's given to two different estimates is refused" {
+  other = each(
+    Fuzzy.triangle(80, 100, 131),
+    Fuzzy.exactly(100),
+    Fuzzy.nested([Cut(0, 80, 130), Cut(0.5, 90, 114), Cut(1, 100, 100)]),
+  )
+  expect q().add(Formula.input("q", other)) fails :conflicting_name("q")
+  expect Formula.input("q", other).div(p().mul(q())) fails :conflicting_name("q")
+  expect "{Problem.conflicting_name("q")}" == "the name q is given to two different estimates"
+}
+
+test "a name can be given to the same ranges at other levels, and all those levels are kept" {
+  finer = Formula.input("q", Fuzzy.nested([Cut(0, 80, 130), Cut(0.5, 90, 115), Cut(1, 100, 100)]))
+  sum = each(q().add(finer), finer.add(q()))
+  expect "{sum.work_out().estimate}" == "160 to 260 at 0, 180 to 230 at 0.5, 200 to 200 at 1"
+}
+
+test "an input or a figure is a formula by itself" {
+  expect "{q().work_out().estimate}" == "80 to 130 at 0, 100 to 100 at 1"
+  expect "{Formula.exactly(0.1).work_out().estimate}" == "0.1"
+  expect Formula.exactly(F64.infinity()) fails :not_finite
+}
+
+test "only a product of vague parts, or a quotient by one, keeps its steps" {
+  dozen = Formula.input("dozen", Fuzzy.exactly(12))
+  expect q().mul(dozen).div(exact(5)).add(p()).work_out().estimate.cuts().size == 2
+  curved = each(q().mul(p()).neg(), dozen.div(q().add(p())), q().sub(q()).mul(p()))
+  expect levels_of(curved.work_out().estimate) == List.filled_by(11, k => over(k, 10))
+  expect levels_of(curved.work_out(steps: 7).estimate).has(over(3, 7))
+}
+
+test "a divisor that may be 0 is refused" {
+  divisor = each(exact(0), q().sub(exact(80)), q().sub(q()), p().sub(exact(13)))
+  expect exact(1).div(divisor).work_out() fails :divisor_may_be_zero
+  expect exact(0).mul(p().div(divisor)).work_out() fails :divisor_may_be_zero
+}
+
+test "one operation on two different inputs is that operation on their estimates" (
+  first: Sample,
+  second: Sample,
+  steps: FewSteps,
+) {
+  (a, b) = (first.fuzzy(), away_from_zero(second.fuzzy()))
+  (x, y) = (Formula.input("x", a), Formula.input("y", b))
+  expect x.add(y).work_out(steps).estimate.cuts() == a.add(b).cuts()
+  expect x.sub(y).work_out(steps).estimate.cuts() == a.sub(b).cuts()
+  expect x.mul(y).work_out(steps).estimate.cuts() == a.mul(b, steps).cuts()
+  expect x.div(y).work_out(steps).estimate.cuts() == a.div(b, steps).cuts()
+  expect x.neg().work_out(steps).estimate.cuts() == a.neg().cuts()
+}
+
+test "a balance that's used twice a month for 120 months" {
+  rate = triangle("i", 0.0, 0.01, 0.02)
+  var balance = exact(1000), highest = Ratio(1000)
+  for _ in 0..120 {
+    balance = balance.add(balance.mul(rate))
+    highest = highest.mul(over(102, 100))
+  }
+
+  widest = balance.work_out().estimate.support()
+  expect widest.low == Ratio(1000) and widest.high == highest
+  expect highest.to_fixed(2) == "10765.16"
+}
