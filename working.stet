@@ -14,8 +14,17 @@ pub fn Formula.work_out(self, steps: Steps = default_steps) -> Answer fails Prob
   for _, estimate in @inputs { onto = onto.merged(estimate.scale) }
   if @is_curved() { onto = onto.with_steps(steps) }
   widest = @widest_sheet()
-  ranges = onto.levels.map(level => @sheet_at(level, widest).answer())
-  Answer { estimate: Fuzzy { scale: onto, ranges } }
+  ranges = onto.levels.map(level => @sheet_at(level, widest).span().range)
+  Answer { estimate: Fuzzy.narrowing(onto, ranges) }
+}
+
+// A range that isn't exact may stick out of the one before it, but no outcome does.
+fn Fuzzy.narrowing(take scale: Scale, take ranges: List<Range>) -> Fuzzy {
+  for i in 1..ranges.size {
+    ranges[i] = ranges[i].overlap(ranges[i - 1]) else panic("both hold the outcomes at this level")
+  }
+
+  Fuzzy { scale, ranges }
 }
 
 // One operation on two different inputs is just that operation on their estimates, down to the

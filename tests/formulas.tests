@@ -10,7 +10,40 @@ fn triangle(name: Str, low: F64, peak: F64, high: F64) -> Formula {
 
 fn q() -> Formula { triangle("q", 80.0, 100.0, 130.0) }
 fn p() -> Formula { triangle("p", 11.0, 12.0, 14.0) }
+fn c() -> Formula { triangle("c", 8.0, 10.0, 13.0) }
 fn exact(figure: Int) -> Formula { Formula.exactly(figure) }
+
+fn profit() -> Formula { q().mul(p()).sub(q().mul(c())) }
+
+fn sure_profit() -> Formula { exact(12).mul(q()).sub(exact(10).mul(q())) }
+
+test "a quantity that's sold and bought is one quantity" {
+  expect "{sure_profit().work_out().estimate}" == "160 to 260 at 0, 200 to 200 at 1"
+  expect "{q().sub(q()).work_out().estimate}" == "0"
+}
+
+fn is_near(found: Ratio, right: Ratio, room: Ratio) -> Bool {
+  not found.is_below(right.sub(room)) and not right.add(room).is_below(found)
+}
+
+test "a profit at a vague price and cost" {
+  estimate = profit().work_out().estimate
+  expect "{estimate.support()}" == "-260 to 780" and "{estimate.core()}" == "200 to 200"
+  expect "{estimate.range_at(0.5)}" == "0 to 460"
+  (found, room) = (estimate.range_at(0.25), over(78, 10))
+  expect is_near(found.low, over(-1225, 10), room) and is_near(found.high, over(6125, 10), room)
+}
+
+test "a formula that isn't simple holds its outcomes, and is no wider than with separate uses" {
+  x = triangle("x", 2.0, 4.0, 9.0)
+  estimate = x.mul(exact(10).sub(x)).work_out().estimate
+  (level, truth, separately) = each(
+    (0.0, Fuzzy.between(9, 25), Fuzzy.between(2, 72)),
+    (0.5, Fuzzy.between(21, 25), Fuzzy.between(10.5, 45.5)),
+  )
+  found = estimate.range_at(level)
+  expect truth.support().is_inside(found) and found.is_inside(separately.support())
+}
 
 test "different names vary independently" {
   difference = q().sub(triangle("r", 80.0, 100.0, 130.0))

@@ -1,0 +1,97 @@
+// Finding the lowest and the highest that a sheet's answer can be.
+//
+// Arithmetic on ranges lets each use of a cell vary separately, so it's only exact if nothing that
+// varies is used twice. The search gets there by pinning given cells to ends of their ranges.
+
+part of sheet
+
+// A range that holds every outcome. If it's exact, each of its ends is an outcome too.
+pub data Span { range: Range, is_exact: Bool }
+
+type End = low | high
+
+// No outcome is beyond this figure. If it's exact, it's an outcome itself.
+data Limit { figure: Ratio, is_exact: Bool }
+
+pub fn Sheet.span(self) -> Span {
+  (low, high) = (@limit(:low), @limit(:high))
+  Span {
+    range: Range.between(low.figure, high.figure) else panic("each outcome is between them"),
+    is_exact: low.is_exact and high.is_exact,
+  }
+}
+
+fn Sheet.limit(take self, end: End) -> Limit {
+  // Pinning one cell can settle another's slope, as the wage and a price do for a line's quantity.
+  while not @shared_places().is_empty() {
+    pins = @pins_toward(end)
+    if pins.is_empty() { return Limit { figure: end.of(@answer()), is_exact: false } }
+    self = @narrowed(pins)
+  }
+
+  Limit { figure: end.of(@answer()), is_exact: true }
+}
+
+fn End.of(self, range: Range) -> Ratio {
+  if self is :low { range.low } else { range.high }
+}
+
+// Returns the given cells that vary, and that the answer uses more than once.
+fn Sheet.shared_places(self) -> List<Size> {
+  // A count stops at 2, since it can double at each cell.
+  var counts = List.filled(@rules.size, 0)
+  counts[counts.size - 1] = 1
+  for place in reverse 0..@rules.size {
+    rule = @live_rule(place) else continue
+    for used in [rule.left, rule.right] { counts[used] = min(counts[used] + counts[place], 2) }
+  }
+
+  @varying_places().filter(place => counts[place] > 1)
+}
+
+// Returns the given cells that can be more than one figure.
+fn Sheet.varying_places(self) -> List<Size> {
+  var places = List<Size>()
+  for place, rule in @rules {
+    if rule is none and @varies(place) { places.push(place) }
+  }
+
+  places
+}
+
+// If the answer only rises or only falls with a given cell, whatever the others are, then one end
+// of that cell's range takes it furthest. Returns each such cell, with that end as its range.
+fn Sheet.pins_toward(self, end: End) -> List<(Size, Range)> {
+  slopes = @slopes()
+  @varying_places().filter_map(place => {
+    (slope, range) = (slopes[place], @ranges[place])
+    if slope.low.sign() < 0 and slope.high.sign() > 0 { return none }
+    is_rising = slope.low.sign() >= 0
+    (place, Range.only(if is_rising == (end is :high) { range.high } else { range.low }))
+  })
+}
+
+// For each cell that varies, returns a range that holds the answer's derivative by that cell. The
+// chain rule gives them all in one pass, from the answer back.
+fn Sheet.slopes(self) -> List<Range> {
+  var slopes = List.filled(@rules.size, Range.only(Ratio(0)))
+  slopes[slopes.size - 1] = Range.only(Ratio(1))
+  for place in reverse 0..@rules.size {
+    rule = @live_rule(place) else continue
+    (slope, left, right) = (slopes[place], @ranges[rule.left], @ranges[rule.right])
+    (by_left, by_right) = match rule.operation {
+      :add => (slope, slope)
+      :subtract => (slope, slope.neg())
+      :multiply => (slope.apply(:multiply, right), slope.apply(:multiply, left))
+      :divide => {
+        divided = slope.apply(:divide, right)
+        (divided, divided.apply(:multiply, @ranges[place]).neg())
+      }
+    }
+
+    slopes[rule.left] = slopes[rule.left].apply(:add, by_left)
+    slopes[rule.right] = slopes[rule.right].apply(:add, by_right)
+  }
+
+  slopes
+}
