@@ -5,6 +5,10 @@
 
 part of sheet
 
+// Trying both ends of a cell doubles the work, so it's only done if no more than this many are
+// left.
+const max_tried = 8
+
 // A range that holds every outcome. If it's exact, each of its ends is an outcome too.
 pub data Span { range: Range, is_exact: Bool }
 
@@ -25,11 +29,46 @@ fn Sheet.limit(take self, end: End) -> Limit {
   // Pinning one cell can settle another's slope, as the wage and a price do for a line's quantity.
   while not @shared_places().is_empty() {
     pins = @pins_toward(end)
-    if pins.is_empty() { return Limit { figure: end.of(@answer()), is_exact: false } }
+    if pins.is_empty() { return @limit_by_trial(end) }
     self = @narrowed(pins)
   }
 
   Limit { figure: end.of(@answer()), is_exact: true }
+}
+
+// Tries both ends of a shared cell whose slope isn't known, if the answer can't turn between them.
+fn Sheet.limit_by_trial(self, end: End) -> Limit {
+  loose = Limit { figure: end.of(@answer()), is_exact: false }
+  shared_places = @shared_places()
+  if shared_places.size > max_tried { return loose }
+  place = shared_places.first_where(each => @is_first_degree_in(each)) else return loose
+  first = @narrowed([(place, Range.only(@ranges[place].low))]).limit(end)
+  second = @narrowed([(place, Range.only(@ranges[place].high))]).limit(end)
+  if first.figure.is_below(second.figure) == (end is :high) { second } else { first }
+}
+
+// Whether each cell is of the form (a * x + b) / (c * x + d) in this given cell x. Since no divisor
+// is 0, the answer then never turns as x rises, though other cells may decide which way it goes.
+fn Sheet.is_first_degree_in(self, given: Size) -> Bool {
+  // The highest powers of x above and below each cell's fraction line.
+  var degrees = List.filled(@rules.size, (0, 0))
+  degrees[given] = (1, 0)
+  for place in given + 1..@rules.size {
+    rule = @live_rule(place) else continue
+    (left_top, left_bottom) = degrees[rule.left]
+    (right_top, right_bottom) = degrees[rule.right]
+    (top, bottom) = match rule.operation {
+      :add | :subtract =>
+        (max(left_top + right_bottom, right_top + left_bottom), left_bottom + right_bottom)
+      :multiply => (left_top + right_top, left_bottom + right_bottom)
+      :divide => (left_top + right_bottom, left_bottom + right_top)
+    }
+
+    if top > 1 or bottom > 1 { return false }
+    degrees[place] = (top, bottom)
+  }
+
+  true
 }
 
 fn End.of(self, range: Range) -> Ratio {

@@ -22,10 +22,7 @@ pub fn Sheet.new(cells: [Cell]) -> Sheet fails Problem {
     match cell {
       :given(given) => sheet.push(none, given)
       :derived(rule) => {
-        if rule.operation is :divide and sheet.ranges[rule.right].has(Ratio(0)) {
-          fail :divisor_may_be_zero
-        }
-
+        if rule.operation is :divide { sheet.clear_of_zero(rule.right) }
         sheet.push(rule, rule.apply(sheet.ranges))
       }
     }
@@ -39,6 +36,36 @@ fn Sheet.push(edit self, rule: Rule?, take range: Range) {
   @ranges.push(range)
 }
 
+// A divisor's range may only have 0 because each use of a cell was left to vary separately.
+fn Sheet.clear_of_zero(edit self, divisor: Size) fails Problem {
+  if not @ranges[divisor].has(Ratio(0)) { return }
+  span = @part_for(divisor).span()
+  self = @narrowed([(divisor, span.range)])
+  if @ranges[divisor].has(Ratio(0)) { fail :divisor_may_be_zero }
+}
+
+// Returns a sheet whose answer is this cell, with just the cells that it comes from.
+fn Sheet.part_for(self, last: Size) -> Sheet {
+  var is_used = List.filled(last + 1, false)
+  is_used[last] = true
+  for place in reverse 0..=last {
+    if is_used[place] and @rules[place] is some(rule) {
+      is_used[rule.left] = true
+      is_used[rule.right] = true
+    }
+  }
+
+  var part = Sheet { rules: [], ranges: [] }, places = List<Size>()
+  for place in 0..=last {
+    places.push(part.rules.size)
+    if is_used[place] {
+      part.push(@rules[place].map(rule => rule.moved(places)), @ranges[place])
+    }
+  }
+
+  part
+}
+
 fn Rule.apply(self, ranges: [Range]) -> Range { ranges[@left].apply(@operation, ranges[@right]) }
 
 // Returns the rule for when each cell has moved to the place that's listed at its old one.
@@ -48,11 +75,16 @@ pub fn Rule.moved(self, places: [Size]) -> Rule {
 
 pub fn Sheet.answer(self) -> Range { @ranges[@ranges.size - 1] }
 
-// Returns the sheet with some given cells narrowed to these ranges. No cell gets any wider, so a
-// divisor that's clear of 0 stays so.
-pub fn Sheet.narrowed(take self, given: [(Size, Range)]) -> Sheet {
-  for (place, narrower) in given { @narrow(place, narrower) }
-  for place in 0..@rules.size {
+// Returns the sheet with some cells narrowed to these ranges, and the later ones worked out again.
+// No cell gets any wider, so a divisor that's clear of 0 stays so.
+pub fn Sheet.narrowed(take self, changes: [(Size, Range)]) -> Sheet {
+  var first = @rules.size
+  for (place, narrower) in changes {
+    @narrow(place, narrower)
+    first = min(first, place)
+  }
+
+  for place in first..@rules.size {
     if @live_rule(place) is some(rule) { @narrow(place, rule.apply(@ranges)) }
   }
 

@@ -34,6 +34,42 @@ test "a profit at a vague price and cost" {
   expect is_near(found.low, over(-1225, 10), room) and is_near(found.high, over(6125, 10), room)
 }
 
+fn margin() -> Formula { profit().div(q().mul(p())) }
+
+test "a margin" {
+  estimate = margin().work_out().estimate
+  expect "{estimate.support()}" == "-2/11 to 3/7" and "{estimate.core()}" == "1/6 to 1/6"
+  expect "{estimate.range_at(0.5)}" == "0 to 4/13"
+  expect "{q().div(q()).work_out().estimate}" == "1"
+}
+
+test "a divisor is judged by its true range" {
+  expect "{exact(100).div(sure_profit()).work_out().estimate.support()}" == "5/13 to 0.625"
+  expect exact(100).div(profit()).work_out() fails :divisor_may_be_zero
+  expect exact(100).div(profit().add(exact(260))).work_out() fails :divisor_may_be_zero
+  expect "{exact(1).div(profit().add(exact(261))).work_out().estimate.support()}" == "1/1041 to 1"
+}
+
+test "a part that's found to be exact as a divisor is exact in its earlier uses too" {
+  one = q().sub(q()).add(exact(1))
+  divisor = one.mul(p()).add(p().mul(exact(0))).add(exact(1).div(one))
+  expect "{exact(1).div(divisor).work_out().estimate.support()}" == "1/15 to 1/12"
+}
+
+// Each input is multiplied by the next, all the way round. Every one of them can have either sign.
+fn ring(size: Int) -> Formula {
+  inputs = List.filled_by(size, k => triangle("x{k}", -1.0, 0.0, 2.0))
+  var sum = exact(0)
+  for k, input in inputs { sum = sum.add(input.mul(inputs[(k + 1) % size])) }
+  sum
+}
+
+test "8 shared inputs whose signs aren't known" {
+  expect "{ring(8).work_out().estimate.support()}" == "-16 to 32"
+  expect "{ring(7).work_out().estimate.support()}" == "-11 to 28"
+  expect "{exact(1).div(ring(7).add(exact(12))).work_out().estimate.support()}" == "0.025 to 1"
+}
+
 test "a formula that isn't simple holds its outcomes, and is no wider than with separate uses" {
   x = triangle("x", 2.0, 4.0, 9.0)
   estimate = x.mul(exact(10).sub(x)).work_out().estimate

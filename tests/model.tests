@@ -16,7 +16,7 @@ pub fn outcomes_at(level: Ratio, a: Fuzzy, sign: Sign, b: Fuzzy) -> Range {
   Range.between(outcomes[0], outcomes[3]) else panic("they're sorted")
 }
 
-fn outcome(x: Ratio, sign: Sign, y: Ratio) -> Ratio {
+pub fn outcome(x: Ratio, sign: Sign, y: Ratio) -> Ratio {
   match sign {
     :plus => x.add(y)
     :minus => x.sub(y)
