@@ -64,6 +64,14 @@ pub fn Range.middle(self) -> Ratio {
   middle
 }
 
+// A number's size is its distance from 0.
+internal fn Range.largest_size(self) -> Ratio { spanning(@low.neg(), @high).high }
+
+// Returns the furthest that either end moves.
+internal fn Range.shift_to(self, other: Range) -> Ratio {
+  spanning(other.low.sub(@low), other.high.sub(@high)).largest_size()
+}
+
 // Returns the numbers that are in both, or none if there aren't any.
 internal fn Range.overlap(self, other: Range) -> Range? {
   Range.between(

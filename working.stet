@@ -2,20 +2,71 @@
 
 part of fuzzynum
 
-// What a formula comes to.
-pub data Answer { estimate: Fuzzy }
+// What a formula comes to. If it's tight, each range that the estimate keeps is exactly the true
+// one, and between those levels, each end is within 1% of the largest size in its widest range.
+pub data Answer { estimate: Fuzzy, is_tight: Bool }
+
+// A formula at one level, and what it comes to there.
+data Layer { level: Ratio, sheet: Sheet, span: Span }
 
 // At each level that the estimate keeps, its range holds every true outcome. It keeps every level
-// of the inputs, and `steps` is as in `Fuzzy.mul`. This fails if a divisor may be 0.
+// of the inputs. If the formula multiplies two vague parts or divides by one, it also gets a level
+// at each of `steps` equal steps, and more where it takes those to be tight. This fails if a
+// divisor's true widest range has 0, and may fail if it can't be shown not to.
 pub fn Formula.work_out(self, steps: Steps = default_steps) -> Answer fails Problem {
-  if @as_one_operation(steps) is some(estimate) { return Answer { estimate } }
+  if @as_one_operation(steps) is some(estimate) { return Answer { estimate, is_tight: true } }
 
   var onto = Scale.ends()
   for _, estimate in @inputs { onto = onto.merged(estimate.scale) }
-  if @is_curved() { onto = onto.with_steps(steps) }
-  widest = @widest_sheet()
-  ranges = onto.levels.map(level => @sheet_at(level, widest).span().range)
-  Answer { estimate: Fuzzy.narrowing(onto, ranges) }
+  is_curved = @is_curved()
+  @draw(@widest_sheet(), if is_curved { onto.with_steps(steps) } else { onto }, is_curved)
+}
+
+// Works out each of these levels. For as long as the answer may still be tight, this also halves
+// any step of a curve that isn't known to be close enough.
+fn Formula.draw(self, widest: Sheet, onto: Scale, is_curved: Bool) -> Answer {
+  var lower = @layer(widest, onto.levels[0])
+  var levels: List<Ratio> = [lower.level], ranges: List<Range> = [lower.span.range]
+  var is_tight = lower.span.is_exact
+  room = lower.span.range.largest_size().mul(Ratio.fraction(1, 100) else panic("100 isn't 0"))
+  for level in onto.levels[1..] {
+    // The layers still to reach in this step, with the next one last.
+    var pending: List<Layer> = [@layer(widest, level)]
+    while pending.pop() is some(upper) {
+      is_tight = is_tight and upper.span.is_exact
+
+      // A true end stays between where it starts and where it stops, so halving has to end.
+      if is_tight and is_curved and room.is_below(lower.span.range.shift_to(upper.span.range)) {
+        middle = @layer(widest, lower.level.halfway_to(upper.level))
+        is_tight = middle.span.is_exact
+        if is_tight and room.is_below(furthest_stray(lower, middle, upper)) {
+          pending.push(upper)
+          pending.push(middle)
+          continue
+        }
+      }
+
+      levels.push(upper.level)
+      ranges.push(upper.span.range)
+      lower = upper
+    }
+  }
+
+  Answer { estimate: Fuzzy.narrowing(Scale.of(levels), ranges), is_tight }
+}
+
+// Returns a limit on how far either true end strays from its straight line, given three exact
+// layers.
+//
+// The high end follows the highest of many paths, so it can have kinks, but they all point down. If
+// no path's second derivative is larger than `bend`, lowering it by an arc that's `bend` / 8 deep
+// makes it convex. And a convex curve is nowhere more than twice as far from its line as it is
+// halfway along. The low end is the same, upside down.
+fn furthest_stray(lower: Layer, middle: Layer, upper: Layer) -> Ratio {
+  half = Ratio.fraction(1, 2) else panic("2 isn't 0")
+  drawn = lower.span.range.toward(upper.span.range, half)
+  arc = lower.sheet.bend_toward(upper.sheet).mul(Ratio.fraction(1, 8) else panic("8 isn't 0"))
+  drawn.shift_to(middle.span.range).add(arc).mul(Ratio(2))
 }
 
 // A range that isn't exact may stick out of the one before it, but no outcome does.
@@ -78,6 +129,8 @@ fn Formula.widest_sheet(self) -> Sheet fails Problem {
   }))
 }
 
-fn Formula.sheet_at(self, level: Ratio, widest: Sheet) -> Sheet {
-  widest.narrowed(@inputs.map((name, estimate) => (@places[:input(name)], estimate.cut(level))))
+fn Formula.layer(self, widest: Sheet, level: Ratio) -> Layer {
+  sheet =
+    widest.narrowed(@inputs.map((name, estimate) => (@places[:input(name)], estimate.cut(level))))
+  Layer { level, span: sheet.span(), sheet }
 }

@@ -48,7 +48,7 @@ fn ticket_bill() -> Bill {
 
 test "the profit on a bill of 200 lines" {
   answer = ticket_bill().profit().work_out()
-  expect "{answer.estimate.support()}" == "69891.25 to 259480"
+  expect answer.is_tight and "{answer.estimate.support()}" == "69891.25 to 259480"
   expect "{answer.estimate.range_at(0.5)}" == "102982.5 to 194982.5"
   expect "{answer.estimate.core()}" == "139500 to 139500"
 }
@@ -63,7 +63,7 @@ data LineRecipe { quantity: Entry, price: Entry, hours: Twelfths }
 
 type LineRecipes = List<LineRecipe> where it.size <= 4
 
-test "any bill has its true ranges" (recipes: LineRecipes, copies: Width, wage: Entry) {
+test "any bill is tight" (recipes: LineRecipes, copies: Width, wage: Entry) {
   lines = recipes.flat_map(recipe => List.filled_by(copies + 1, k => Line {
     quantity: above_zero(recipe.quantity),
     price: above_zero(recipe.price),
@@ -72,6 +72,7 @@ test "any bill has its true ranges" (recipes: LineRecipes, copies: Width, wage: 
 
   bill = Bill { lines, wage: above_zero(wage) }
   answer = bill.profit().work_out(steps: 2)
+  expect answer.is_tight
   for cut in answer.estimate.cuts() {
     expect answer.estimate.range_at(cut.level) == bill.true_range(cut.level)
   }

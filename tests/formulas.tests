@@ -2,7 +2,7 @@
 
 import fuzzynum { Cut, Formula, Fuzzy, Problem, Ratio }
 import ./model { levels_of }
-import ./samples { FewSteps, Sample, away_from_zero, over }
+import ./samples { FewSteps, Sample, away_from_zero, over, ten_to_the }
 
 fn triangle(name: Str, low: F64, peak: F64, high: F64) -> Formula {
   Formula.input(name, Fuzzy.triangle(low, peak, high))
@@ -43,6 +43,51 @@ test "a margin" {
   expect "{q().div(q()).work_out().estimate}" == "1"
 }
 
+test "a simple formula with up to 8 shared inputs is tight" {
+  formula =
+    each(sure_profit(), q().div(q()), profit(), margin(), exact(100).div(sure_profit()), ring(8))
+  expect formula.work_out().is_tight
+}
+
+test "a margin is still tight as a percentage, or less a target" {
+  answer = margin().mul(exact(100)).sub(exact(10)).neg().work_out()
+  expect answer.is_tight and "{answer.estimate.support()}" == "-230/7 to 310/11"
+}
+
+test "a formula with more shared inputs of unknown sign is wider, and says so" {
+  answer = ring(9).work_out()
+  expect not answer.is_tight and "{answer.estimate.support()}" == "-18 to 36"
+}
+
+test "a square of a figure that can have either sign isn't tight" {
+  x = triangle("x", -1.0, 1.0, 1.0)
+  expect not x.mul(x).work_out(steps: 1).is_tight
+}
+
+// The line is off by 2.5 halfway along, but by over 3 at the kink, where 3 is allowed.
+test "a step is halved for a kink that's away from its middle" {
+  product = triangle("x", -100.0, -9.0, 5.0).mul(Formula.input("y", Fuzzy.between(2, 3)))
+  answer = product.add(exact(0)).work_out(steps: 1)
+  expect answer.is_tight and is_near(answer.estimate.range_at(over(5, 14)).high, Ratio(0), Ratio(3))
+}
+
+// At level t, the high end is (1 - t)^3 - 1.5 * t^2.
+test "a step is halved for a curve that crosses its line halfway along" {
+  [a, b, x] = ["a", "b", "x"].map(name => triangle(name, 0.0, 0.0, 1.0)) else panic("there are 3")
+  square = triangle("y", 0.0, 1.0, 1.0).mul(triangle("z", 0.0, 1.5, 1.5))
+  answer = a.mul(b).mul(x).sub(square).work_out(steps: 1)
+  expect answer.is_tight
+  expect is_near(answer.estimate.range_at(0.2).high, over(452, 1000), over(15, 1000))
+}
+
+test "a divisor that comes very near 0 is still tight" {
+  gap = each(ten_to_the(-3), ten_to_the(-50))
+  answer = exact(1).div(sure_profit().sub(exact(160)).add(Formula.exactly(gap))).work_out()
+  (level, room) = (gap.mul(over(1, 30)), answer.estimate.support().high.mul(over(1, 100)))
+  expect answer.is_tight and answer.estimate.cuts().size < 500
+  expect is_near(answer.estimate.range_at(level).high, room.mul(over(300, 7)), room)
+}
+
 test "a divisor is judged by its true range" {
   expect "{exact(100).div(sure_profit()).work_out().estimate.support()}" == "5/13 to 0.625"
   expect exact(100).div(profit()).work_out() fails :divisor_may_be_zero
@@ -72,13 +117,14 @@ test "8 shared inputs whose signs aren't known" {
 
 test "a formula that isn't simple holds its outcomes, and is no wider than with separate uses" {
   x = triangle("x", 2.0, 4.0, 9.0)
-  estimate = x.mul(exact(10).sub(x)).work_out().estimate
+  answer = x.mul(exact(10).sub(x)).work_out()
   (level, truth, separately) = each(
     (0.0, Fuzzy.between(9, 25), Fuzzy.between(2, 72)),
     (0.5, Fuzzy.between(21, 25), Fuzzy.between(10.5, 45.5)),
   )
-  found = estimate.range_at(level)
+  found = answer.estimate.range_at(level)
   expect truth.support().is_inside(found) and found.is_inside(separately.support())
+  expect found == truth.support() or not answer.is_tight
 }
 
 test "different names vary independently" {
@@ -135,6 +181,7 @@ test "one operation on two different inputs is that operation on their estimates
   expect x.sub(y).work_out(steps).estimate.cuts() == a.sub(b).cuts()
   expect x.mul(y).work_out(steps).estimate.cuts() == a.mul(b, steps).cuts()
   expect x.div(y).work_out(steps).estimate.cuts() == a.div(b, steps).cuts()
+  expect x.mul(y).work_out(steps).is_tight and x.div(y).work_out(steps).is_tight
   expect x.neg().work_out(steps).estimate.cuts() == a.neg().cuts()
 }
 

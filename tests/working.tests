@@ -32,9 +32,45 @@ test "no outcome is left out, and no range is wider than with separate uses" (
     found = estimate.range_at(level)
     expect question.outcomes(level, 3) is some(outcomes) and outcomes.is_inside(found)
     if question.separately(level) is some(separately) { expect found.is_inside(separately) }
-    if question.is_simple() { expect found == question.outcomes(level, 1) }
   }
 }
+
+type Hundredths = Int where 1 <= it <= 99
+
+test "a simple formula says that it's tight, and any that says so is" (
+  recipe: Recipe,
+  steps: FewSteps,
+  hundredths: Hundredths,
+) {
+  question = recipe.question()
+  answer = question.answer(each(1, steps)) else return
+  if question.is_simple() { expect answer.is_tight }
+  if not answer.is_tight { return }
+
+  levels = levels_of(answer.estimate)
+  for level in some_of(levels) {
+    expect answer.estimate.range_at(level) == question.outcomes(level, 2)
+  }
+
+  widest = answer.estimate.support()
+  room = larger(size(widest.low), size(widest.high)).mul(over(1, 100))
+  for step in 1..levels.size {
+    for fraction in [over(1, 5), over(4, 5), over(hundredths, 100)] {
+      level = levels[step - 1].add(levels[step].sub(levels[step - 1]).mul(fraction))
+      found = answer.estimate.range_at(level)
+      truth = question.outcomes(level, 1) else panic("no divisor is 0")
+      expect not room.is_below(
+        larger(size(found.low.sub(truth.low)), size(found.high.sub(truth.high)))
+      )
+    }
+  }
+}
+
+fn larger(a: Ratio, b: Ratio) -> Ratio {
+  if a.is_below(b) { b } else { a }
+}
+
+fn size(figure: Ratio) -> Ratio { larger(figure, figure.neg()) }
 
 // The first and the last, and a few in between.
 fn some_of(levels: [Ratio]) -> List<Ratio> {
