@@ -1,4 +1,4 @@
-// How possible and how certain it is that one estimate exceeds another.
+// How possible and how certain it is that one estimate or formula exceeds another.
 
 part of fuzzynum
 
@@ -24,6 +24,19 @@ pub fn Fuzzy.exceeds(self, other: Fuzzy) -> Degrees {
 // How far this quantity is greater than the other, or equal to it.
 pub fn Fuzzy.at_least(self, other: Fuzzy) -> Degrees {
   @sub(other).degrees_above_zero(counts_tie: true)
+}
+
+// How far this formula is greater than the other, when each input takes the same figure in both.
+// The degrees are those of their difference against 0, so this fails if that's refused.
+pub fn Formula.exceeds(self, other: Formula, steps: Steps = default_steps) -> Degrees
+    fails Problem {
+  @sub(other).work_out(steps).estimate.degrees_above_zero(counts_tie: false)
+}
+
+// The same, but a tie counts.
+pub fn Formula.at_least(self, other: Formula, steps: Steps = default_steps) -> Degrees
+    fails Problem {
+  @sub(other).work_out(steps).estimate.degrees_above_zero(counts_tie: true)
 }
 
 // Returns how plausible the figure is, from 0 to 1.

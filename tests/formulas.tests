@@ -197,3 +197,24 @@ test "a balance that's used twice a month for 120 months" {
   expect widest.low == Ratio(1000) and widest.high == highest
   expect highest.to_fixed(2) == "10765.16"
 }
+
+fn cost(rate: Int, fee: Int) -> Formula {
+  exact(rate).mul(triangle("d", 6.0, 10.0, 15.0)).add(exact(fee))
+}
+
+test "two options are compared on the same days" {
+  option = cost(500, 200)
+  expect "{option.exceeds(cost(450, 450))}" == "certainty 1, possibility 1"
+  expect "{option.exceeds(cost(450, 600))}" == "certainty 0.5, possibility 1"
+  expect "{option.exceeds(option)}" == "certainty 0, possibility 0"
+  expect "{option.at_least(option)}" == "certainty 1, possibility 1"
+}
+
+test "a profit or a margin is half certain to be above 0" {
+  expect "{each(profit(), margin()).exceeds(exact(0))}" == "certainty 0.5, possibility 1"
+}
+
+test "a comparison is refused if the difference is" {
+  expect q().exceeds(triangle("q", 80.0, 100.0, 131.0)) fails :conflicting_name("q")
+  expect q().at_least(exact(100).div(profit())) fails :divisor_may_be_zero
+}

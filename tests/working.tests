@@ -1,6 +1,6 @@
 // What any formula comes to.
 
-import fuzzynum { Answer, Ratio }
+import fuzzynum { Answer, Fuzzy, Ratio }
 import ./expressions { Question, Recipe }
 import ./model { in_order, levels_of }
 import ./samples { FewSteps, over }
@@ -90,4 +90,18 @@ test "a result keeps its inputs' levels, and only a curved one has steps or any 
   } else {
     expect levels == in_order(of_inputs)
   }
+}
+
+test "two formulas compare as their difference does with 0, and each ties with itself" (
+  first: Recipe,
+  second: Recipe,
+  steps: FewSteps,
+) {
+  (ours, theirs) = (first.question(), Recipe { ..second, inputs: first.inputs }.question())
+  if ours.answer(1) is none or theirs.answer(1) is none { return }
+  (a, b) = (ours.formula(), theirs.formula())
+  difference = a.sub(b).work_out(steps).estimate
+  expect a.exceeds(b, steps) == difference.exceeds(Fuzzy.exactly(0))
+  expect a.at_least(b, steps) == difference.at_least(Fuzzy.exactly(0))
+  expect a.exceeds(a).possibility == Ratio(0) and a.at_least(a).certainty == Ratio(1)
 }
