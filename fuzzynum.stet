@@ -23,7 +23,7 @@ part arithmetic
 part comparing
 part hedges
 part reducing
-part formulas, working
+part formulas, working, swings
 part proofs/fuzzynum
 part proofs/between, proofs/sections
 part proofs/comparing, proofs/hedges

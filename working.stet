@@ -130,7 +130,6 @@ fn Formula.widest_sheet(self) -> Sheet fails Problem {
 }
 
 fn Formula.layer(self, widest: Sheet, level: Ratio) -> Layer {
-  sheet =
-    widest.narrowed(@inputs.map((name, estimate) => (@places[:input(name)], estimate.cut(level))))
+  sheet = widest.narrowed(@inputs.map((name, estimate) => (@place_of(name), estimate.cut(level))))
   Layer { level, span: sheet.span(), sheet }
 }

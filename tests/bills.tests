@@ -53,6 +53,11 @@ test "the profit on a bill of 200 lines" {
   expect "{answer.estimate.core()}" == "139500 to 139500"
 }
 
+test "the wage is the first of that bill's swings" {
+  swings = ticket_bill().profit().swings()
+  expect swings.size == 401 and swings[0].name == "c" and swings[0].width == Ratio(50_250)
+}
+
 // Moves an estimate so that it starts at a half.
 fn above_zero(entry: Entry) -> Fuzzy {
   estimate = entry.fuzzy()

@@ -218,3 +218,35 @@ test "a comparison is refused if the difference is" {
   expect q().exceeds(triangle("q", 80.0, 100.0, 131.0)) fails :conflicting_name("q")
   expect q().at_least(exact(100).div(profit())) fails :divisor_may_be_zero
 }
+
+fn swings_of(formula: Formula) -> Text {
+  formula.swings().map(swing => "{swing.name} {swing.width}").join(", ")
+}
+
+test "the swings of a profit and a margin" {
+  expect swings_of(profit()) == "c 500, p 300, q 100"
+  expect swings_of(margin()) == "c 5/12, p 15/77, q 0"
+  expect exact(100).div(profit()).swings() fails :divisor_may_be_zero
+}
+
+test "swings that tie go in order of name, and an exact input has none" {
+  var sum = Formula.input("fee", Fuzzy.exactly(5))
+  expect swings_of(sum) == ""
+  for name in ["q2", "a", "q10", "Z"] { sum = sum.add(triangle(name, 1.0, 2.0, 4.0)) }
+  expect swings_of(sum) == "Z 3, a 3, q10 3, q2 3"
+}
+
+test "an input with a wide core is fixed at its middle" {
+  rate = Formula.input("rate", Fuzzy.trapezoid(0, 1, 3, 10))
+  expect swings_of(q().mul(rate)) == "rate 1000, q 100"
+}
+
+// The divisor is at least 1, which the search can show when y may be 10, but not when it's 6.
+test "a formula that's accepted has swings, even if it would be refused with an input fixed" {
+  x = triangle("x", 1.0, 2.0, 5.0)
+  divisor = x.mul(x).add(exact(26))
+  expect exact(1).div(divisor.sub(x.mul(exact(6)))).work_out() fails :divisor_may_be_zero
+  swings = exact(1).div(divisor.sub(x.mul(triangle("y", 2.0, 6.0, 10.0)))).swings()
+  expect swings.map(swing => swing.name) == ["x", "y"] and swings[1].width == over(4, 65)
+  expect not swings[0].width.is_below(over(1, 17).sub(over(1, 21)))
+}

@@ -105,3 +105,29 @@ test "two formulas compare as their difference does with 0, and each ties with i
   expect a.at_least(b, steps) == difference.at_least(Fuzzy.exactly(0))
   expect a.exceeds(a).possibility == Ratio(0) and a.at_least(a).certainty == Ratio(1)
 }
+
+test "a swing is the width with every other input fixed, and the largest is first" (
+  recipe: Recipe,
+) {
+  question = recipe.question()
+  if question.answer(1) is none {
+    expect question.formula().swings() fails :divisor_may_be_zero
+    return
+  }
+
+  swings = question.formula().swings()
+  vague = Set.of(question.expression.uses().filter(k => question.is_vague(k)))
+  expect swings.size == vague.size
+  for i in 1..swings.size { expect not swings[i - 1].width.is_below(swings[i].width) }
+  for k in vague {
+    var alone = Question {
+      ..question,
+      inputs: question.inputs.map(input => Fuzzy.exactly(input.most_plausible())),
+    }
+
+    alone.inputs[k] = question.inputs[k]
+    swing = swings.first_where(each => each.name == "x{k}") else panic("x{k} has no swing")
+    expect alone.outcomes(Ratio(0), 6) is some(found) and not swing.width.is_below(found.width())
+    if alone.answer(1) is some(answer) { expect swing.width == answer.estimate.support().width() }
+  }
+}
