@@ -1,0 +1,59 @@
+// Works out the largest formulas in real time, which a test's simulated clock can't measure.
+
+import fuzzynum { Formula, Fuzzy, Problem, Ratio }
+
+fn balance(months: Int) -> Formula {
+  rate = Formula.input("i", Fuzzy.triangle(0, 0.01, 0.02))
+  var balance = Formula.exactly(1000)
+  for _ in 0..months { balance = balance.add(balance.mul(rate)) }
+  balance
+}
+
+fn bill(lines: Int) -> Formula {
+  wage = Formula.input("c", Fuzzy.triangle(8, 10, 13))
+  var revenue = Formula.exactly(0), cost = Formula.exactly(0)
+  for k in 1..=lines {
+    quantity = Formula.input("q{k}", Fuzzy.triangle(80, 100, 130))
+    price = Formula.input("p{k}", Fuzzy.triangle(11, 12, 14))
+    hours = Formula.exactly(Ratio.fraction(k, lines) else panic("there are lines"))
+    revenue = revenue.add(quantity.mul(price))
+    cost = cost.add(quantity.mul(hours).mul(wage))
+  }
+
+  revenue.sub(cost)
+}
+
+// Each two of the inputs are multiplied, and no input's sign is known.
+fn pairs(size: Int) -> Formula {
+  inputs = List.filled_by(size, k => Formula.input("x{k}", Fuzzy.triangle(-2, 0.1, 3)))
+  var sum = Formula.exactly(0)
+  for k, input in inputs {
+    for other in inputs[..k] { sum = sum.add(input.mul(other)) }
+  }
+
+  sum
+}
+
+fn is_quick(title: Str, is_right: fn() -> Bool fails Problem) -> Bool {
+  start = Clock.monotonic()
+  was_right = is_right()
+  taken = Clock.monotonic() - start
+  Console.print("{title} took {taken}, and came out {if was_right { "right" } else { "wrong" }}.")
+  was_right and taken < 10s
+}
+
+fn main() -> u8 {
+  results = [
+    is_quick("A balance over 120 months", () => {
+      balance(120).work_out().estimate.support().high.to_fixed(2) == "10765.16"
+    }),
+    is_quick("A bill of 200 lines with its swings", () => {
+      profit = bill(200)
+      profit.work_out().is_tight and profit.swings().size == 401
+    }),
+    is_quick("A bill of 1,000 lines", () => bill(1000).work_out().is_tight),
+    is_quick("8 shared inputs of unknown sign", () => pairs(8).work_out().is_tight),
+  ]
+
+  if results.all(is_good => is_good) { 0 } else { 1 }
+}
