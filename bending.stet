@@ -28,6 +28,8 @@ pub fn Sheet.bend_toward(self, inner: Sheet) -> Ratio {
 }
 
 fn Sheet.motion_of(self, place: Size, rule: Rule, x: Motion, y: Motion) -> Motion {
+  proved require rule.is_safe_in(@ranges)
+
   (left, right) = (@ranges[rule.left], @ranges[rule.right])
   match rule.operation {
     :add | :subtract => Motion { speed: x.speed.add(y.speed), bend: x.bend.add(y.bend) }

@@ -25,15 +25,17 @@ pub fn Sheet.span(self) -> Span {
   }
 }
 
-fn Sheet.limit(take self, end: End) -> Limit {
+// allow(may-not-terminate): Each trial pins a shared cell, and there are at most `max_tried`.
+fn Sheet.limit(self, end: End) -> Limit {
   // Pinning one cell can settle another's slope, as the wage and a price do for a line's quantity.
-  while not @shared_places().is_empty() {
-    pins = @pins_toward(end)
-    if pins.is_empty() { return @limit_by_trial(end) }
-    self = @narrowed(pins)
+  var pinned = self
+  while not pinned.shared_places().is_empty() {
+    pins = pinned.pins_toward(end)
+    if pins.is_empty() { return pinned.limit_by_trial(end) }
+    pinned = pinned.narrowed(pins)
   }
 
-  Limit { figure: end.of(@answer()), is_exact: true }
+  Limit { figure: end.of(pinned.answer()), is_exact: true }
 }
 
 // Tries both ends of a shared cell whose slope isn't known, if the answer can't turn between them.

@@ -74,6 +74,8 @@ internal fn Range.shift_to(self, other: Range) -> Ratio {
 
 // Returns the numbers that are in both, or none if there aren't any.
 internal fn Range.overlap(self, other: Range) -> Range? {
+  claim if result is some(both) { inside(both, self) and inside(both, other) }
+
   Range.between(
     if @low.is_below(other.low) { other.low } else { @low },
     if other.high.is_below(@high) { other.high } else { @high },

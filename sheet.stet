@@ -14,6 +14,10 @@ pub type Cell = given(Range) | derived(Rule)
 
 // A cell's range holds all that it can come to when each given cell takes one figure from its own.
 pub type Sheet { rules: List<Rule?>, ranges: List<Range> }
+  claim @rules.size == @ranges.size
+  claim every place, rule in @rules {
+    if rule is some(known) { known.is_before(place) and known.is_safe_in(@ranges) }
+  }
 
 // Fails if a divisor can't be shown to stay clear of 0.
 pub fn Sheet.new(cells: [Cell]) -> Sheet fails Problem {
@@ -32,12 +36,17 @@ pub fn Sheet.new(cells: [Cell]) -> Sheet fails Problem {
 }
 
 fn Sheet.push(edit self, rule: Rule?, take range: Range) {
+  require if rule is some(known) { known.is_before(@rules.size) }
+  proved require if rule is some(known) { known.is_safe_in(@ranges) }
+
   @rules.push(rule)
   @ranges.push(range)
 }
 
 // A divisor's range may only have 0 because each use of a cell was left to vary separately.
 fn Sheet.clear_of_zero(edit self, divisor: Size) fails Problem {
+  claim if succeeds { divisor < @ranges.size and not @ranges[divisor].holds_zero() }
+
   if not @ranges[divisor].has(Ratio(0)) { return }
   span = @part_for(divisor).span()
   self = @narrowed([(divisor, span.range)])
@@ -48,7 +57,12 @@ fn Sheet.clear_of_zero(edit self, divisor: Size) fails Problem {
 fn Sheet.part_for(self, last: Size) -> Sheet {
   var is_used = List.filled(last + 1, false)
   is_used[last] = true
-  for place in reverse 0..=last {
+  for place in reverse 0..last + 1 {
+    invariant is_used.size == last + 1
+    invariant every k in place..=last {
+      if is_used[k] and @rules[k] is some(rule) { is_used[rule.right] }
+    }
+
     if is_used[place] and @rules[place] is some(rule) {
       is_used[rule.left] = true
       is_used[rule.right] = true
@@ -57,6 +71,13 @@ fn Sheet.part_for(self, last: Size) -> Sheet {
 
   var part = Sheet { rules: [], ranges: [] }, places = List<Size>()
   for place in 0..=last {
+    invariant places.size == place
+    invariant every k in 0..place {
+      if is_used[k] {
+        places[k] < part.ranges.size and part.ranges[places[k]] == @ranges[k]
+      }
+    }
+
     places.push(part.rules.size)
     if is_used[place] {
       part.push(@rules[place].map(rule => rule.moved(places)), @ranges[place])
@@ -89,7 +110,13 @@ fn add_cell(edit cells: List<Cell>, take cell: Cell) -> Size {
   cells.size - 1
 }
 
-fn Rule.apply(self, ranges: [Range]) -> Range { ranges[@left].apply(@operation, ranges[@right]) }
+fn Rule.is_before(self, place: Int) -> Bool { @left < place and @right < place }
+
+fn Rule.apply(self, ranges: [Range]) -> Range {
+  proved require @is_safe_in(ranges)
+
+  ranges[@left].apply(@operation, ranges[@right])
+}
 
 // Returns the rule for when each cell has moved to the place that's listed at its old one.
 pub fn Rule.moved(self, places: [Size]) -> Rule {
@@ -124,3 +151,10 @@ fn Sheet.live_rule(self, place: Size) -> Rule? {
 }
 
 fn Sheet.varies(self, place: Size) -> Bool { @ranges[place].low != @ranges[place].high }
+
+// The terms that claims use.
+
+// It doesn't divide by a range that has 0.
+spec fn Rule.is_safe_in(self, ranges: [Range]) -> Bool {
+  @operation is not :divide or (@right < ranges.size and not ranges[@right].holds_zero())
+}

@@ -19,7 +19,7 @@ pub fn Formula.swings(self) -> List<Swing> fails Problem {
 
     // A divisor that was shown to stay clear of 0 still does, even if that can't be shown again.
     alone = Sheet(at_peaks.cells_from(place, estimate.support())) catch _ {
-      widest.narrowed(peaks.filter(peak => peak.0 != place))
+      (copy widest).narrowed(peaks.filter(peak => peak.0 != place))
     }
 
     swings.push(Swing { name, width: alone.span().range.width() })

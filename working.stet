@@ -25,14 +25,26 @@ pub fn Formula.work_out(self, steps: Steps = default_steps) -> Answer fails Prob
 // Works out each of these levels. For as long as the answer may still be tight, this also halves
 // any step of a curve that isn't known to be close enough.
 fn Formula.draw(self, widest: Sheet, onto: Scale, is_curved: Bool) -> Answer {
+  claim result.estimate.scale.includes(onto)
+  claim if not is_curved { result.estimate.scale.levels == onto.levels }
+
   var lower = @layer(widest, onto.levels[0])
   var levels: List<Ratio> = [lower.level], ranges: List<Range> = [lower.span.range]
   var is_tight = lower.span.is_exact
-  room = lower.span.range.largest_size().mul(Ratio.fraction(1, 100) else panic("100 isn't 0"))
-  for level in onto.levels[1..] {
+  room = lower.span.range.largest_size().div(Ratio(100)) else panic("100 isn't 0")
+  for step in 1..onto.levels.size {
+    invariant is_drawn_up_to(levels, lower, onto, step) and lower.level == onto.levels[step - 1]
+    invariant ranges.size == levels.size and (is_curved or levels == onto.levels[..step])
+
     // The layers still to reach in this step, with the next one last.
-    var pending: List<Layer> = [@layer(widest, level)]
+    var pending: List<Layer> = [@layer(widest, onto.levels[step])]
     while pending.pop() is some(upper) {
+      invariant is_drawn_up_to(levels, lower, onto, step)
+        and leads_to(onto.levels[step], lower, pending)
+      invariant ranges.size == levels.size
+      invariant is_curved
+        or (pending.size <= 1 and levels == onto.levels[..step + 1 - pending.size])
+
       is_tight = is_tight and upper.span.is_exact
 
       // A true end stays between where it starts and where it stops, so halving has to end.
@@ -63,15 +75,21 @@ fn Formula.draw(self, widest: Sheet, onto: Scale, is_curved: Bool) -> Answer {
 // makes it convex. And a convex curve is nowhere more than twice as far from its line as it is
 // halfway along. The low end is the same, upside down.
 fn furthest_stray(lower: Layer, middle: Layer, upper: Layer) -> Ratio {
-  half = Ratio.fraction(1, 2) else panic("2 isn't 0")
-  drawn = lower.span.range.toward(upper.span.range, half)
-  arc = lower.sheet.bend_toward(upper.sheet).mul(Ratio.fraction(1, 8) else panic("8 isn't 0"))
-  drawn.shift_to(middle.span.range).add(arc).mul(Ratio(2))
+  twice_line = lower.span.range.apply(:add, upper.span.range)
+  twice_truth = middle.span.range.apply(:add, middle.span.range)
+  twice_arc = lower.sheet.bend_toward(upper.sheet).div(Ratio(4)) else panic("4 isn't 0")
+  twice_line.shift_to(twice_truth).add(twice_arc)
 }
 
 // A range that isn't exact may stick out of the one before it, but no outcome does.
 fn Fuzzy.narrowing(take scale: Scale, take ranges: List<Range>) -> Fuzzy {
+  proved require ranges.size == scale.levels.size
+  claim result.scale.levels == (old scale).levels
+
   for i in 1..ranges.size {
+    invariant ranges.size == scale.levels.size
+    invariant every j in 0..i, k in j..i { inside(ranges[k], ranges[j]) }
+
     ranges[i] = ranges[i].overlap(ranges[i - 1]) else panic("both hold the outcomes at this level")
   }
 
@@ -130,6 +148,30 @@ fn Formula.widest_sheet(self) -> Sheet fails Problem {
 }
 
 fn Formula.layer(self, widest: Sheet, level: Ratio) -> Layer {
+  proved require is_unit(level)
+  claim result.level == level
+
   sheet = widest.narrowed(@inputs.map((name, estimate) => (@place_of(name), estimate.cut(level))))
   Layer { level, span: sheet.span(), sheet }
+}
+
+// The terms that claims use.
+
+// The levels rise from 0 to the layer's, and have those of the scale that come before this step's
+// end.
+spec fn is_drawn_up_to(levels: [Ratio], last: Layer, onto: Scale, step: Int) -> Bool {
+  levels.size > 0
+    and is_rising(levels)
+    and levels[0].is_whole(0)
+    and levels[levels.size - 1] == last.level
+    and every k in 0..min(step, onto.levels.size) { scale.has_level(levels, onto.levels[k]) }
+}
+
+// The pending layers fall from the goal, and are all above the lower one.
+spec fn leads_to(goal: Ratio, lower: Layer, pending: [Layer]) -> Bool {
+  (if pending.is_empty() { lower.level == goal } else { pending[0].level == goal })
+    and (every layer in pending { is_unit(layer.level) and below(lower.level, layer.level) })
+    and every i in 0..pending.size, j in i + 1..pending.size {
+      below(pending[j].level, pending[i].level)
+    }
 }

@@ -5,7 +5,7 @@ import fuzzynum { Formula, Fuzzy, Problem, Ratio }
 fn balance(months: Int) -> Formula {
   rate = Formula.input("i", Fuzzy.triangle(0, 0.01, 0.02))
   var balance = Formula.exactly(1000)
-  for _ in 0..months { balance = balance.add(balance.mul(rate)) }
+  for _ in 0..months { balance = balance.add((copy balance).mul(rate)) }
   balance
 }
 
