@@ -64,6 +64,31 @@ test "a square of a figure that can have either sign isn't tight" {
   expect not x.mul(x).work_out(steps: 1).is_tight
 }
 
+test "a formula isn't tight if any one of its ranges is too wide" {
+  nearly_positive = triangle("x", -0.001, 1.0, 1.0)
+  expect not nearly_positive.mul(nearly_positive).work_out().is_tight
+
+  // This only turns within x's range when y is from 2 to 10, which is near level 1.
+  x = Formula.input("x", Fuzzy.between(1, 5))
+  turning = x.mul(x.sub(triangle("y", -6.0, 6.0, 14.0)))
+  expect not turning.add(exact(each(0, 10_000))).work_out(steps: 1).is_tight
+}
+
+test "a formula that turns holds its peak, however the product is disguised" {
+  x = triangle("x", 2.0, 4.0, 9.0)
+  (one, rest) = (exact(1), exact(10).sub(x))
+  expect x.div(one.div(rest)).work_out().estimate.support().has(Ratio(25))
+  expect one.div(x).div(rest).work_out().estimate.support().has(over(1, 25))
+  expect x.add(exact(16).div(x)).work_out().estimate.support().has(Ratio(8))
+}
+
+// The high end falls from 11 to 10 by level 0.01, so one line is off by 0.99 where 0.9 is allowed.
+test "a step is halved if its line is just over 1% off" {
+  product = triangle("x", -100.0, -99.0, 1.0).mul(Formula.input("y", Fuzzy.between(0, 1)))
+  answer = product.add(exact(10)).work_out(steps: 1)
+  expect answer.is_tight and is_near(answer.estimate.range_at(0.01).high, Ratio(10), over(9, 10))
+}
+
 // The line is off by 2.5 halfway along, but by over 3 at the kink, where 3 is allowed.
 test "a step is halved for a kink that's away from its middle" {
   product = triangle("x", -100.0, -9.0, 5.0).mul(Formula.input("y", Fuzzy.between(2, 3)))

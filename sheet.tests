@@ -1,0 +1,111 @@
+// These sheets are small and their figures plain, so many more of them are tried than formulas are.
+
+type Figure = Int where -6 <= it <= 6
+type Reach = Int where 0 <= it <= 4
+type Pick = Int where 0 <= it <= 7
+
+// A given cell narrows to its peak, from this far out on each side.
+data Given { peak: Figure, left: Reach, right: Reach }
+
+// Each side is picked by counting back from the last cell.
+data Move { operation: Operation, left: Pick, right: Pick }
+
+type Moves = List<Move> where 1 <= it.size <= 6
+
+fn over(top: Int, bottom: Int) -> Ratio { Ratio.fraction(top, bottom) else panic("not over 0") }
+
+fn Given.range(self, unit: Ratio) -> Range {
+  (low, high) =
+    (Ratio(@peak).sub(unit.mul(Ratio(@left))), Ratio(@peak).add(unit.mul(Ratio(@right))))
+  Range.between(low, high) else panic("they're in order")
+}
+
+// Returns none if it's refused.
+fn sheet_of(ranges: [Range], moves: [Move]) -> Sheet? {
+  var cells = ranges.map(range => Cell.given(range))
+  for move in moves {
+    (left, right) =
+      (cells.size - 1 - move.left % cells.size, cells.size - 1 - move.right % cells.size)
+    cells.push(:derived(Rule { operation: move.operation, left, right }))
+  }
+
+  Sheet(cells) catch :divisor_may_be_zero { none }
+}
+
+fn outcome_of(figures: [Ratio], moves: [Move]) -> Ratio {
+  sheet = sheet_of(figures.map(figure => Range.only(figure)), moves) else panic("a divisor is 0")
+  sheet.answer().low
+}
+
+// Each way to choose a figure from each range, when it's divided into equal parts.
+fn choices(ranges: [Range], parts: Int) -> List<List<Ratio>> {
+  var found: List<List<Ratio>> = [[]]
+  for range in ranges {
+    figures = List.filled_by(parts + 1, n => range.low.toward(range.high, over(n, parts)))
+    found = found.flat_map(chosen => figures.map(figure => chosen + [figure]))
+  }
+
+  found
+}
+
+test "no outcome is beyond a limit, and an exact limit is an outcome" (
+  given: [Given; 2],
+  moves: Moves,
+) {
+  ranges = given.map(each => each.range(Ratio(1)))
+  for size in 1..=moves.size {
+    sheet = sheet_of(ranges, moves[..size]) else return
+    outcomes = choices(ranges, 5).map(figures => outcome_of(figures, moves[..size]))
+    span = sheet.span()
+    expect outcomes.all(outcome => span.range.has(outcome))
+    if sheet.limit(:low).is_exact or span.is_exact { expect outcomes.has(span.range.low) }
+    if sheet.limit(:high).is_exact or span.is_exact { expect outcomes.has(span.range.high) }
+  }
+}
+
+// Whether the bend is at least the second derivative of each path from a corner to the peaks.
+// Somewhere on a path, that's 4 times the second difference over its two halves.
+fn bend_is_enough(given: [Given], moves: [Move], unit: Ratio) -> Bool {
+  (ranges, peaks) = (given.map(each => each.range(unit)), given.map(each => Ratio(each.peak)))
+  outer = sheet_of(ranges, moves) else return true
+  inner = sheet_of(peaks.map(peak => Range.only(peak)), moves) else panic("a divisor is 0")
+  bend = outer.bend_toward(inner)
+  choices(ranges, 1).all(corner => {
+    halfway = List.filled_by(corner.size, k => corner[k].halfway_to(peaks[k]))
+    ends = outcome_of(corner, moves).add(outcome_of(peaks, moves))
+    curvature = ends.sub(outcome_of(halfway, moves).mul(Ratio(2))).mul(Ratio(4))
+    not bend.is_below(curvature) and not bend.is_below(curvature.neg())
+  })
+}
+
+// With narrow ranges the bend has next to nothing to spare.
+test "no path bends more than its limit" (given: [Given; 3], moves: Moves) {
+  unit = each(Ratio(1), over(1, 1000))
+  for size in 1..=moves.size { expect bend_is_enough(given, moves[..size], unit) }
+}
+
+test "that's so for any operation on the results of any two others" {
+  operations: [Operation; 4] = [:add, :subtract, :multiply, :divide]
+  given = [2, 3, 5, 1].map(peak => Given { peak, left: 1, right: 1 })
+  moves = [
+    Move { operation: each(operations), left: 0, right: 1 },
+    Move { operation: each(operations), left: 3, right: 4 },
+    Move { operation: each(operations), left: 0, right: 1 },
+  ]
+  expect bend_is_enough(given, moves, over(1, 1000))
+}
+
+// In 1 / (1 + x * y), nearly all of the bend is the divisor's own.
+test "and for a divisor that bends while it hardly moves" {
+  near_zero = Given { peak: 0, left: 1, right: 1 }
+  moves = [
+    Move { operation: :multiply, left: 0, right: 1 },
+    Move { operation: :add, left: 0, right: 3 },
+    Move { operation: :divide, left: 4, right: 0 },
+  ]
+  expect bend_is_enough(
+    [Given { peak: 1, left: 0, right: 0 }, near_zero, near_zero],
+    moves,
+    over(1, 1000),
+  )
+}
