@@ -1,6 +1,6 @@
 # fuzzynum
 
-A Stet package for vague quantities such as "roughly ten". An estimate has a range for each level of plausibility: the one at level 0 has every figure that isn't ruled out, and the one at level 1 has those that are fully plausible. You can do arithmetic on estimates, hedge them, compare them and reduce them to one figure. Every number is an exact fraction of any size, so nothing overflows or rounds.
+A Stet package for vague quantities such as "roughly ten". An estimate has a range for each level of plausibility: the one at level 0 has every figure that isn't ruled out, and the one at level 1 has those that are fully plausible. You can do arithmetic on estimates, hedge them, compare them and reduce them to one figure, or write formulas that use one quantity many times. Every number is an exact fraction of any size, so nothing overflows or rounds.
 
 Add it to your project with `stet add DIR local/fuzzynum`, where DIR is this folder.
 
@@ -52,12 +52,58 @@ demo/main.stet is a longer program, which prices a job and draws its ranges.
 
   At 1e-300, dividing takes a second or two, but `average` and `centroid` take over 8 minutes together.
 
-- **The two sides of a sum or a comparison vary independently,** so `x.sub(x)` is only 0 if x is exact.
+- **The two sides of a sum or a comparison vary independently,** so `x.sub(x)` is only 0 if x is exact. Use a formula where they're the same quantity.
 - **Exact fractions grow.** Adding up 100,000 triangles, multiplying 360 whose corners have 4 digits, or adding two estimates of 100,000 levels each takes under a second. Multiplying 360 whose corners are floats of 17 digits takes 4 s. The centroid of a quotient takes 0.02 s at 1,000 steps, and 0.2 s at 4,000.
+
+## Formulas
+
+In a formula, one name is one quantity however often it's used, and different names vary independently. So this bid's profit is from -260 to 780, where arithmetic on the estimates gives -810 to 1180.
+
+```stet
+import local/fuzzynum { Formula, Fuzzy }
+
+fn main() {
+  quantity = Formula.input("quantity", Fuzzy.triangle(80, 100, 130))
+  price = Formula.input("price", Fuzzy.triangle(11, 12, 14))
+  unit_cost = Formula.input("unit cost", Fuzzy.triangle(8, 10, 13))
+  revenue = quantity.mul(price)
+  profit = revenue.sub(quantity.mul(unit_cost))
+  margin = profit.div(revenue)
+
+  answer = profit.work_out()
+  Console.print("{answer.estimate.support()}, tight: {answer.is_tight}")  // -260 to 780, tight: true
+  Console.print("{margin.work_out().estimate.support()}")  // -2/11 to 3/7
+  Console.print("{profit.exceeds(Formula.exactly(0))}")  // certainty 0.5, possibility 1
+  swings = profit.swings().map(swing => "{swing.name} {swing.width}")
+  Console.print(swings.join(", "))  // unit cost 500, price 300, quantity 100
+}
+```
+
+| To | Call |
+|-|-|
+| Start a formula | `Formula.input(name, estimate)`, `Formula.exactly(x)` |
+| Build on it | `add`, `sub`, `mul`, `div`, `neg` |
+| Work it out | `work_out()` gives an ordinary `estimate`, and `is_tight` |
+| Compare two | `exceeds` and `at_least` give the degrees of their difference against 0 |
+| See what to pin down first | `swings()` gives each vague input's `name` and `width`, with the largest first. That's the width of the formula's widest range, with every other input at its `most_plausible()` |
+
+A formula's true range at a level spans its outcomes when each input takes one figure from its range there. At each level that a result keeps, its range holds the true one, and is never wider than with each use varying separately.
+
+A result is **tight** if each range that it keeps is exactly the true one, and between those levels each end is within 1% of the largest size in its widest range. A vague input that's used more than once is *shared*. These are always tight, and say so:
+
+- **A simple formula with up to 8 shared inputs,** whatever the signs. A formula is simple if no shared input is on both sides of a product, or in a divisor. If its last operation is a division, as in a margin, that divisor may have shared inputs, but no divisor inside it may.
+- **The profit on a bill of any length,** where each line has its own quantity and price and takes an exact number of hours for each unit, all lines share one wage, and every input is above 0.
+
+Many others are tight too, such as a margin as a percentage, or a balance with compound interest. But any other may come out wider, and then `is_tight` is false. That's so for x × (10 - x) where x can be either side of 5, and often for the margin on a bill of several lines, since its prices are shared too. Between the levels that such a result keeps, nothing is promised about its ends.
+
+- **Levels.** A result keeps every level of its inputs. A formula that multiplies two vague parts, or divides by one, also keeps 10 equal steps, or as many as you give `work_out`, `exceeds` or `at_least` with `steps:`, and may gain more levels. One operation on two different inputs gives the same ranges as it does on their estimates.
+- **Refusals.** Joining two formulas fails with `conflicting_name`, which has the name, if they give it to estimates whose ranges differ at any level. Working out, comparing and listing swings fail if a divisor's true widest range includes 0. A formula of neither kind above may also be refused where varying each use separately puts 0 in a divisor's widest range.
+- **A comparison is only as tight as the difference,** which `a.sub(b).work_out()` shows. The difference of two margins, for one, isn't simple. If it's wider, the certainty can be too low and the possibility too high.
+- **Time.** A bill of 200 lines takes 0.25 s, and its 401 swings as long again. 10,000 lines take 9 s, and the swings of 2,000 take 18 s. Compounding a vague rate takes 0.9 s for 120 months, and 16 s for 360. With 8 shared inputs of unknown sign, the sum of all their products in pairs takes 0.4 s, and a quotient of two such sums takes 6 s.
 
 ## What's proved
 
-Each of these holds for any estimates, however they were made.
+Each of these holds for any estimates, however they were made, so also for one that a formula came to. The arithmetic and the comparisons here are those on estimates. Of a formula's own rules, the proofs cover just that its ranges are nested, and that a comparison's certainty is never greater than its possibility.
 
 - **Nesting.** A more plausible range lies inside every less plausible one, for any two levels. `support()` is the range at level 0, and `core()` is the one at level 1.
 - **Whole numbers** with no vagueness add, subtract and multiply exactly as usual, whatever their size, their levels or the `steps`, and in a calculation of any length.
@@ -70,12 +116,14 @@ Each of these holds for any estimates, however they were made.
 - **One figure.** `average` and `centroid` are in the widest range, and `most_plausible` is in the core.
 - **Entering an estimate.** The shapes accept finite figures exactly when they're in order, or for `around`, when the spread isn't negative, and they move no corner. `Fuzzy.nested` accepts your ranges exactly when they make sense, keeps each one unchanged at its level, and adds none but a copy of the widest at level 0. `Cut(…)` holds the figures that it's given.
 
-The proofs are about calls that return, so they don't rule out a panic, running out of memory, or `mul` or `div` halving forever. They start from the fraction that a figure was converted to, and take the claims of the `big` and standard libraries as given. They rely on one check at run time: whenever a fraction is put in lowest terms, the common divisor is checked to leave no remainder.
+The proofs are about calls that return, so they don't rule out a panic, running out of memory, or `mul`, `div` or `work_out` halving forever. They start from the fraction that a figure was converted to, and take the claims of the `big` and standard libraries as given. They rely on two checks at run time. Whenever a fraction is put in lowest terms, the common divisor is checked to leave no remainder. And each of a formula's ranges is cut down to fit inside the one before, which checks that the two overlap.
 
 ## What's only tested
 
 The generated estimates have whole, fractional, tiny and huge ends, and may have been through arithmetic or a hedge.
 
+- That a formula leaves out no outcome, that it's no wider than with each use varying separately, that a result that says it's tight is tight, and that the two kinds above say so. Generated formulas of up to 4 inputs and 7 operations are compared with their outcomes on a grid of figures, and generated bills with their true ranges. Formulas with 7 to 9 shared inputs are tested in a few examples.
+- Which formulas are refused, which levels a result keeps, that `work_out` finishes, and a formula's degrees and swings.
 - That scaling by an exact figure is exact between its levels, and that there are 10 steps by default.
 - That `mul` and `div` finish, that they only halve a step whose curve calls for it, that triangles whose ends are from half to twice their peak gain no level at the default steps, and that the order of a product's sides makes no difference.
 - That a figure's plausibility in a product or a quotient is within a step of what its curve gives it.

@@ -1,4 +1,4 @@
-import fuzzynum { Cut, Fuzzy }
+import fuzzynum { Cut, Formula, Fuzzy }
 
 test "the README's example" {
   delay = Fuzzy.nested([Cut(0, 0, 5), Cut(0.5, 1, 2), Cut(1, 1, 1)])
@@ -7,6 +7,22 @@ test "the README's example" {
   expect "{total.very().range_at(0.25)}" == "9 to 14.5"
   expect "{total.exceeds(Fuzzy.exactly(10))}" == "certainty 0.25, possibility 1"
   expect total.centroid().to_fixed(1) == "12.3"
+}
+
+test "the README's bid" {
+  quantity = Formula.input("quantity", Fuzzy.triangle(80, 100, 130))
+  price = Formula.input("price", Fuzzy.triangle(11, 12, 14))
+  unit_cost = Formula.input("unit cost", Fuzzy.triangle(8, 10, 13))
+  revenue = quantity.mul(price)
+  profit = revenue.sub(quantity.mul(unit_cost))
+  margin = profit.div(revenue)
+
+  answer = profit.work_out()
+  expect "{answer.estimate.support()}, tight: {answer.is_tight}" == "-260 to 780, tight: true"
+  expect "{margin.work_out().estimate.support()}" == "-2/11 to 3/7"
+  expect "{profit.exceeds(Formula.exactly(0))}" == "certainty 0.5, possibility 1"
+  swings = profit.swings().map(swing => "{swing.name} {swing.width}")
+  expect swings.join(", ") == "unit cost 500, price 300, quantity 100"
 }
 
 test "a product can leave out an outcome between its levels" {
