@@ -58,7 +58,6 @@ fn Sheet.part_for(self, last: Size) -> Sheet {
   var is_used = List.filled(last + 1, false)
   is_used[last] = true
   for place in reverse 0..last + 1 {
-    invariant is_used.size == last + 1
     invariant every k in place..=last {
       if is_used[k] and @rules[k] is some(rule) { is_used[rule.right] }
     }

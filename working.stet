@@ -41,7 +41,6 @@ fn Formula.draw(self, widest: Sheet, onto: Scale, is_curved: Bool) -> Answer {
     while pending.pop() is some(upper) {
       invariant is_drawn_up_to(levels, lower, onto, step)
         and leads_to(onto.levels[step], lower, pending)
-      invariant ranges.size == levels.size
       invariant is_curved
         or (pending.size <= 1 and levels == onto.levels[..step + 1 - pending.size])
 
@@ -87,7 +86,6 @@ fn Fuzzy.narrowing(take scale: Scale, take ranges: List<Range>) -> Fuzzy {
   claim result.scale.levels == (old scale).levels
 
   for i in 1..ranges.size {
-    invariant ranges.size == scale.levels.size
     invariant every j in 0..i, k in j..i { inside(ranges[k], ranges[j]) }
 
     ranges[i] = ranges[i].overlap(ranges[i - 1]) else panic("both hold the outcomes at this level")
