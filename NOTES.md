@@ -1,7 +1,8 @@
 # Notes
 
 ## Open questions about the spec
-- Is a part of a formula such as q - q vague? It's taken to be, since it has a vague input in it. So (q - q) × p keeps its steps, though every range is exactly 0.
+- What should rounding give when the multiple is a figure that the estimate rules out? An exact 1234 to the nearest 100 would be 1200, and the triangle (6, 10, 15) rounded up to a unit of 20 would be 20. Rounding is meant to work on any estimate, but rule 6 forbids those answers. So just those calls are refused, and the refusal names the multiple. No other figure is put in its place, even if the multiple on the other side would do. If a quote may lie outside its estimate, rule 6 needs an exception.
+- Does an estimate rule out the very end of a sloping side, whose plausibility is 0? It's taken not to, since that's in the widest range. So (6, 10, 15) has an average of 15, rounded up to a unit of 5.
 
 ## Rules that must always hold
 1. A more plausible range always lies inside every less plausible one.
@@ -9,7 +10,7 @@
 3. The certainty that one value exceeds another is never greater than the possibility that it does.
 4. At each level that the result of an operation on estimates keeps, its range is exactly the true one: from the least to the greatest outcome of the two sides' ranges there. A result keeps every level of both its sides. A product of two vague estimates, or a quotient by a vague one, also keeps a level at each of its equal steps, whatever the signs.
 5. "Very" never widens an estimate, and "roughly" never narrows one, at any level.
-6. The one figure that an estimate is reduced to is never one that it rules out.
+6. The one figure that an estimate is reduced to is never one that it rules out, whether or not it's rounded.
 7. Ranges that make no sense are refused, and never quietly mended.
 8. At every level, kept or not, each end of a product or a quotient of estimates is within its allowance of the true end, however few steps are asked for. A product's allowance is 1% of the largest size in its widest range. A quotient's is 1% of the largest size in the dividend's widest range, divided by the smallest size in the divisor's range at that level.
 9. At each level that a formula's result keeps, no true outcome is left out, and the range is never wider than with each use of an input varying separately. One name is one quantity, and different names vary independently.
@@ -17,6 +18,8 @@
 11. A simple formula with up to 8 shared inputs is tight and says so, and so is a bill of any length whose lines share one wage and whose inputs are above 0. README.md defines these two kinds.
 12. A formula is refused if a divisor's true widest range includes 0. One that must be tight is refused for no other divisor, and any other only where varying each use separately puts 0 in a divisor's widest range.
 13. A formula's result keeps every level of its inputs. If it multiplies two vague parts, or divides by one, it also keeps its steps and may gain more levels. No other gains any. One operation on two different inputs gives the same ranges as it does on their estimates.
+14. A rounded figure is less than one unit from the unrounded one.
+15. A figure that's already a whole multiple of the unit comes back unchanged, whichever way it's rounded.
 
 ## Other rules
 - Between two levels, a range's ends move in straight lines, so a triangle needs only two levels.
@@ -32,6 +35,7 @@
 - Multiplying or dividing by an exact figure adds no levels, since the sides stay straight.
 - `Ratio.read` takes an exponent from -324 to 324, as in 1e-7, which is enough for any float. It refuses any other, since a short text could then fill the memory. The same goes for the numbers of a Cut in JSON.
 - `to_fixed` rounds a half away from 0, unless it's given another rounding.
+- A part of a formula is vague if it has a vague input in it. So (q - q) × p keeps its steps, though every range is exactly 0.
 - A name that's given to two different estimates is refused as soon as they meet in one formula. A divisor is only refused when the formula is worked out, compared or asked for its swings.
 - A name may be given to two estimates that have the same ranges but keep different levels, and the result then keeps the levels of both.
 - Names are compared exactly, and swings that tie go in the order of their names' bytes, so "Z" comes before "a", and "q10" before "q2".
