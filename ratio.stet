@@ -4,7 +4,7 @@
 import big { Integer }
 import decimal
 
-part ratio_text, proofs/ratio, proofs/blends, proofs/moments
+part ratio_text, ratio_rounding, proofs/ratio, proofs/blends, proofs/moments
 
 // A Ratio is kept in lowest terms, so `==` compares values.
 pub type Ratio { pub readonly numerator: Integer, pub readonly denominator: Integer }

@@ -94,6 +94,22 @@ test "fixed places round as an Int's division does" (top: i16, drawn: Divisor, r
   expect (written.cut('.').1 else "").size == places
 }
 
+test "a fraction rounds to the nearest multiple of a unit, or up or down" {
+  (figure, nearest, up, down) = each(
+    (124, 100, 150, 100),
+    (125, 150, 150, 100),
+    (150, 150, 150, 150),
+    (0, 0, 0, 0),
+    (-1, 0, 0, -50),
+    (-124, -100, -100, -150),
+    (-125, -150, -100, -150),
+  )
+
+  bottom = each(1, 7, 1000)
+  expect Direction.all.map(way => over(figure, bottom).rounded_to(over(50, bottom), way))
+    == [over(nearest, bottom), over(up, bottom), over(down, bottom)]
+}
+
 expect Ratio(6).toward(Ratio(10), over(1, 4)) == Ratio(7)
 expect Ratio(1).is_proportion() and Ratio(0).is_proportion()
 expect not over(-1, 9).is_proportion() and not over(10, 9).is_proportion()
