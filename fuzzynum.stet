@@ -28,6 +28,7 @@ part proofs/fuzzynum
 part proofs/between, proofs/sections
 part proofs/comparing, proofs/hedges
 
+pub type Direction = ratio.Direction
 pub type Problem = problem.Problem
 pub type Range = range.Range
 pub type Ratio = ratio.Ratio

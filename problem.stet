@@ -2,7 +2,7 @@
 
 import ./ratio { Ratio }
 
-// A case that holds a Ratio names the level that's at fault.
+// A case that holds a Ratio names the level, the unit or the figure that's at fault.
 pub type Problem =
   | not_finite
   | out_of_order
@@ -14,6 +14,8 @@ pub type Problem =
   | no_core
   | divisor_may_be_zero
   | conflicting_name(Text)
+  | not_a_unit(Ratio)
+  | ruled_out(Ratio)
 
 pub Problem is Shown {
   fn text(self) -> Text {
@@ -28,6 +30,8 @@ pub Problem is Shown {
       :no_core => "there has to be a range at level 1"
       :divisor_may_be_zero => "the divisor's widest range includes 0"
       :conflicting_name(name) => "the name {name} is given to two different estimates"
+      :not_a_unit(unit) => "a unit has to be above 0, and {unit} isn't"
+      :ruled_out(figure) => "the figure rounds to {figure}, which the estimate rules out"
     }
   }
 }

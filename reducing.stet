@@ -1,6 +1,9 @@
-// Three ways to reduce an estimate to one figure. Each is exact for the ranges that it's given.
+// Three ways to reduce an estimate to one figure. Each is exact for the ranges that it's given, and
+// can be rounded for a quote.
 
 part of fuzzynum
+
+pub type Reduction = most_plausible | average | centroid
 
 // Returns the middle of the core, and ignores how far the less plausible ranges reach.
 pub fn Fuzzy.most_plausible(self) -> Ratio {
@@ -24,6 +27,29 @@ pub fn Fuzzy.centroid(self) -> Ratio {
 
   // Only an exact figure has no area.
   @weighted_middle(kept => kept.width()) else @most_plausible()
+}
+
+// Returns one of the three figures, rounded to a whole multiple of the unit, which has to be above
+// 0. Fails if that multiple is outside the widest range, so a quote is never a figure that the
+// estimate rules out.
+pub fn Fuzzy.rounded(
+  self,
+  reduction: Reduction,
+  unit: any Figure,
+  direction: Direction = :nearest,
+) -> Ratio fails Problem {
+  exact_unit = unit.to_ratio()
+  if exact_unit.sign() <= 0 { fail Problem.not_a_unit(exact_unit) }
+
+  figure = match reduction {
+    :most_plausible => @most_plausible()
+    :average => @average()
+    :centroid => @centroid()
+  }
+
+  multiple = figure.rounded_to(exact_unit, direction)
+  if not @support().has(multiple) { fail Problem.ruled_out(multiple) }
+  multiple
 }
 
 // Averages the ranges' middles over all levels, with a weight that changes in a straight line from
