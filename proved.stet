@@ -3,9 +3,9 @@
 
 import big { Integer }
 import ./curve { Section, ends_are_near }
-import ./fuzzynum { Fuzzy, Range, Ratio, Steps }
+import ./fuzzynum { Direction, Fuzzy, Range, Ratio, Reduction, Steps }
 import ./range { Operation, same_range, spans_outcomes }
-import ./ratio { at_most, below, is_unit }
+import ./ratio { at_most, below, equal, is_multiple, is_rounding, is_unit, is_within_unit }
 import ./rational { Rational, one_over, value_of }
 
 // A more plausible range always lies inside every less plausible one.
@@ -172,6 +172,64 @@ pub fn plausibility_follows_ranges(estimate: Fuzzy, figure: Ratio, level: Ratio)
   plausibility = estimate.plausibility_of(figure)
   is_in_range = estimate.range_at(level).has(figure)
   if is_in_range { not plausibility.is_below(level) } else { not level.is_below(plausibility) }
+}
+
+// A rounded figure is a whole multiple of the unit, is less than one unit from the unrounded one,
+// and isn't ruled out.
+pub fn rounded_figure_is_near(
+  estimate: Fuzzy,
+  reduction: Reduction,
+  unit: Ratio,
+  direction: Direction,
+) -> ProofOnly<Bool> {
+  claim if unit.top() <= 0 { fails }
+  claim if succeeds { result }
+
+  (figure, quote) = (unrounded(estimate, reduction), estimate.rounded(reduction, unit, direction))
+  widest = estimate.support()
+  proof_only(
+    is_multiple(quote, unit) and is_within_unit(quote, figure, unit) and widest.holds(quote)
+  )
+}
+
+// Rounding gives the multiple that its direction calls for, and is refused only if that's ruled
+// out.
+pub fn rounding_gives_its_multiple(
+  estimate: Fuzzy,
+  reduction: Reduction,
+  unit: Ratio,
+  direction: Direction,
+  multiple: Ratio,
+) -> Bool {
+  claim if unit.top() > 0
+      and is_multiple(multiple, unit)
+      and is_rounding(multiple, unrounded(estimate, reduction), unit, direction) {
+    if estimate.support().holds(multiple) { succeeds and result } else { fails }
+  }
+
+  estimate.rounded(reduction, unit, direction).compare(multiple) == 0
+}
+
+// A figure that's already a whole multiple of the unit comes back unchanged, and is never refused.
+pub fn multiples_stay_unchanged(
+  estimate: Fuzzy,
+  reduction: Reduction,
+  unit: Ratio,
+  direction: Direction,
+) -> Bool {
+  claim if unit.top() > 0 and is_multiple(unrounded(estimate, reduction), unit) {
+    succeeds and result
+  }
+
+  estimate.rounded(reduction, unit, direction).compare(unrounded(estimate, reduction)) == 0
+}
+
+fn unrounded(estimate: Fuzzy, reduction: Reduction) -> Ratio {
+  match reduction {
+    :most_plausible => estimate.most_plausible()
+    :average => estimate.average()
+    :centroid => estimate.centroid()
+  }
 }
 
 // Whole numbers with no vagueness add and multiply exactly as usual.

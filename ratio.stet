@@ -3,8 +3,9 @@
 
 import big { Integer }
 import decimal
+import ./rational { one_over, value_of }
 
-part ratio_text, ratio_rounding, proofs/ratio, proofs/blends, proofs/moments
+part ratio_text, ratio_rounding, proofs/ratio, proofs/blends, proofs/moments, proofs/rounding
 
 // A Ratio is kept in lowest terms, so `==` compares values.
 pub type Ratio { pub readonly numerator: Integer, pub readonly denominator: Integer }

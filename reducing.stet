@@ -38,6 +38,9 @@ pub fn Fuzzy.rounded(
   unit: any Figure,
   direction: Direction = :nearest,
 ) -> Ratio fails Problem {
+  // proved.stet says which figure this gives, and when it fails.
+  claim if succeeds { @ranges[0].holds(result) }
+
   exact_unit = unit.to_ratio()
   if exact_unit.sign() <= 0 { fail Problem.not_a_unit(exact_unit) }
 

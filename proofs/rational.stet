@@ -44,12 +44,12 @@ pub proof fn values_keep_middles(middle: Ratio, start: Ratio, end: Ratio, half: 
 }
 
 // The proofs below put their numbers over one denominator, and then work with whole numbers.
-spec fn Rational.is_fraction(self, top: Int, bottom: Int) -> Bool {
+pub spec fn Rational.is_fraction(self, top: Int, bottom: Int) -> Bool {
   opaque
   bottom > 0 and @top * bottom == top * @bottom
 }
 
-proof fn order_of_fractions(a: Rational, x: Int, b: Rational, y: Int, bottom: Int) {
+pub proof fn order_of_fractions(a: Rational, x: Int, b: Rational, y: Int, bottom: Int) {
   require a.is_fraction(x, bottom), b.is_fraction(y, bottom)
   claim a.is_at_most(b) == (x <= y)
 }
@@ -59,7 +59,7 @@ proof fn equal_fractions(a: Rational, b: Rational, top: Int, bottom: Int) {
   claim a.is_fraction(top, bottom)
 }
 
-proof fn distance_of_fractions(a: Rational, x: Int, b: Rational, y: Int, bottom: Int) {
+pub proof fn distance_of_fractions(a: Rational, x: Int, b: Rational, y: Int, bottom: Int) {
   require a.is_fraction(x, bottom), b.is_fraction(y, bottom)
   claim a.distance_to(b).is_fraction((x - y).abs(), bottom)
 }
@@ -86,7 +86,7 @@ spec fn whole_blend(start: Int, end: Int, t: Rational) -> Int {
   start * (t.bottom - t.top) + end * t.top
 }
 
-proof fn wider_fraction(a: Rational, top: Int, bottom: Int, factor: Int) {
+pub proof fn wider_fraction(a: Rational, top: Int, bottom: Int, factor: Int) {
   require a.is_fraction(top, bottom), factor > 0
   claim a.is_fraction(top * factor, bottom * factor)
 }
