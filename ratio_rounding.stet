@@ -21,7 +21,6 @@ internal fn Ratio.rounded_to(self, unit: Ratio, direction: Direction) -> Ratio {
   count = top.div_rounded(bottom, rounding) else panic("a unit isn't 0")
   spec units = count.value()
   multiple = Ratio.from_integer(count).mul(unit)
-  prove multiple.is_times(units, unit)
   proof whole_counts_give_multiples(multiple, units, unit)
   proof rounding_in_units(multiple, units, self, unit, direction)
   multiple

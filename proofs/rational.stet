@@ -86,7 +86,7 @@ spec fn whole_blend(start: Int, end: Int, t: Rational) -> Int {
   start * (t.bottom - t.top) + end * t.top
 }
 
-pub proof fn wider_fraction(a: Rational, top: Int, bottom: Int, factor: Int) {
+proof fn wider_fraction(a: Rational, top: Int, bottom: Int, factor: Int) {
   require a.is_fraction(top, bottom), factor > 0
   claim a.is_fraction(top * factor, bottom * factor)
 }

@@ -12,7 +12,6 @@ proof fn whole_counts_give_multiples(a: Ratio, count: Int, unit: Ratio) {
   claim is_multiple(a, unit)
 
   prove a.top() * unit.bottom() == count * (a.bottom() * unit.top())
-  prove units_in(a, unit) == count
 }
 
 proof fn rounding_in_units(
@@ -32,10 +31,9 @@ proof fn rounding_in_units(
   claim is_within_unit(multiple, figure, unit) == (-whole < error < whole)
   claim is_nearest(multiple, figure, unit) == (-whole < 2 * outward <= whole)
 
+  // Over this denominator, the distance and the unit are both whole numbers.
   bottom = figure.bottom() * unit.bottom()
   (rounded, exact, size) = (value_of(multiple), value_of(figure), value_of(unit))
-  prove rounded.is_fraction(count * whole, bottom)
-  prove exact.is_fraction(figure.top() * unit.bottom(), bottom)
   prove size.is_fraction(whole, bottom)
   rational.distance_of_fractions(
     rounded,
@@ -45,12 +43,7 @@ proof fn rounding_in_units(
     bottom,
   )
   distance = rounded.distance_to(exact)
-  rational.order_of_fractions(size, whole, distance, error.abs(), bottom)
-
   half = size.times(one_over(2))
-  prove half.is_fraction(whole, bottom * 2)
-  rational.wider_fraction(distance, error.abs(), bottom, 2)
-  rational.order_of_fractions(half, whole, distance, error.abs() * 2, bottom * 2)
   rational.order_of_fractions(distance, error.abs() * 2, half, whole, bottom * 2)
 }
 
