@@ -1,6 +1,6 @@
 # fuzzynum
 
-A Stet package for vague quantities such as "roughly ten". An estimate has a range for each level of plausibility: the one at level 0 has every figure that isn't ruled out, and the one at level 1 has those that are fully plausible. You can do arithmetic on estimates, hedge them, compare them and reduce them to one figure, or write formulas that use one quantity many times. Every number is an exact fraction of any size, so nothing overflows or rounds.
+A Stet package for vague quantities such as "roughly ten". An estimate has a range for each level of plausibility: the one at level 0 has every figure that isn't ruled out, and the one at level 1 has those that are fully plausible. You can do arithmetic on estimates, hedge them, compare them and reduce them to one figure, or write formulas that use one quantity many times. Every number is an exact fraction of any size, so nothing overflows, and nothing rounds unless you ask.
 
 Add it to your project with `stet add DIR local/fuzzynum`, where DIR is this folder.
 
@@ -32,6 +32,7 @@ demo/main.stet is a longer program, which prices a job and draws its ranges.
 | Sharpen or loosen it | `very()` squares each plausibility, and `roughly()` takes its square root |
 | Compare two | `exceeds` and `at_least` give a `certainty` and a `possibility`, each from 0 to 1. `is_same_as` says whether all their ranges match |
 | Reduce it to one figure | `most_plausible()`, `average()`, `centroid()` |
+| Round that figure | `rounded(reduction, unit)`, or `rounded(reduction, unit, direction)` |
 | Save it | `cuts()` can be written as JSON, and `Fuzzy.nested` takes them back |
 
 - **Figures and levels** go in as an Int, an F64, a `big.Integer` or a `Ratio`. A float means what it prints as, so 0.1 is a tenth. Give a whole number past 2^53 as an Int or a `big.Integer`, since a float that large may print as another. Figures and levels come out as a `Ratio`, which prints exactly, as 2.5 or 1/3, and has `to_fixed(places)`, `to_float()` and `to_int()`. `Ratio.read` takes such a text.
@@ -54,6 +55,27 @@ demo/main.stet is a longer program, which prices a job and draws its ranges.
 
 - **The two sides of a sum or a comparison vary independently,** so `x.sub(x)` is only 0 if x is exact. Use a formula where they're the same quantity.
 - **Exact fractions grow.** Adding up 100,000 triangles, multiplying 360 whose corners have 4 digits, or adding two estimates of 100,000 levels each takes under a second. Multiplying 360 whose corners are floats of 17 digits takes 4 s. The centroid of a quotient takes 0.02 s at 1,000 steps, and 0.2 s at 4,000.
+
+## Rounding for a quote
+
+`rounded` takes `:most_plausible`, `:average` or `:centroid`, and rounds that figure to a whole multiple of your unit. It gives a `Ratio`, so you can go on calculating with it.
+
+```stet
+import local/fuzzynum { Fuzzy }
+
+fn main() {
+  days = Fuzzy.triangle(6, 10, 15)  // Its centroid is 31/3.
+  price = Fuzzy.trapezoid(3000, 4000, 4250, 6100)  // Its centroid is about 4397.76.
+
+  quoted_days = days.rounded(:centroid, 1, :up)
+  quoted_price = price.rounded(:centroid, 100)
+  Console.print("{quoted_days} days for {quoted_price}")  // 11 days for 4400
+}
+```
+
+- **The unit** is any figure above 0, such as 1, 0.25, 100 or a `Ratio` of 1/3. One that's 0 or negative fails with `not_a_unit`, and NaN or an infinity with `not_finite`.
+- **The direction** is `:nearest` by default, and then a half goes away from 0. `:up` is toward the greater figure and `:down` is toward the lesser, also below 0. `to_fixed` calls those two `:ceiling` and `:floor`.
+- **A quote is never a figure that the estimate rules out.** If the multiple is outside the widest range, the call fails with `ruled_out`, which has that multiple. So the days above can't be rounded up to a unit of 20, nor an exact 1234 to the nearest 100. A finer unit or another direction may fit.
 
 ## Formulas
 
@@ -114,6 +136,7 @@ Each of these holds for any estimates, however they were made, so also for one t
 - **Degrees.** For `exceeds` and `at_least`, the possibility is the level up to which the two ranges let the statement be true, and the certainty is 1 minus the level up to which they let it be false. Both are from 0 to 1, and the certainty is never greater than the possibility. `plausibility_of` is the level up to which the ranges have the figure.
 - **Hedges.** At every level, `very` never widens a range, and `roughly` never narrows one. `very` moves the range at each of its equal steps to the square of that level, and `roughly` moves the range at each of those squares to its root.
 - **One figure.** `average` and `centroid` are in the widest range, and `most_plausible` is in the core.
+- **Rounding.** A rounded figure is a whole multiple of the unit, less than one unit from the unrounded one, and in the widest range. It's the multiple that the direction calls for, with a half going away from 0. One that's already a multiple comes back unchanged. Rounding to a finite unit is refused exactly when the unit isn't above 0, or that multiple is outside the widest range.
 - **Entering an estimate.** The shapes accept finite figures exactly when they're in order, or for `around`, when the spread isn't negative, and they move no corner. `Fuzzy.nested` accepts your ranges exactly when they make sense, keeps each one unchanged at its level, and adds none but a copy of the widest at level 0. `Cut(…)` holds the figures that it's given.
 
 The proofs are about calls that return, so they don't rule out a panic, running out of memory, or `mul`, `div` or `work_out` halving forever. They start from the fraction that a figure was converted to, and take the claims of the `big` and standard libraries as given. They rely on two checks at run time. Whenever a fraction is put in lowest terms, the common divisor is checked to leave no remainder. And each of a formula's ranges is cut down to fit inside the one before, which checks that the two overlap.
@@ -129,6 +152,7 @@ The generated estimates have whole, fractional, tiny and huge ends, and may have
 - That a figure's plausibility in a product or a quotient is within a step of what its curve gives it.
 - How close a quotient's `average` and `centroid` are to the true ones, in a few examples. The allowance is about the ends of ranges, and says nothing direct about those.
 - How close the hedges are to their curves between steps, and that each undoes the other.
-- Which figure each of the three reductions gives, and that its plausibility is above 0, so it's never at the very end of a sloping side.
+- Which figure each of the three reductions gives, and that its plausibility is above 0, so it's never at the very end of a sloping side. A rounded one can be.
+- That rounding is to the nearest by default, and takes its unit as any kind of figure. The proofs give it a `Ratio`.
 - Which `Problem` a refusal gives, and that NaN and the infinities are refused.
 - Reading and printing numbers, JSON, converting floats, and that `==` on two Ratios compares their values.

@@ -9,6 +9,13 @@ test "the README's example" {
   expect total.centroid().to_fixed(1) == "12.3"
 }
 
+test "the README's quote" {
+  (days, price) = (Fuzzy.triangle(6, 10, 15), Fuzzy.trapezoid(3000, 4000, 4250, 6100))
+  expect "{days.centroid()} {price.centroid().to_fixed(2)}" == "31/3 4397.76"
+  expect "{days.rounded(:centroid, 1, :up)} days for {price.rounded(:centroid, 100)}"
+    == "11 days for 4400"
+}
+
 test "the README's bid" {
   quantity = Formula.input("quantity", Fuzzy.triangle(80, 100, 130))
   price = Formula.input("price", Fuzzy.triangle(11, 12, 14))
