@@ -19,5 +19,12 @@ fn main() -> u8 {
   centroid = sum.centroid()
   taken = Clock.monotonic() - start
   Console.print("300 quotients have a centroid of {centroid.to_fixed(0)}, which took {taken}.")
-  if levels <= 6000 and taken < 10s { 0 } else { 1 }
+
+  // The centroid is a long fraction, and no float is a finer unit than this.
+  rounding_start = Clock.monotonic()
+  quote = sum.rounded(:centroid, F64.from_bits(1), :up)
+  rounding_taken = Clock.monotonic() - rounding_start
+  Console.print("Rounding it to the smallest float took {rounding_taken}.")
+  is_near = centroid.is_below(quote) and quote.sub(centroid).to_fixed(322) == Ratio(0).to_fixed(322)
+  if levels <= 6000 and taken < 10s and is_near and rounding_taken < 10s { 0 } else { 1 }
 }
