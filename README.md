@@ -125,21 +125,23 @@ Many others are tight too, such as a margin as a percentage, or a balance with c
 
 ## What's proved
 
-Each of these holds for any estimates, however they were made, so also for one that a formula came to. The arithmetic and the comparisons here are those on estimates. Of a formula's own rules, the proofs cover just that its ranges are nested, and that a comparison's certainty is never greater than its possibility.
+These rules are about calls on estimates, and hold however an estimate was made. The levels that an estimate *keeps* are those in its `cuts()`.
+
+**Working out a formula is only tested,** including that it leaves out no outcome, and that it's tight when it says so. Just two of its rules are proved: a result's ranges are nested, and a comparison's certainty is never greater than its possibility.
 
 - **Nesting.** A more plausible range lies inside every less plausible one, for any two levels. `support()` is the range at level 0, and `core()` is the one at level 1.
 - **Whole numbers** with no vagueness add, subtract and multiply exactly as usual, whatever their size, their levels or the `steps`, and in a calculation of any length.
-- **Arithmetic.** At each level that a sum, a difference, a product or a quotient keeps, its range holds every outcome of its two sides' ranges there, and is no wider than that takes. For sums and differences, that's so between those levels too. This is about one operation, so a side that's itself a product or a quotient counts as it was drawn. Division fails exactly when the divisor's widest range includes 0.
-- **The allowance.** At every level from 0 to 1, each end of a product of two vague estimates, or of a quotient by a vague one, is within its allowance of the true end, for any `steps`. Scaling by an exact figure is only tested between its levels.
-- **The levels of a result.** It keeps every level of both its sides. A product of two vague estimates, or a quotient by a vague one, also keeps each of its `steps`. Any other result gains no levels.
+- **Arithmetic.** At each level that a sum, a difference, a product or a quotient keeps, its range runs exactly from the least to the greatest outcome of its two sides' ranges there. For sums and differences, that's so between those levels too. Division fails exactly when the divisor's widest range includes 0.
+- **The allowance.** At every level from 0 to 1, each end of a product of two vague estimates, or of a quotient by a vague one, is within its allowance of the true end, for any `steps`. This rule and the one before are about one operation, so they don't limit the error that builds up in a chain. For multiplying or dividing by an exact figure, the ranges between the kept levels are only tested.
+- **Levels.** A sum, a difference, a product or a quotient keeps every level of both its sides. A product of two vague estimates, or a quotient by a vague one, also keeps each of its `steps`. The others gain no levels.
 - **Aligning** gives both estimates every level of either, and changes no range at any level. `is_same_as` is true exactly when the ranges match at every level.
-- **Degrees.** For `exceeds` and `at_least`, the possibility is the level up to which the two ranges let the statement be true, and the certainty is 1 minus the level up to which they let it be false. Both are from 0 to 1, and the certainty is never greater than the possibility. `plausibility_of` is the level up to which the ranges have the figure.
-- **Hedges.** At every level, `very` never widens a range, and `roughly` never narrows one. `very` moves the range at each of its equal steps to the square of that level, and `roughly` moves the range at each of those squares to its root.
-- **One figure.** `average` and `centroid` are in the widest range, and `most_plausible` is in the core.
-- **Rounding.** A rounded figure is a whole multiple of the unit, less than one unit from the unrounded one, and in the widest range. It's the multiple that the direction calls for, with a half going away from 0. One that's already a multiple comes back unchanged. Rounding to a finite unit is refused exactly when the unit isn't above 0, or that multiple is outside the widest range.
-- **Entering an estimate.** The shapes accept finite figures exactly when they're in order, or for `around`, when the spread isn't negative, and they move no corner. `Fuzzy.nested` accepts your ranges exactly when they make sense, keeps each one unchanged at its level, and adds none but a copy of the widest at level 0. `Cut(…)` holds the figures that it's given.
+- **Degrees.** For `exceeds` and `at_least`, the possibility is the level up to which some figures from the two ranges make the statement true. The certainty is 1 minus the level up to which some make it false. Both are from 0 to 1, and the certainty is never greater than the possibility. `plausibility_of` is the level up to which the ranges have the figure.
+- **Hedges.** At every level, `very` never widens a range, and `roughly` never narrows one. At each of its equal steps, `very` moves the range to the square of that level, as from 0.5 to 0.25, and `roughly` moves the range at that square back.
+- **One figure.** `average` and `centroid` are in the widest range, and `most_plausible` is in the core. That each is the right figure is only tested.
+- **Rounding.** A rounded figure is the whole multiple of the unit that the direction calls for, with a half going away from 0. It's less than one unit from the unrounded figure, and one that's already a multiple comes back unchanged. That it's in the widest range is checked on every call. With a finite unit, a call is refused exactly when that check fails or the unit isn't above 0.
+- **Entering an estimate.** The shapes accept finite figures exactly when they're in order, or for `around`, when the spread isn't negative, and they move no corner. `Fuzzy.nested` accepts your ranges exactly when they're nested, none is reversed, and their levels are all different, are from 0 to 1 and include 1. It keeps each range unchanged at its level, and adds none but a copy of the widest at level 0. `Cut(…)` holds the figures that it's given.
 
-The proofs are about calls that return, so they don't rule out a panic, running out of memory, or `mul`, `div` or `work_out` halving forever. They start from the fraction that a figure was converted to, and take the claims of the `big` and standard libraries as given. They rely on two checks at run time. Whenever a fraction is put in lowest terms, the common divisor is checked to leave no remainder. And each of a formula's ranges is cut down to fit inside the one before, which checks that the two overlap.
+The proofs are about calls that return, so they don't rule out a panic, running out of memory, or `mul`, `div` or `work_out` halving forever. They start from the fraction that a figure was converted to, and take the claims of the `big` and standard libraries as given. They rely on two more checks at run time. Whenever a fraction is put in lowest terms, the common divisor is checked to leave no remainder. And each of a formula's ranges is cut down to fit inside the one before, which checks that the two overlap.
 
 ## What's only tested
 
