@@ -1,8 +1,7 @@
 # Notes
 
 ## Open questions about the spec
-- What should rounding give when the multiple is a figure that the estimate rules out? An exact 1234 to the nearest 100 would be 1200, and the triangle (6, 10, 15) rounded up to a unit of 20 would be 20. Rounding is meant to work on any estimate, but rule 6 forbids those answers. So just those calls are refused, and the refusal names the multiple. No other figure is put in its place, even if the multiple on the other side would do. If a quote may lie outside its estimate, rule 6 needs an exception.
-- Does an estimate rule out the very end of a sloping side, whose plausibility is 0? It's taken not to, since that's in the widest range. So (6, 10, 15) has an average of 15, rounded up to a unit of 5.
+None.
 
 ## Rules that must always hold
 1. A more plausible range always lies inside every less plausible one.
@@ -20,6 +19,8 @@
 13. A formula's result keeps every level of its inputs. If it multiplies two vague parts, or divides by one, it also keeps its steps and may gain more levels. No other gains any. One operation on two different inputs gives the same ranges as it does on their estimates.
 14. A rounded figure is less than one unit from the unrounded one.
 15. A figure that's already a whole multiple of the unit comes back unchanged, whichever way it's rounded.
+16. Rounding is refused if the multiple is outside the estimate's widest range. The refusal names that multiple, and no other is put in its place, even if the one on the other side would do.
+17. The very end of a sloping side isn't ruled out, though its plausibility is 0. So (6, 10, 15) has an average of 15, rounded up to a unit of 5.
 
 ## Other rules
 - Between two levels, a range's ends move in straight lines, so a triangle needs only two levels.

@@ -87,7 +87,16 @@ test "the multiple on the other side isn't given instead" {
   expect hours.rounded(:most_plausible, 1, :up) == Ratio(11)
 }
 
+test "an estimate that lies between two multiples is refused in every direction" {
+  price = Fuzzy.triangle(1210, 1230, 1260)
+  (direction, multiple) =
+    each((Direction.nearest, 1200), (Direction.down, 1200), (Direction.up, 1300))
+  expect refusal(() => price.rounded(:centroid, 100, direction))
+    == Problem.ruled_out(Ratio(multiple))
+}
+
 test "the ends of the widest range aren't ruled out" {
+  expect Fuzzy.triangle(6, 6.2, 15).rounded(:most_plausible, 1) == Ratio(6)
   expect quotes(days(), Ratio(5), :up) == "[10, 15, 15]"
   expect quotes(days(), Ratio(6), :down) == "[6, 6, 6]"
 }
