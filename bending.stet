@@ -7,7 +7,8 @@
 
 part of sheet
 
-// Limits on the sizes of a cell's first and second derivatives by t, along any such path.
+// Limits on the sizes of a cell's first and second derivatives by t, along any such path. Only
+// a limit is needed, so long fractions are rounded up.
 data Motion { speed: Ratio, bend: Ratio }
 
 // Returns a limit on the size of the answer's second derivative by t, on the way from this sheet to
@@ -21,7 +22,7 @@ pub fn Sheet.bend_toward(self, inner: Sheet) -> Ratio {
       Motion { speed: range.shift_to(inner.ranges[place]), bend: Ratio(0) }
     }
 
-    motions.push(motion)
+    motions.push(Motion { speed: motion.speed.rough(:up), bend: motion.bend.rough(:up) })
   }
 
   motions[motions.size - 1].bend
@@ -30,7 +31,7 @@ pub fn Sheet.bend_toward(self, inner: Sheet) -> Ratio {
 fn Sheet.motion_of(self, place: Size, rule: Rule, x: Motion, y: Motion) -> Motion {
   proved require rule.is_safe_in(@ranges)
 
-  (left, right) = (@ranges[rule.left], @ranges[rule.right])
+  (left, right) = (@ranges[rule.left].rough(), @ranges[rule.right].rough())
   match rule.operation {
     :add | :subtract => Motion { speed: x.speed.add(y.speed), bend: x.bend.add(y.bend) }
 
@@ -45,7 +46,7 @@ fn Sheet.motion_of(self, place: Size, rule: Rule, x: Motion, y: Motion) -> Motio
 
     // For z = x / y, z' = (x' - zy') / y, and z'' = (x'' - zy'' - 2z'y') / y.
     :divide => {
-      z_size = @ranges[place].largest_size()
+      z_size = @ranges[place].rough().largest_size()
       over_y = Range.only(Ratio(1)).apply(:divide, right).largest_size()
       speed = x.speed.add(z_size.mul(y.speed)).mul(over_y)
       Motion {

@@ -103,7 +103,16 @@ fn Sheet.varying_places(self) -> List<Size> {
 // If the answer only rises or only falls with a given cell, whatever the others are, then one end
 // of that cell's range takes it furthest. Returns each such cell, with that end as its range.
 fn Sheet.pins_toward(self, end: End) -> List<(Size, Range)> {
-  slopes = @slopes()
+  // Only a slope's sign matters, so the exact ones are just needed where rounding may hide that.
+  if @ranges.any(range => range.is_long()) {
+    pins = @pins_by(@rough().slopes(), end)
+    if not pins.is_empty() { return pins }
+  }
+
+  @pins_by(@slopes(), end)
+}
+
+fn Sheet.pins_by(self, slopes: [Range], end: End) -> List<(Size, Range)> {
   @varying_places().filter_map(place => {
     (slope, range) = (slopes[place], @ranges[place])
     if slope.low.sign() < 0 and slope.high.sign() > 0 { return none }
@@ -130,8 +139,8 @@ fn Sheet.slopes(self) -> List<Range> {
       }
     }
 
-    slopes[rule.left] = slopes[rule.left].apply(:add, by_left)
-    slopes[rule.right] = slopes[rule.right].apply(:add, by_right)
+    slopes[rule.left] = @kept(slopes[rule.left].apply(:add, by_left))
+    slopes[rule.right] = @kept(slopes[rule.right].apply(:add, by_right))
   }
 
   slopes

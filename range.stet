@@ -64,6 +64,9 @@ pub fn Range.middle(self) -> Ratio {
   middle
 }
 
+// Whether it has just one number.
+internal fn Range.is_single(self) -> Bool { @low == @high }
+
 // A number's size is its distance from 0.
 internal fn Range.largest_size(self) -> Ratio { spanning(@low.neg(), @high).high }
 
@@ -80,6 +83,15 @@ internal fn Range.overlap(self, other: Range) -> Range? {
     if @low.is_below(other.low) { other.low } else { @low },
     if other.high.is_below(@high) { other.high } else { @high },
   )
+}
+
+internal fn Range.is_long(self) -> Bool { @low.is_long() or @high.is_long() }
+
+// Moves any end that's a long fraction outward, by a hair, to a short one.
+internal fn Range.rough(self) -> Range {
+  claim inside(self, result) and result.holds_zero() == @holds_zero()
+
+  Range { low: @low.rough(:down), high: @high.rough(:up) }
 }
 
 // Returns the range whose ends have moved this fraction of the way to those of `inner`.
@@ -104,8 +116,8 @@ internal fn Range.apply(self, operation: Operation, other: Range) -> Range {
   match operation {
     :add => @add(other)
     :subtract => @sub(other)
-    :multiply => @mul(other).range
-    :divide => @div(other).range
+    :multiply => @product(other)
+    :divide => @quotient(other)
   }
 }
 
@@ -113,7 +125,7 @@ fn Range.add(self, other: Range) -> Range {
   claim spans_outcomes(result, :add, self, other)
 
   low = @low.add(other.low)
-  high = @high.add(other.high)
+  high = if @is_single() and other.is_single() { low } else { @high.add(other.high) }
   proof ratio.sum_keeps_order(low, @low, other.low, high, @high, other.high)
   range = Range { low, high }
   proof ends_span_sums(range, self, other)
@@ -125,6 +137,32 @@ fn Range.sub(self, other: Range) -> Range {
 
   range = @add(other.neg())
   proof ends_span_differences(range, self, other)
+  range
+}
+
+// This is the range that `mul` gives, but it skips corners that can't be ends, since each is slow
+// to put in lowest terms.
+fn Range.product(self, other: Range) -> Range {
+  claim spans_outcomes(result, :multiply, self, other)
+
+  if not (@is_single() or other.is_single() or (@low.sign() >= 0 and other.low.sign() >= 0)) {
+    return @mul(other).range
+  }
+
+  low_low = @low.mul(other.low)
+  high_high = if @is_single() and other.is_single() { copy low_low } else { @high.mul(other.high) }
+  range = spanning(low_low, high_high)
+  proof two_corners_span_products(range, self, other, low_low, high_high)
+  range
+}
+
+fn Range.quotient(self, divisor: Range) -> Range {
+  proved require not divisor.holds_zero()
+  claim spans_outcomes(result, :divide, self, divisor)
+
+  inverse = divisor.reciprocal()
+  range = @product(inverse)
+  proof products_span_quotients(range, self, inverse, divisor)
   range
 }
 

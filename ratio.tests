@@ -119,3 +119,21 @@ test "progress undoes toward" (start: i16, length: Divisor, top: i8, bottom: Div
   fraction = over(top, bottom)
   expect Ratio(start).toward(end, fraction).progress(Ratio(start), end) == fraction
 }
+
+type Power = Int where 0 <= it <= 900
+
+test "a rough fraction is short, and only a hair to its side of the exact one" (
+  factor: i8,
+  threes: Power,
+  sevens: Power,
+) {
+  exact = in_lowest_terms(
+    Integer.from_int(3).pow(threes).mul_int(factor),
+    Integer.from_int(7).pow(sevens),
+  )
+  (low, high) = (exact.rough(:down), exact.rough(:up))
+  expect not low.is_long() and not high.is_long()
+  expect not exact.is_below(low) and not high.is_below(exact)
+  expect not exact.mul(Ratio(exact.sign())).is_below(high.sub(low).mul(power_of_ten(37)))
+  expect (low == high) == not exact.is_long()
+}

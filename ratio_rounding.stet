@@ -1,4 +1,4 @@
-// Rounding a fraction to a whole multiple of a unit.
+// Rounding a fraction to a whole multiple of a unit, or to one that's quicker to work with.
 
 part of ratio
 
@@ -24,6 +24,31 @@ internal fn Ratio.rounded_to(self, unit: Ratio, direction: Direction) -> Ratio {
   proof whole_counts_give_multiples(multiple, units, unit)
   proof rounding_in_units(multiple, units, self, unit, direction)
   multiple
+}
+
+// Putting a fraction in lowest terms is slow once both its parts have more bits than this.
+const long_bits = 256
+
+// How many of a long fraction's leading bits a rough one keeps.
+const rough_bits = 128
+
+internal fn Ratio.is_long(self) -> Bool {
+  min(@numerator.magnitude.bit_length(), @denominator.magnitude.bit_length()) > long_bits
+}
+
+// Rounds a long fraction to a nearby short one with the same sign. Any other is left as it is.
+internal fn Ratio.rough(self, direction: Direction) -> Ratio {
+  claim result.top().sign() == @top().sign()
+  claim if direction is :up { at_most(self, result) }
+  claim if direction is :down { at_most(result, self) }
+
+  if not @is_long() { return self }
+  exponent = @numerator.magnitude.bit_length() - @denominator.magnitude.bit_length() - rough_bits
+  one = Integer.from_int(1)
+  unit = Ratio { numerator: one.shl(max(exponent, 0)), denominator: one.shl(max(-exponent, 0)) }
+  rounded = @rounded_to(unit, direction)
+  if rounded.sign() != @sign() { panic("the unit is far smaller than the number") }
+  rounded
 }
 
 // The terms that claims use.

@@ -13,7 +13,8 @@ pub data Rule { operation: Operation, left: Size, right: Size }
 pub type Cell = given(Range) | derived(Rule)
 
 // A cell's range holds all that it can come to when each given cell takes one figure from its own.
-pub type Sheet { rules: List<Rule?>, ranges: List<Range> }
+// A rough sheet rounds long fractions outward as it goes, so it's quick, but never exact.
+pub type Sheet { rules: List<Rule?>, ranges: List<Range>, is_rough: Bool = false }
   claim @rules.size == @ranges.size
   claim every place, rule in @rules {
     if rule is some(known) { known.is_before(place) and known.is_safe_in(@ranges) }
@@ -134,7 +135,7 @@ pub fn Sheet.narrowed(take self, changes: [(Size, Range)]) -> Sheet {
   }
 
   for place in first..@rules.size {
-    if @live_rule(place) is some(rule) { @narrow(place, rule.apply(@ranges)) }
+    if @live_rule(place) is some(rule) { @narrow(place, @kept(rule.apply(@ranges))) }
   }
 
   self
@@ -144,12 +145,25 @@ fn Sheet.narrow(edit self, place: Size, narrower: Range) {
   @ranges[place] = @ranges[place].overlap(narrower) else panic("both hold the cell's outcomes")
 }
 
+fn Sheet.rough(self) -> Sheet {
+  Sheet {
+    rules: List.filled_by(@rules.size, place => @live_rule(place)),
+    ranges: @ranges.map(range => range.rough()),
+    is_rough: true,
+  }
+}
+
+// Returns a range that has been worked out, as this sheet would keep it.
+fn Sheet.kept(self, take range: Range) -> Range {
+  if @is_rough { range.rough() } else { range }
+}
+
 // Returns none for a given cell, and for one that can only be one figure, whatever it comes from.
 fn Sheet.live_rule(self, place: Size) -> Rule? {
   if @varies(place) { @rules[place] } else { none }
 }
 
-fn Sheet.varies(self, place: Size) -> Bool { @ranges[place].low != @ranges[place].high }
+fn Sheet.varies(self, place: Size) -> Bool { not @ranges[place].is_single() }
 
 // The terms that claims use.
 

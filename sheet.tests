@@ -63,6 +63,21 @@ test "no outcome is beyond a limit, and an exact limit is an outcome" (
   }
 }
 
+// It's a hair under 1, and has hundreds of digits.
+fn long_unit() -> Ratio {
+  var unit = over(1000, 1001)
+  for _ in 0..5 { unit = unit.mul(unit) }
+  unit
+}
+
+test "a rough sheet holds the exact one's ranges and slopes" (given: [Given; 2], moves: Moves) {
+  sheet = sheet_of(given.map(each => each.range(long_unit())), moves) else return
+  pin = (0, Range.only(sheet.ranges[0].low))
+  (rough, exact) = (sheet.rough().narrowed([pin]), sheet.narrowed([pin]))
+  expect exact.answer().is_inside(rough.answer())
+  if exact.varies(1) { expect exact.slopes()[1].is_inside(rough.slopes()[1]) }
+}
+
 // Whether the bend is at least the second derivative of each path from a corner to the peaks.
 // Somewhere on a path, that's 4 times the second difference over its two halves.
 fn bend_is_enough(given: [Given], moves: [Move], unit: Ratio) -> Bool {
@@ -80,7 +95,7 @@ fn bend_is_enough(given: [Given], moves: [Move], unit: Ratio) -> Bool {
 
 // With narrow ranges the bend has next to nothing to spare.
 test "no path bends more than its limit" (given: [Given; 3], moves: Moves) {
-  unit = each(Ratio(1), over(1, 1000))
+  unit = each(Ratio(1), over(1, 1000), long_unit().mul(over(1, 1000)))
   for size in 1..=moves.size { expect bend_is_enough(given, moves[..size], unit) }
 }
 

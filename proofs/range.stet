@@ -65,6 +65,22 @@ proof fn corners_span_products(
   }
 }
 
+proof fn two_corners_span_products(
+  range: Range,
+  a: Range,
+  b: Range,
+  low_low: Ratio,
+  high_high: Ratio,
+) {
+  require is_product(low_low, a.low, b.low), is_product(high_high, a.high, b.high)
+  require a.low == a.high or b.low == b.high or (a.low.top() >= 0 and b.low.top() >= 0)
+  require range.holds(low_low), range.holds(high_high)
+  require is_corner(range.low, :multiply, a, b), is_corner(range.high, :multiply, a, b)
+  claim spans_outcomes(range, :multiply, a, b)
+
+  corners_span_products(range, a, b, low_low, a.low.mul(b.high), a.high.mul(b.low), high_high)
+}
+
 proof fn corners_bound_product(
   product: Ratio,
   x: Ratio,

@@ -223,6 +223,15 @@ test "a balance that's used twice a month for 120 months" {
   expect highest.to_fixed(2) == "10765.16"
 }
 
+// Its slope is exactly 0 where x is highest, and rounding would hide that.
+test "a formula that only just rises is tight, however long its fractions are" {
+  var top = over(1000, 1001)
+  for _ in 0..each(0, 6) { top = top.mul(top) }
+  x = Formula.input("x", Fuzzy.between(0, top))
+  answer = x.mul(Formula.exactly(top.add(top)).sub(x)).work_out()
+  expect answer.is_tight and answer.estimate.support().high == top.mul(top)
+}
+
 fn cost(rate: Int, fee: Int) -> Formula {
   exact(rate).mul(triangle("d", 6.0, 10.0, 15.0)).add(exact(fee))
 }
