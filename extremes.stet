@@ -1,7 +1,8 @@
 // Finding the lowest and the highest that a sheet's answer can be.
 //
-// Arithmetic on ranges lets each use of a cell vary separately, so it's only exact if nothing that
-// varies is used twice. The search gets there by pinning given cells to ends of their ranges.
+// Arithmetic on ranges lets each use of a cell vary separately, so it's only exact if no two uses
+// of one cell pull against each other. The search gets there by pinning given cells to ends of
+// their ranges.
 
 part of sheet
 
@@ -17,7 +18,11 @@ type End = low | high
 // No outcome is beyond this figure. If it's exact, it's an outcome itself.
 data Limit { figure: Ratio, is_exact: Bool }
 
+// Which ways the answer may move as a cell rises, if each of its uses varies separately.
+data Pull { up: Bool, down: Bool }
+
 pub fn Sheet.span(self) -> Span {
+  if @is_settled() { return Span { range: @answer(), is_exact: true } }
   (low, high) = (@limit(:low), @limit(:high))
   Span {
     range: Range.between(low.figure, high.figure) else panic("each outcome is between them"),
@@ -29,7 +34,7 @@ pub fn Sheet.span(self) -> Span {
 fn Sheet.limit(self, end: End) -> Limit {
   // Pinning one cell can settle another's slope, as the wage and a price do for a line's quantity.
   var pinned = self
-  while not pinned.shared_places().is_empty() {
+  while not pinned.is_settled() {
     pins = pinned.pins_toward(end)
     if pins.is_empty() { return pinned.limit_by_trial(end) }
     pinned = pinned.narrowed(pins)
@@ -75,6 +80,42 @@ fn Sheet.is_first_degree_in(self, given: Size) -> Bool {
 
 fn End.of(self, range: Range) -> Ratio {
   if self is :low { range.low } else { range.high }
+}
+
+// Whether all the uses of each shared cell pull the answer the same way. They then go to the same
+// end when they vary separately, so the answer's range is exact as it stands.
+fn Sheet.is_settled(self) -> Bool {
+  var pulls = List.filled(@rules.size, Pull { up: false, down: false })
+  pulls[pulls.size - 1].up = true
+  for place in reverse 0..@rules.size {
+    rule = @live_rule(place) else continue
+    (pull, left, right) = (pulls[place], @ranges[rule.left], @ranges[rule.right])
+    (by_left, by_right) = match rule.operation {
+      :add => (pull, pull)
+      :subtract => (pull, pull.reversed())
+      :multiply => (pull.times(right), pull.times(left))
+      :divide => (pull.times(right), pull.times(left).reversed())
+    }
+
+    pulls[rule.left] = pulls[rule.left].joined(by_left)
+    pulls[rule.right] = pulls[rule.right].joined(by_right)
+  }
+
+  not @shared_places().any(place => pulls[place].up and pulls[place].down)
+}
+
+fn Pull.reversed(self) -> Pull { Pull { up: @down, down: @up } }
+
+fn Pull.joined(self, other: Pull) -> Pull {
+  Pull { up: @up or other.up, down: @down or other.down }
+}
+
+fn Pull.times(self, factor: Range) -> Pull {
+  (can_keep, can_reverse) = (factor.high.sign() > 0, factor.low.sign() < 0)
+  Pull {
+    up: (@up and can_keep) or (@down and can_reverse),
+    down: (@down and can_keep) or (@up and can_reverse),
+  }
 }
 
 // Returns the given cells that vary, and that the answer uses more than once.
