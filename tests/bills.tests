@@ -1,7 +1,7 @@
 // Bills whose lines each have their own quantity and price, and share one wage.
 
 import fuzzynum { Formula, Fuzzy, Range, Ratio }
-import ./samples { Entry, Twelfths, Width, over }
+import ./samples { Entry, Twelfths, Width, above_zero, over }
 
 data Line { quantity: Fuzzy, price: Fuzzy, hours: Ratio }
 
@@ -56,12 +56,6 @@ test "the profit on a bill of 200 lines" {
 test "the wage is the first of that bill's swings" {
   swings = ticket_bill().profit().swings()
   expect swings.size == 401 and swings[0].name == "c" and swings[0].width == Ratio(50_250)
-}
-
-// Moves an estimate so that it starts at a half.
-fn above_zero(entry: Entry) -> Fuzzy {
-  estimate = entry.fuzzy()
-  estimate.sub(Fuzzy.exactly(estimate.support().low.sub(over(1, 2))))
 }
 
 data LineRecipe { quantity: Entry, price: Entry, hours: Twelfths }

@@ -93,6 +93,12 @@ pub fn away_from_zero(estimate: Fuzzy) -> Fuzzy {
   }
 }
 
+// Moves an estimate so that it starts at a half.
+pub fn above_zero(entry: Entry) -> Fuzzy {
+  estimate = entry.fuzzy()
+  estimate.sub(Fuzzy.exactly(estimate.support().low.sub(over(1, 2))))
+}
+
 // The figures where the plausibility curve may bend or jump, from the lowest to the highest.
 pub fn corners(estimate: Fuzzy) -> List<Ratio> {
   cuts = estimate.cuts()

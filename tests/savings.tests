@@ -1,7 +1,8 @@
 // Balances that become balance + balance × return each year.
 
-import fuzzynum { Formula, Fuzzy, Ratio }
-import ./samples { over }
+import fuzzynum { Formula, Fuzzy, Range, Ratio }
+import ./model { is_tight_to }
+import ./samples { Entry, Width, above_zero, over }
 
 fn compounded(start: Int, factor: Ratio, years: Int) -> Ratio {
   var balance = Ratio(start)
@@ -26,4 +27,61 @@ test "30 years of savings, with a return that may be negative" {
   expect answer.estimate.core().width() == Ratio(0)
     and answer.estimate.core().low.to_fixed(2) == "4321.94"
   expect answer.is_tight
+}
+
+// The ways to write a year's change. A loss is the return with its sign turned.
+type Wording = gain_last | gain_first | return_first | loss
+
+// Each year takes the next of the returns, and they start again when they run out.
+data Account { start: Fuzzy, returns: List<Fuzzy>, years: Int }
+
+fn Account.balance(self, wording: Wording) -> Formula {
+  var balance = Formula.input("start", @start)
+  for year in 0..@years {
+    k = year % @returns.size
+    rate = Formula.input("return {k}", @returns[k])
+    balance = match wording {
+      :gain_last => balance.add(balance.mul(rate))
+      :gain_first => balance.mul(rate).add(balance)
+      :return_first => balance.add(rate.mul(balance))
+      :loss => balance.sub(balance.mul(rate.neg()))
+    }
+  }
+
+  balance
+}
+
+// The balance stays above 0, so it's lowest if everything is low, and highest if everything is
+// high.
+fn Account.true_range(self, level: Ratio) -> Range {
+  var low = @start.range_at(level).low, high = @start.range_at(level).high
+  for year in 0..@years {
+    rate = @returns[year % @returns.size].range_at(level)
+    low = low.add(low.mul(rate.low))
+    high = high.add(high.mul(rate.high))
+  }
+
+  Range.between(low, high) else panic("a higher return gives more")
+}
+
+type Years = Int where 1 <= it <= 20
+
+// Its low end is from -0.95 to -0.75.
+fn return_of(entry: Entry, tenths: Width) -> Fuzzy {
+  above_zero(entry).mul(Fuzzy.exactly(over(tenths + 1, 10))).sub(Fuzzy.exactly(1))
+}
+
+test "any balance that starts above 0 is tight, if every return is above -1" (
+  start: Entry,
+  entries: [Entry; 3],
+  tenths: Width,
+  years: Years,
+  has_own_returns: Bool,
+  wording: Wording,
+) {
+  count = if has_own_returns { Int(years) } else { 1 }
+  returns = List.filled_by(count, k => return_of(entries[k % 3], tenths))
+  account = Account { start: above_zero(start), returns, years }
+  answer = account.balance(wording).work_out(steps: 2)
+  expect answer.is_tight and is_tight_to(answer.estimate, level => account.true_range(level))
 }

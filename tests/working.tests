@@ -2,7 +2,7 @@
 
 import fuzzynum { Answer, Fuzzy, Ratio }
 import ./expressions { Question, Recipe }
-import ./model { in_order, levels_of }
+import ./model { ends_are_within, in_order, levels_of, room_in }
 import ./samples { FewSteps, over }
 
 // Returns none if the formula is refused.
@@ -52,25 +52,16 @@ test "a simple formula says that it's tight, and any that says so is" (
     expect answer.estimate.range_at(level) == question.outcomes(level, 2)
   }
 
-  widest = answer.estimate.support()
-  room = larger(size(widest.low), size(widest.high)).mul(over(1, 100))
+  room = room_in(answer.estimate)
   for step in 1..levels.size {
     for fraction in [over(1, 5), over(4, 5), over(hundredths, 100)] {
       level = levels[step - 1].add(levels[step].sub(levels[step - 1]).mul(fraction))
       found = answer.estimate.range_at(level)
       truth = question.outcomes(level, 1) else panic("no divisor is 0")
-      expect not room.is_below(
-        larger(size(found.low.sub(truth.low)), size(found.high.sub(truth.high)))
-      )
+      expect ends_are_within(room, found, truth)
     }
   }
 }
-
-fn larger(a: Ratio, b: Ratio) -> Ratio {
-  if a.is_below(b) { b } else { a }
-}
-
-fn size(figure: Ratio) -> Ratio { larger(figure, figure.neg()) }
 
 // The first and the last, and a few in between.
 fn some_of(levels: [Ratio]) -> List<Ratio> {
