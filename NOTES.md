@@ -14,7 +14,10 @@ None.
 8. At every level, kept or not, each end of a product or a quotient of estimates is within its allowance of the true end, however few steps are asked for. A product's allowance is 1% of the largest size in its widest range. A quotient's is 1% of the largest size in the dividend's widest range, divided by the smallest size in the divisor's range at that level.
 9. At each level that a formula's result keeps, no true outcome is left out, and the range is never wider than with each use of an input varying separately. One name is one quantity, and different names vary independently.
 10. A formula's result that says it's tight is tight: each range that it keeps is exactly the true one, and between those levels each end is within 1% of the largest size in its widest range.
-11. A simple formula with up to 8 shared inputs is tight and says so, and so is a bill of any length whose lines share one wage and whose inputs are above 0. README.md defines these two kinds.
+11. These formulas are tight and say so. README.md defines each kind.
+    - A simple formula with up to 8 shared inputs.
+    - The profit on a bill of any length whose lines share one wage and whose inputs are above 0.
+    - A balance that starts above 0 and gains a return above -1 each year, for any number of years.
 12. A formula is refused if a divisor's true widest range includes 0. One that must be tight is refused for no other divisor, and any other only where varying each use separately puts 0 in a divisor's widest range.
 13. A formula's result keeps every level of its inputs. If it multiplies two vague parts, or divides by one, it also keeps its steps and may gain more levels. No other gains any. One operation on two different inputs gives the same ranges as it does on their estimates.
 14. A rounded figure is less than one unit from the unrounded one.

@@ -5,7 +5,7 @@ import ./problem { Problem }
 import ./range { Operation, Range }
 import ./ratio { Ratio }
 
-part extremes, bending
+part factoring, extremes, bending
 
 // How a cell is derived from the cells at two earlier places.
 pub data Rule { operation: Operation, left: Size, right: Size }

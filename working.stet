@@ -136,14 +136,19 @@ fn Formula.is_curved(self) -> Bool {
   false
 }
 
-// Returns the sheet at level 0, which has a cell at each term's place.
+// Returns the sheet at level 0.
 fn Formula.widest_sheet(self) -> Sheet fails Problem {
-  Sheet(@terms.map(term => match term {
+  cells = @terms.map(term => match term {
     :figure(figure) => Cell.given(Range.only(figure))
     :input(name) => Cell.given(@inputs[name].support())
     :derived(rule) => Cell.derived(rule)
-  }))
+  })
+
+  Sheet(factored(cells))
 }
+
+// Returns the place of an input's cell in that sheet.
+fn Formula.place_of(self, name: Str) -> Size { @places[:input(name)] + 1 }
 
 fn Formula.layer(self, widest: Sheet, level: Ratio) -> Layer {
   proved require is_unit(level)

@@ -85,3 +85,10 @@ test "any balance that starts above 0 is tight, if every return is above -1" (
   answer = account.balance(wording).work_out(steps: 2)
   expect answer.is_tight and is_tight_to(answer.estimate, level => account.true_range(level))
 }
+
+test "a gain that's also used elsewhere keeps its own value" {
+  balance = Formula.input("balance", Fuzzy.between(100, 200))
+  gain = balance.mul(Formula.input("return", Fuzzy.between(0.1, 0.2)))
+  expect "{balance.add(gain).add(gain).work_out().estimate.support()}" == "120 to 280"
+  expect "{gain.sub(balance).work_out().estimate.support()}" == "-180 to -80"
+}
