@@ -9,6 +9,14 @@ data Bill { lines: List<Line>, wage: Fuzzy }
 
 // Revenue minus cost.
 fn Bill.profit(self) -> Formula {
+  (revenue, cost) = @totals()
+  revenue.sub(cost)
+}
+
+fn Bill.margin(self) -> Formula { @profit().div(@totals().0) }
+
+// The revenue and the cost.
+fn Bill.totals(self) -> (Formula, Formula) {
   wage = Formula.input("c", @wage)
   var revenue = Formula.exactly(0), cost = Formula.exactly(0)
   for k, line in @lines {
@@ -17,7 +25,7 @@ fn Bill.profit(self) -> Formula {
     cost = cost.add(quantity.mul(Formula.exactly(line.hours)).mul(wage))
   }
 
-  revenue.sub(cost)
+  (revenue, cost)
 }
 
 // Once the wage is known, the lines have nothing in common, and each uses its quantity once.
@@ -38,13 +46,16 @@ fn Bill.profit_at(self, level: Ratio, wage: Ratio) -> Range {
   total.support()
 }
 
-fn ticket_bill() -> Bill {
+// Its lines differ only in their hours.
+fn bill_of(hours: [Ratio]) -> Bill {
   (quantity, price) = (Fuzzy.triangle(80, 100, 130), Fuzzy.triangle(11, 12, 14))
   Bill {
-    lines: List.filled_by(200, k => Line { quantity, price, hours: over(k + 1, 200) }),
+    lines: hours.map(each => Line { quantity, price, hours: each }),
     wage: Fuzzy.triangle(8, 10, 13),
   }
 }
+
+fn ticket_bill() -> Bill { bill_of(List.filled_by(200, k => over(k + 1, 200))) }
 
 test "the profit on a bill of 200 lines" {
   answer = ticket_bill().profit().work_out()
@@ -56,6 +67,22 @@ test "the profit on a bill of 200 lines" {
 test "the wage is the first of that bill's swings" {
   swings = ticket_bill().profit().swings()
   expect swings.size == 401 and swings[0].name == "c" and swings[0].width == Ratio(50_250)
+}
+
+fn ranges_of(estimate: Fuzzy) -> Text {
+  "{estimate.support()}, {estimate.range_at(0.5)}, {estimate.core()}"
+}
+
+test "a fifth line that's like the others leaves the margin as it was" {
+  answer = bill_of(List.filled(each(4, 5), Ratio(1))).margin().work_out()
+  expect ranges_of(answer.estimate) == "-2/11 to 3/7, 0 to 4/13, 1/6 to 1/6"
+  expect answer.is_tight
+}
+
+test "the margin on 200 lines, of which half take half as long" {
+  answer = bill_of(List.filled_by(200, k => over(1, 1 + k / 100))).margin().work_out()
+  expect ranges_of(answer.estimate) == "10/231 to 89/147, 9/41 to 535/1066, 0.375 to 0.375"
+  expect answer.is_tight
 }
 
 data LineRecipe { quantity: Entry, price: Entry, hours: Twelfths }
