@@ -1,31 +1,42 @@
 // Bills whose lines each have their own quantity and price, and share one wage.
 
-import fuzzynum { Formula, Fuzzy, Range, Ratio }
+import fuzzynum { Formula, Fuzzy, Problem, Range, Ratio }
+import ./model { in_order, is_tight_to }
 import ./samples { Entry, Twelfths, Width, above_zero, over }
 
 data Line { quantity: Fuzzy, price: Fuzzy, hours: Ratio }
 
 data Bill { lines: List<Line>, wage: Fuzzy }
 
-// Revenue minus cost.
-fn Bill.profit(self) -> Formula {
-  (revenue, cost) = @totals()
-  revenue.sub(cost)
+// The ways to write a profit: as revenue minus cost, as the sum of each line's revenue minus its
+// cost, as the sum of each quantity times its profit on one unit, or with the wage used just once.
+type Wording = by_totals | by_lines | by_units | by_hours
+
+fn Bill.profit(self, wording: Wording = :by_totals) -> Formula {
+  wage = Formula.input("c", @wage)
+  match wording {
+    :by_totals => @revenue().sub(@sum((quantity, _, hours) => quantity.mul(hours).mul(wage)))
+    :by_lines =>
+      @sum((quantity, price, hours) => price.mul(quantity).sub(wage.mul(quantity).mul(hours)))
+    :by_units => @sum((quantity, price, hours) => quantity.mul(price.sub(hours.mul(wage))))
+    :by_hours => @revenue().sub(wage.mul(@sum((quantity, _, hours) => quantity.mul(hours))))
+  }
 }
 
-fn Bill.margin(self) -> Formula { @profit().div(@totals().0) }
+fn Bill.revenue(self) -> Formula { @sum((quantity, price, _) => quantity.mul(price)) }
 
-// The revenue and the cost.
-fn Bill.totals(self) -> (Formula, Formula) {
-  wage = Formula.input("c", @wage)
-  var revenue = Formula.exactly(0), cost = Formula.exactly(0)
+fn Bill.margin(self, wording: Wording = :by_totals) -> Formula { @profit(wording).div(@revenue()) }
+
+// Adds up what each line's quantity, price and hours come to.
+fn Bill.sum(self, of_line: fn(Formula, Formula, Formula) -> Formula fails Problem) -> Formula {
+  var total = Formula.exactly(0)
   for k, line in @lines {
     quantity = Formula.input("q{k + 1}", line.quantity)
-    revenue = revenue.add(quantity.mul(Formula.input("p{k + 1}", line.price)))
-    cost = cost.add(quantity.mul(Formula.exactly(line.hours)).mul(wage))
+    price = Formula.input("p{k + 1}", line.price)
+    total = total.add(of_line(quantity, price, Formula.exactly(line.hours)))
   }
 
-  (revenue, cost)
+  total
 }
 
 // Once the wage is known, the lines have nothing in common, and each uses its quantity once.
@@ -44,6 +55,43 @@ fn Bill.profit_at(self, level: Ratio, wage: Ratio) -> Range {
   }
 
   total.support()
+}
+
+fn Bill.true_margin(self, level: Ratio) -> Range {
+  Range.between(@extreme_margin(level, is_best: false), @extreme_margin(level, is_best: true))
+    else panic("the worst is no better than the best")
+}
+
+// The best margin has the lowest wage and the highest prices. It sells all that it can of some
+// lines, and as little as it can of those with a lower margin, so this tries each place to divide
+// them. The worst is the opposite.
+fn Bill.extreme_margin(self, level: Ratio, is_best: Bool) -> Ratio {
+  wage = if is_best { @wage.range_at(level).low } else { @wage.range_at(level).high }
+  var sales = @lines.map(line => Sale {
+    quantity: line.quantity.range_at(level),
+    price: if is_best { line.price.range_at(level).high } else { line.price.range_at(level).low },
+    cost: line.hours.mul(wage),
+  })
+
+  sales.sort_with((a, b) => a.cost.mul(b.price).is_below(b.cost.mul(a.price)))
+  if not is_best { sales.reverse() }
+  margins = in_order(List.filled_by(sales.size + 1, favored => margin_on(sales, favored)))
+  if is_best { margins[margins.size - 1] } else { margins[0] }
+}
+
+// A line at one level, with its price and its cost for each unit known.
+data Sale { quantity: Range, price: Ratio, cost: Ratio }
+
+// The first few sales have their highest quantity, and the rest their lowest.
+fn margin_on(sales: [Sale], favored: Int) -> Ratio {
+  var revenue = Ratio(0), cost = Ratio(0)
+  for k, sale in sales {
+    quantity = if k < favored { sale.quantity.high } else { sale.quantity.low }
+    revenue = revenue.add(quantity.mul(sale.price))
+    cost = cost.add(quantity.mul(sale.cost))
+  }
+
+  revenue.sub(cost).div(revenue) else panic("revenue is above 0")
 }
 
 // Its lines differ only in their hours.
@@ -89,17 +137,33 @@ data LineRecipe { quantity: Entry, price: Entry, hours: Twelfths }
 
 type LineRecipes = List<LineRecipe> where it.size <= 4
 
-test "any bill is tight" (recipes: LineRecipes, copies: Width, wage: Entry) {
+fn bill_from(recipes: [LineRecipe], copies: Width, wage: Entry) -> Bill {
   lines = recipes.flat_map(recipe => List.filled_by(copies + 1, k => Line {
     quantity: above_zero(recipe.quantity),
     price: above_zero(recipe.price),
     hours: over(recipe.hours + k, 6),
   }))
 
-  bill = Bill { lines, wage: above_zero(wage) }
-  answer = bill.profit().work_out(steps: 2)
+  Bill { lines, wage: above_zero(wage) }
+}
+
+test "any bill is tight" (recipes: LineRecipes, copies: Width, wage: Entry, wording: Wording) {
+  bill = bill_from(recipes, copies, wage)
+  answer = bill.profit(wording).work_out(steps: 2)
   expect answer.is_tight
   for cut in answer.estimate.cuts() {
     expect answer.estimate.range_at(cut.level) == bill.true_range(cut.level)
   }
+}
+
+test "any bill's margin is tight" (
+  recipes: [LineRecipe; 2],
+  copies: Width,
+  wage: Entry,
+  wording: Wording,
+) {
+  bill = bill_from(recipes, copies, wage)
+  answer = bill.margin(wording).work_out(steps: 2)
+  expect not Ratio(1).is_below(answer.estimate.support().high)
+  expect answer.is_tight and is_tight_to(answer.estimate, level => bill.true_margin(level))
 }
