@@ -146,43 +146,20 @@ fn Sheet.varying_places(self) -> List<Size> {
 fn Sheet.pins_toward(self, end: End) -> List<(Size, Range)> {
   // Only a slope's sign matters, so the exact ones are just needed where rounding may hide that.
   if @ranges.any(range => range.is_long()) {
-    pins = @pins_by(@rough().slopes(), end)
+    pins = @pins_by(@rough(), end)
     if not pins.is_empty() { return pins }
   }
 
-  @pins_by(@slopes(), end)
+  @pins_by(self, end)
 }
 
-fn Sheet.pins_by(self, slopes: [Range], end: End) -> List<(Size, Range)> {
+// The guide is this sheet or a rough one of it, and gives the slopes.
+fn Sheet.pins_by(self, guide: Sheet, end: End) -> List<(Size, Range)> {
+  slopes = guide.slopes()
   @varying_places().filter_map(place => {
-    (slope, range) = (slopes[place], @ranges[place])
+    (slope, range) = (guide.range_of(slopes[place]), @ranges[place])
     if slope.low.sign() < 0 and slope.high.sign() > 0 { return none }
     is_rising = slope.low.sign() >= 0
     (place, Range.only(if is_rising == (end is :high) { range.high } else { range.low }))
   })
-}
-
-// For each cell that varies, returns a range that holds the answer's derivative by that cell. The
-// chain rule gives them all in one pass, from the answer back.
-fn Sheet.slopes(self) -> List<Range> {
-  var slopes = List.filled(@rules.size, Range.only(Ratio(0)))
-  slopes[slopes.size - 1] = Range.only(Ratio(1))
-  for place in reverse 0..@rules.size {
-    rule = @live_rule(place) else continue
-    (slope, left, right) = (slopes[place], @ranges[rule.left], @ranges[rule.right])
-    (by_left, by_right) = match rule.operation {
-      :add => (slope, slope)
-      :subtract => (slope, slope.neg())
-      :multiply => (slope.apply(:multiply, right), slope.apply(:multiply, left))
-      :divide => {
-        divided = slope.apply(:divide, right)
-        (divided, divided.apply(:multiply, @ranges[place]).neg())
-      }
-    }
-
-    slopes[rule.left] = @kept(slopes[rule.left].apply(:add, by_left))
-    slopes[rule.right] = @kept(slopes[rule.right].apply(:add, by_right))
-  }
-
-  slopes
 }

@@ -75,7 +75,19 @@ test "a rough sheet holds the exact one's ranges and slopes" (given: [Given; 2],
   pin = (0, Range.only(sheet.ranges[0].low))
   (rough, exact) = (sheet.rough().narrowed([pin]), sheet.narrowed([pin]))
   expect exact.answer().is_inside(rough.answer())
-  if exact.varies(1) { expect exact.slopes()[1].is_inside(rough.slopes()[1]) }
+  expect exact.range_of(exact.slopes()[1]).is_inside(rough.range_of(rough.slopes()[1]))
+}
+
+// Somewhere between two figures, the slope is that of the straight line through their outcomes.
+test "a slope holds the rise between any two figures" (given: [Given; 2], moves: Moves) {
+  unit = each(Ratio(1), over(1, 1000))
+  ranges = given.map(each => each.range(unit))
+  sheet = sheet_of(ranges, moves) else return
+  slope = sheet.range_of(sheet.slopes()[0])
+  for figures in choices(ranges, 2) {
+    rise = outcome_of(figures, moves).sub(outcome_of([ranges[0].low, figures[1]], moves))
+    if rise.div(figures[0].sub(ranges[0].low)) is some(found) { expect slope.has(found) }
+  }
 }
 
 // Whether the bend is at least the second derivative of each path from a corner to the peaks.

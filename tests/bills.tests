@@ -117,6 +117,12 @@ test "the wage is the first of that bill's swings" {
   expect swings.size == 401 and swings[0].name == "c" and swings[0].width == Ratio(50_250)
 }
 
+test "a profit less a tax on revenue is tight, though each price is used twice" {
+  bill = bill_of(List.filled(5, Ratio(1)))
+  answer = bill.profit(:by_units).sub(bill.revenue().mul(Formula.exactly(0.75))).work_out()
+  expect answer.is_tight and "{answer.estimate.support()}" == "-6662.5 to -1800"
+}
+
 fn ranges_of(estimate: Fuzzy) -> Text {
   "{estimate.support()}, {estimate.range_at(0.5)}, {estimate.core()}"
 }
