@@ -16,7 +16,7 @@ None.
 10. A formula's result that says it's tight is tight: each range that it keeps is exactly the true one, and between those levels each end is within 1% of the largest size in its widest range.
 11. These formulas are tight and say so. README.md defines each kind.
     - A simple formula with up to 8 shared inputs.
-    - The profit on a bill of any length whose lines share one wage and whose inputs are above 0.
+    - The profit on a bill of any length whose lines share one wage and whose inputs are above 0, and its margin.
     - A balance that starts above 0 and gains a return above -1 each year, for any number of years.
 12. A formula is refused if a divisor's true widest range includes 0. One that must be tight is refused for no other divisor, and any other only where varying each use separately puts 0 in a divisor's widest range.
 13. A formula's result keeps every level of its inputs. If it multiplies two vague parts, or divides by one, it also keeps its steps and may gain more levels. No other gains any. One operation on two different inputs gives the same ranges as it does on their estimates.

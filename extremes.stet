@@ -23,34 +23,57 @@ data Pull { up: Bool, down: Bool }
 
 pub fn Sheet.span(self) -> Span {
   if @is_settled() { return Span { range: @answer(), is_exact: true } }
-  (low, high) = (@limit(:low), @limit(:high))
+  trends = @trends()
+  (low, high) = (@limit(:low, trends), @limit(:high, trends))
   Span {
     range: Range.between(low.figure, high.figure) else panic("each outcome is between them"),
     is_exact: low.is_exact and high.is_exact,
   }
 }
 
-// allow(may-not-terminate): Each trial pins a shared cell, and there are at most `max_tried`.
-fn Sheet.limit(self, end: End) -> Limit {
-  // Pinning one cell can settle another's slope, as the wage and a price do for a line's quantity.
-  var pinned = self
-  while not pinned.is_settled() {
-    pins = pinned.pins_toward(end)
-    if pins.is_empty() { return pinned.limit_by_trial(end) }
-    pinned = pinned.narrowed(pins)
+// The trends are this sheet's own, which serve for both ends.
+fn Sheet.limit(self, end: End, trends: [Trend]) -> Limit {
+  if trends.is_empty() { return @limit_without_trends(end) }
+  @pinned_by(trends, end).pinned_toward(end).limit_without_trends(end)
+}
+
+fn Sheet.limit_without_trends(self, end: End) -> Limit {
+  // Trials are quicker for a cell or two, but double with each one after that.
+  if @is_settled() or @shared_places().size <= 2 { return @limit_by_trial(end) }
+  @limit_of_quotient(end) else @limit_by_trial(end)
+}
+
+// Pinning one cell can settle another's slope, as the wage and a price do for a line's quantity.
+fn Sheet.pinned_toward(take self, end: End) -> Sheet {
+  while not @is_settled() {
+    trends = @trends()
+    if trends.is_empty() { break }
+    self = @pinned_by(trends, end)
   }
 
-  Limit { figure: end.of(pinned.answer()), is_exact: true }
+  self
+}
+
+// Pins each of these cells to the end of its range that takes the answer furthest.
+fn Sheet.pinned_by(take self, trends: [Trend], end: End) -> Sheet {
+  pins = trends.map(trend => {
+    side = if trend.is_rising { end } else { end.opposite() }
+    (trend.place, Range.only(side.of(@ranges[trend.place])))
+  })
+
+  @narrowed(pins)
 }
 
 // Tries both ends of a shared cell whose slope isn't known, if the answer can't turn between them.
+// allow(may-not-terminate): Each trial pins a shared cell, and there are at most `max_tried`.
 fn Sheet.limit_by_trial(self, end: End) -> Limit {
-  loose = Limit { figure: end.of(@answer()), is_exact: false }
+  as_it_stands = Limit { figure: end.of(@answer()), is_exact: @is_settled() }
   shared_places = @shared_places()
-  if shared_places.size > max_tried { return loose }
-  place = shared_places.first_where(each => @is_first_degree_in(each)) else return loose
-  first = @narrowed([(place, Range.only(@ranges[place].low))]).limit(end)
-  second = @narrowed([(place, Range.only(@ranges[place].high))]).limit(end)
+  if as_it_stands.is_exact or shared_places.size > max_tried { return as_it_stands }
+  place = shared_places.first_where(each => @is_first_degree_in(each)) else return as_it_stands
+  (low, high) = (Range.only(@ranges[place].low), Range.only(@ranges[place].high))
+  first = @narrowed([(place, low)]).pinned_toward(end).limit_by_trial(end)
+  second = @narrowed([(place, high)]).pinned_toward(end).limit_by_trial(end)
   if first.figure.is_below(second.figure) == (end is :high) { second } else { first }
 }
 
@@ -82,9 +105,18 @@ fn End.of(self, range: Range) -> Ratio {
   if self is :low { range.low } else { range.high }
 }
 
+fn End.opposite(self) -> End {
+  if self is :low { :high } else { :low }
+}
+
 // Whether all the uses of each shared cell pull the answer the same way. They then go to the same
 // end when they vary separately, so the answer's range is exact as it stands.
 fn Sheet.is_settled(self) -> Bool {
+  pulls = @pulls()
+  not @shared_places().any(place => pulls[place].up and pulls[place].down)
+}
+
+fn Sheet.pulls(self) -> List<Pull> {
   var pulls = List.filled(@rules.size, Pull { up: false, down: false })
   pulls[pulls.size - 1].up = true
   for place in reverse 0..@rules.size {
@@ -101,7 +133,7 @@ fn Sheet.is_settled(self) -> Bool {
     pulls[rule.right] = pulls[rule.right].joined(by_right)
   }
 
-  not @shared_places().any(place => pulls[place].up and pulls[place].down)
+  pulls
 }
 
 fn Pull.reversed(self) -> Pull { Pull { up: @down, down: @up } }
@@ -139,27 +171,4 @@ fn Sheet.varying_places(self) -> List<Size> {
   }
 
   places
-}
-
-// If the answer only rises or only falls with a given cell, whatever the others are, then one end
-// of that cell's range takes it furthest. Returns each such cell, with that end as its range.
-fn Sheet.pins_toward(self, end: End) -> List<(Size, Range)> {
-  // Only a slope's sign matters, so the exact ones are just needed where rounding may hide that.
-  if @ranges.any(range => range.is_long()) {
-    pins = @pins_by(@rough(), end)
-    if not pins.is_empty() { return pins }
-  }
-
-  @pins_by(self, end)
-}
-
-// The guide is this sheet or a rough one of it, and gives the slopes.
-fn Sheet.pins_by(self, guide: Sheet, end: End) -> List<(Size, Range)> {
-  slopes = guide.slopes()
-  @varying_places().filter_map(place => {
-    (slope, range) = (guide.range_of(slopes[place]), @ranges[place])
-    if slope.low.sign() < 0 and slope.high.sign() > 0 { return none }
-    is_rising = slope.low.sign() >= 0
-    (place, Range.only(if is_rising == (end is :high) { range.high } else { range.low }))
-  })
 }

@@ -58,9 +58,33 @@ test "no outcome is beyond a limit, and an exact limit is an outcome" (
     outcomes = choices(ranges, 5).map(figures => outcome_of(figures, moves[..size]))
     span = sheet.span()
     expect outcomes.all(outcome => span.range.has(outcome))
-    if sheet.limit(:low).is_exact or span.is_exact { expect outcomes.has(span.range.low) }
-    if sheet.limit(:high).is_exact or span.is_exact { expect outcomes.has(span.range.high) }
+    if sheet.limit(:low, sheet.trends()).is_exact or span.is_exact {
+      expect outcomes.has(span.range.low)
+    }
+
+    if sheet.limit(:high, sheet.trends()).is_exact or span.is_exact {
+      expect outcomes.has(span.range.high)
+    }
   }
+}
+
+// The search only turns to this with three shared cells, which those sheets don't have.
+test "a quotient's limit is its furthest outcome" (
+  given: [Given; 3],
+  moves: Moves,
+  sides: (Pick, Pick),
+  last: Move?,
+) {
+  ranges = given.map(each => each.range(Ratio(1)))
+  var all_moves = moves + [Move { operation: :divide, left: sides.0, right: sides.1 }]
+  if last is some(move) { all_moves.push(move) }
+  sheet = sheet_of(ranges, all_moves) else return
+  end = each(End.low, End.high)
+  limit = sheet.limit_of_quotient(end) else return
+  outcomes = choices(ranges, 2).map(figures => outcome_of(figures, all_moves))
+  outward = if end is :high { 1 } else { -1 }
+  expect outcomes.has(limit.figure)
+    and not outcomes.any(outcome => outcome.compare(limit.figure) == outward)
 }
 
 // It's a hair under 1, and has hundreds of digits.

@@ -9,18 +9,26 @@ fn balance(months: Int) -> Formula {
   balance
 }
 
-fn bill(lines: Int) -> Formula {
+// Returns a bill's profit and its revenue.
+fn bill(lines: Int, hours_on: fn(Int) -> Ratio?) -> (Formula, Formula) {
   wage = Formula.input("c", Fuzzy.triangle(8, 10, 13))
   var revenue = Formula.exactly(0), cost = Formula.exactly(0)
   for k in 1..=lines {
     quantity = Formula.input("q{k}", Fuzzy.triangle(80, 100, 130))
     price = Formula.input("p{k}", Fuzzy.triangle(11, 12, 14))
-    hours = Formula.exactly(Ratio.fraction(k, lines) else panic("there are lines"))
+    hours = Formula.exactly(hours_on(k) else panic("not over 0"))
     revenue = revenue.add(quantity.mul(price))
     cost = cost.add(quantity.mul(hours).mul(wage))
   }
 
-  revenue.sub(cost)
+  ((copy revenue).sub(cost), revenue)
+}
+
+fn profit(lines: Int) -> Formula { bill(lines, k => Ratio.fraction(k, lines)).0 }
+
+fn margin(lines: Int, hours_on: fn(Int) -> Ratio?) -> Formula {
+  (gain, revenue) = bill(lines, hours_on)
+  gain.div(revenue)
 }
 
 // Each two of the inputs are multiplied, and no input's sign is known.
@@ -48,10 +56,16 @@ fn main() -> u8 {
       balance(120).work_out().estimate.support().high.to_fixed(2) == "10765.16"
     }),
     is_quick("A bill of 200 lines with its swings", () => {
-      profit = bill(200)
-      profit.work_out().is_tight and profit.swings().size == 401
+      formula = profit(200)
+      formula.work_out().is_tight and formula.swings().size == 401
     }),
-    is_quick("A bill of 1,000 lines", () => bill(1000).work_out().is_tight),
+    is_quick("A bill of 1,000 lines", () => profit(1000).work_out().is_tight),
+    is_quick("A margin on 200 lines of two kinds", () => {
+      margin(200, k => Ratio.fraction(1, 1 + k % 2)).work_out().is_tight
+    }),
+    is_quick("A margin on 200 lines that all differ", () => {
+      margin(200, k => Ratio.fraction(k, 200)).work_out().is_tight
+    }),
     is_quick("8 shared inputs of unknown sign", () => pairs(8).work_out().is_tight),
   ]
 

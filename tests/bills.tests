@@ -133,6 +133,19 @@ test "a fifth line that's like the others leaves the margin as it was" {
   expect answer.is_tight
 }
 
+test "that margin is still tight as a percentage, turned round, or against a target" {
+  bill = bill_of(List.filled(5, Ratio(1)))
+  (margin, hundred) = (bill.margin(), Formula.exactly(100))
+  (formula, widest) = each(
+    (hundred.mul(margin), "-200/11 to 300/7"),
+    (hundred.sub(hundred.mul(margin)), "400/7 to 1300/11"),
+    (bill.profit().div(bill.revenue().neg()), "-3/7 to 2/11"),
+  )
+  answer = formula.work_out()
+  expect answer.is_tight and "{answer.estimate.support()}" == widest
+  expect "{margin.exceeds(Formula.exactly(0))}" == "certainty 0.5, possibility 1"
+}
+
 test "the margin on 200 lines, of which half take half as long" {
   answer = bill_of(List.filled_by(200, k => over(1, 1 + k / 100))).margin().work_out()
   expect ranges_of(answer.estimate) == "10/231 to 89/147, 9/41 to 535/1066, 0.375 to 0.375"
@@ -162,14 +175,28 @@ test "any bill is tight" (recipes: LineRecipes, copies: Width, wage: Entry, word
   }
 }
 
+fn Bill.has_tight_margin(self, wording: Wording) -> Bool {
+  answer = @margin(wording).work_out(steps: 2)
+  not Ratio(1).is_below(answer.estimate.support().high)
+    and answer.is_tight
+    and is_tight_to(answer.estimate, level => @true_margin(level))
+}
+
+// A huge entry runs from a half to 10^25 or more, which takes hundreds of levels.
+type ModestLine = LineRecipe where it.quantity.unit is not :huge and it.price.unit is not :huge
+
 test "any bill's margin is tight" (
-  recipes: [LineRecipe; 2],
+  recipes: [ModestLine; 2],
   copies: Width,
   wage: Entry,
   wording: Wording,
 ) {
-  bill = bill_from(recipes, copies, wage)
-  answer = bill.margin(wording).work_out(steps: 2)
-  expect not Ratio(1).is_below(answer.estimate.support().high)
-  expect answer.is_tight and is_tight_to(answer.estimate, level => bill.true_margin(level))
+  expect bill_from([recipes[0], recipes[1]], copies, wage).has_tight_margin(wording)
+}
+
+test "and so is one on huge quantities or prices" {
+  (huge, modest) = (Fuzzy.triangle(0.5, 1e25, 3e25), Fuzzy.triangle(11, 12, 14))
+  (quantity, price) = each((huge, modest), (modest, huge), (huge, huge))
+  lines = List.filled_by(5, k => Line { quantity, price, hours: over(k, 2) })
+  expect Bill { lines, wage: modest }.has_tight_margin(each(Wording.by_totals, Wording.by_units))
 }
