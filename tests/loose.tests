@@ -1,6 +1,9 @@
 // How far a result that isn't tight may stray between its levels.
 
 import fuzzynum { Formula, Fuzzy, Ratio }
+import ./expressions { Expression, Question, Recipe }
+import ./model { Sign, levels_of, room_in }
+import ./samples { FewSteps, over }
 
 fn is_between(low: F64, figure: Ratio, high: F64) -> Bool {
   Fuzzy.between(low, high).support().has(figure)
@@ -18,4 +21,48 @@ test "a steep quotient that isn't tight is about as good as on plain estimates" 
   expect is_between(49.9, estimate.range_at(0.05).high, 431.0)
   raised = steep_quotient().add(Formula.exactly(100)).work_out().estimate
   expect is_between(112.0, raised.average(), 120.0)
+}
+
+// Whether each end is outside the range with separate uses by no more than the room, at a few
+// levels in each step. A formula that's refused has no ends.
+fn Question.keeps_near_separate_uses(self, steps: FewSteps) -> Bool {
+  estimate = @formula().work_out(steps).estimate catch :divisor_may_be_zero { return true }
+  (levels, room) = (levels_of(estimate), room_in(estimate))
+  for step in 1..levels.size {
+    for hundredths in [0, 3, 30, 50, 70, 97] {
+      level = levels[step - 1].add(levels[step].sub(levels[step - 1]).mul(over(hundredths, 100)))
+      separately = @separately(level) else continue
+      found = estimate.range_at(level)
+      if found.low.add(room).is_below(separately.low) { return false }
+      if separately.high.add(room).is_below(found.high) { return false }
+    }
+  }
+
+  true
+}
+
+// x3 * (1 - x3), which is seldom tight, and so keeps a formula from being.
+fn turning() -> Expression {
+  :joined(:input(3), :times, :joined(:figure(Ratio(1)), :minus, :input(3)))
+}
+
+test "no result strays far outside the range with separate uses" (
+  recipe: Recipe,
+  sign: Sign,
+  steps: FewSteps,
+) {
+  question = recipe.question()
+  expect question.keeps_near_separate_uses(steps)
+  expression = Expression.joined(turning(), sign, question.expression)
+  expect Question { ..question, expression }.keeps_near_separate_uses(each(1, steps))
+}
+
+// With separate uses, the divisor x0 + x0 - x0 - 2 has 0 at the lower levels.
+test "nor does one whose divisor only clears 0 partway up, with separate uses" {
+  (x, turn) = (Fuzzy.triangle(each(2.001, 3.0, 4.0), 5, 7.5), Fuzzy.triangle(0.25, 0.5, 0.75))
+  doubled = Expression.joined(:input(0), :plus, :input(0))
+  divisor = Expression.joined(:joined(doubled, :minus, :input(0)), :minus, :figure(Ratio(2)))
+  question = Question { inputs: [x, x, x, turn], expression: :joined(turning(), :divided, divisor) }
+  expect not question.formula().work_out().is_tight
+  expect question.keeps_near_separate_uses(each(1, 10))
 }
