@@ -14,7 +14,14 @@ pub type Cell = given(Range) | derived(Rule)
 
 // A cell's range holds all that it can come to when each given cell takes one figure from its own.
 // A rough sheet rounds long fractions outward as it goes, so it's quick, but never exact.
-pub type Sheet { rules: List<Rule?>, ranges: List<Range>, is_rough: Bool = false }
+pub type Sheet {
+  rules: List<Rule?>,
+  ranges: List<Range>,
+  is_rough: Bool = false,
+
+  // Unless a divisor had to be cleared of 0, each range is the one with separate uses.
+  has_cleared_divisor: Bool = false,
+}
   claim @rules.size == @ranges.size
   claim every place, rule in @rules {
     if rule is some(known) { known.is_before(place) and known.is_safe_in(@ranges) }
@@ -51,7 +58,25 @@ fn Sheet.clear_of_zero(edit self, divisor: Size) fails Problem {
   if not @ranges[divisor].has(Ratio(0)) { return }
   span = @part_for(divisor).span()
   self = @narrowed([(divisor, span.range)])
+  @has_cleared_divisor = true
   if @ranges[divisor].has(Ratio(0)) { fail :divisor_may_be_zero }
+}
+
+// Returns the sheet with each use of a cell varying separately, or none if that puts 0 in a
+// divisor.
+pub fn Sheet.separately(take self) -> Sheet? {
+  if not @has_cleared_divisor { return self }
+  var sheet = Sheet { rules: [], ranges: [] }
+  for place, each in @rules {
+    if each is some(rule) {
+      if rule.operation is :divide and sheet.ranges[rule.right].has(Ratio(0)) { return none }
+      sheet.push(rule, rule.apply(sheet.ranges))
+    } else {
+      sheet.push(none, @ranges[place])
+    }
+  }
+
+  sheet
 }
 
 // Returns a sheet whose answer is this cell, with just the cells that it comes from.

@@ -11,8 +11,10 @@ data Layer { level: Ratio, sheet: Sheet, span: Span }
 
 // At each level that the estimate keeps, its range holds every true outcome. It keeps every level
 // of the inputs. If the formula multiplies two vague parts or divides by one, it also gets a level
-// at each of `steps` equal steps, and more where it takes those to be tight. This fails if a
-// divisor's true widest range has 0, and may fail if it can't be shown not to.
+// at each of `steps` equal steps, and more where it takes those to be tight. If it isn't tight, no
+// end at any level is outside the range with separate uses by more than 1% of the largest size in
+// the widest range. This fails if a divisor's true widest range has 0, and may fail if it can't be
+// shown not to.
 pub fn Formula.work_out(self, steps: Steps = default_steps) -> Answer fails Problem {
   if @as_one_operation(steps) is some(estimate) { return Answer { estimate, is_tight: true } }
 
@@ -22,8 +24,9 @@ pub fn Formula.work_out(self, steps: Steps = default_steps) -> Answer fails Prob
   @draw(@widest_sheet(), if is_curved { onto.with_steps(steps) } else { onto }, is_curved)
 }
 
-// Works out each of these levels. For as long as the answer may still be tight, this also halves
-// any step of a curve that isn't known to be close enough.
+// Works out each of these levels, and halves any step of a curve that isn't known to be close
+// enough. That's to the true range while the answer may still be tight, and after that, to the
+// range with separate uses.
 fn Formula.draw(self, widest: Sheet, onto: Scale, is_curved: Bool) -> Answer {
   claim result.estimate.scale.includes(onto)
   claim if not is_curved { result.estimate.scale.levels == onto.levels }
@@ -34,6 +37,7 @@ fn Formula.draw(self, widest: Sheet, onto: Scale, is_curved: Bool) -> Answer {
   room = lower.span.range.largest_size().div(Ratio(100)) else panic("100 isn't 0")
   for step in 1..onto.levels.size {
     invariant is_drawn_up_to(levels, lower, onto, step) and lower.level == onto.levels[step - 1]
+    invariant is_nested(ranges)
     invariant ranges.size == levels.size and (is_curved or levels == onto.levels[..step])
 
     // The layers still to reach in this step, with the next one last.
@@ -41,6 +45,7 @@ fn Formula.draw(self, widest: Sheet, onto: Scale, is_curved: Bool) -> Answer {
     while pending.pop() is some(upper) {
       invariant is_drawn_up_to(levels, lower, onto, step)
         and leads_to(onto.levels[step], lower, pending)
+      invariant is_nested(ranges)
       invariant is_curved
         or (pending.size <= 1 and levels == onto.levels[..step + 1 - pending.size])
 
@@ -57,13 +62,23 @@ fn Formula.draw(self, widest: Sheet, onto: Scale, is_curved: Bool) -> Answer {
         }
       }
 
+      drawn = ranges[ranges.size - 1]
+      if not is_tight and is_curved and @may_stick_out(widest, drawn, lower, upper, room) {
+        middle = @layer(widest, lower.level.halfway_to(upper.level))
+        pending.push(upper)
+        pending.push(middle)
+        continue
+      }
+
+      // A range that isn't exact may stick out of the one before it, but no outcome does.
+      range = upper.span.range.overlap(drawn) else panic("both hold the outcomes at this level")
       levels.push(upper.level)
-      ranges.push(upper.span.range)
+      ranges.push(range)
       lower = upper
     }
   }
 
-  Answer { estimate: Fuzzy.narrowing(Scale.of(levels), ranges), is_tight }
+  Answer { estimate: Fuzzy { scale: Scale.of(levels), ranges }, is_tight }
 }
 
 // Returns a limit on how far either true end strays from its straight line, given three exact
@@ -80,18 +95,36 @@ fn furthest_stray(lower: Layer, middle: Layer, upper: Layer) -> Ratio {
   twice_line.shift_to(twice_truth).add(twice_arc)
 }
 
-// A range that isn't exact may stick out of the one before it, but no outcome does.
-fn Fuzzy.narrowing(take scale: Scale, take ranges: List<Range>) -> Fuzzy {
-  proved require ranges.size == scale.levels.size
-  claim result.scale.levels == (old scale).levels
+// Whether straight lines from the range that's drawn at the lower layer may pass outside the range
+// with separate uses by more than the room. Levels where that has 0 in a divisor don't count.
+fn Formula.may_stick_out(
+  self,
+  widest: Sheet,
+  drawn: Range,
+  lower: Layer,
+  upper: Layer,
+  room: Ratio,
+) -> Bool {
+  proved require is_unit(lower.level) and is_unit(upper.level) and below(lower.level, upper.level)
 
-  for i in 1..ranges.size {
-    invariant every j in 0..i, k in j..i { inside(ranges[k], ranges[j]) }
+  // Both ranges only narrow along the step, so this limit shrinks with it, and halving has to end.
+  last = Layer.separately(upper.level, upper.sheet) else return false
+  within = drawn.overlap(last.span.range) else panic("both hold the upper layer's outcomes")
+  if not room.is_below(drawn.shift_to(within)) { return false }
 
-    ranges[i] = ranges[i].overlap(ranges[i - 1]) else panic("both hold the outcomes at this level")
-  }
+  // Otherwise it's enough for that range to be nearly straight, since the lines start and end in
+  // it.
+  first = Layer.separately(lower.level, lower.sheet) else return true
+  level = lower.level.halfway_to(upper.level)
+  middle = Layer.separately(level, @sheet_at(widest, level)) else panic("divisors only narrow")
+  room.is_below(furthest_stray(first, middle, last))
+}
 
-  Fuzzy { scale, ranges }
+// The layer of a formula in which each use is an input of its own, so its plain range is exact.
+// Returns none if that formula would be refused.
+fn Layer.separately(level: Ratio, take sheet: Sheet) -> Layer? {
+  separate = try sheet.separately()
+  Layer { level, span: Span { range: separate.answer(), is_exact: true }, sheet: separate }
 }
 
 // One operation on two different inputs is just that operation on their estimates, down to the
@@ -154,8 +187,14 @@ fn Formula.layer(self, widest: Sheet, level: Ratio) -> Layer {
   proved require is_unit(level)
   claim result.level == level
 
-  sheet = widest.narrowed(@inputs.map((name, estimate) => (@place_of(name), estimate.cut(level))))
+  sheet = @sheet_at(widest, level)
   Layer { level, span: sheet.span(), sheet }
+}
+
+fn Formula.sheet_at(self, widest: Sheet, level: Ratio) -> Sheet {
+  proved require is_unit(level)
+
+  widest.narrowed(@inputs.map((name, estimate) => (@place_of(name), estimate.cut(level))))
 }
 
 // The terms that claims use.
