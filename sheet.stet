@@ -19,6 +19,9 @@ pub type Sheet {
   ranges: List<Range>,
   is_rough: Bool = false,
 
+  // A hasty sheet makes do with rough slopes, so its span may be wider where one just touches 0.
+  is_hasty: Bool = false,
+
   // Unless a divisor had to be cleared of 0, each range is the one with separate uses.
   has_cleared_divisor: Bool = false,
 }
@@ -168,6 +171,11 @@ pub fn Sheet.narrowed(take self, changes: [(Size, Range)]) -> Sheet {
 
 fn Sheet.narrow(edit self, place: Size, narrower: Range) {
   @ranges[place] = @ranges[place].overlap(narrower) else panic("both hold the cell's outcomes")
+}
+
+pub fn Sheet.hasty(take self) -> Sheet {
+  @is_hasty = true
+  self
 }
 
 fn Sheet.rough(self) -> Sheet {

@@ -15,7 +15,7 @@ fn Sheet.trends(self) -> List<Trend> {
   // Only a slope's sign matters, so the exact ones are just needed where rounding may hide that.
   if @ranges.any(range => range.is_long()) {
     trends = @rough().trends_at(@varying_places())
-    if not trends.is_empty() { return trends }
+    if @is_hasty or not trends.is_empty() { return trends }
   }
 
   @trends_at(@varying_places())

@@ -31,7 +31,7 @@ fn Formula.draw(self, widest: Sheet, onto: Scale, is_curved: Bool) -> Answer {
   claim result.estimate.scale.includes(onto)
   claim if not is_curved { result.estimate.scale.levels == onto.levels }
 
-  var lower = @layer(widest, onto.levels[0])
+  var lower = @layer(widest, onto.levels[0], may_be_tight: true)
   var levels: List<Ratio> = [lower.level], ranges: List<Range> = [lower.span.range]
   var is_tight = lower.span.is_exact
   room = lower.span.range.largest_size().div(Ratio(100)) else panic("100 isn't 0")
@@ -41,7 +41,7 @@ fn Formula.draw(self, widest: Sheet, onto: Scale, is_curved: Bool) -> Answer {
     invariant ranges.size == levels.size and (is_curved or levels == onto.levels[..step])
 
     // The layers still to reach in this step, with the next one last.
-    var pending: List<Layer> = [@layer(widest, onto.levels[step])]
+    var pending: List<Layer> = [@layer(widest, onto.levels[step], is_tight)]
     while pending.pop() is some(upper) {
       invariant is_drawn_up_to(levels, lower, onto, step)
         and leads_to(onto.levels[step], lower, pending)
@@ -53,7 +53,7 @@ fn Formula.draw(self, widest: Sheet, onto: Scale, is_curved: Bool) -> Answer {
 
       // A true end stays between where it starts and where it stops, so halving has to end.
       if is_tight and is_curved and room.is_below(lower.span.range.shift_to(upper.span.range)) {
-        middle = @layer(widest, lower.level.halfway_to(upper.level))
+        middle = @layer(widest, lower.level.halfway_to(upper.level), is_tight)
         is_tight = middle.span.is_exact
         if is_tight and room.is_below(furthest_stray(lower, middle, upper)) {
           pending.push(upper)
@@ -64,7 +64,7 @@ fn Formula.draw(self, widest: Sheet, onto: Scale, is_curved: Bool) -> Answer {
 
       drawn = ranges[ranges.size - 1]
       if not is_tight and is_curved and @may_stick_out(widest, drawn, lower, upper, room) {
-        middle = @layer(widest, lower.level.halfway_to(upper.level))
+        middle = @layer(widest, lower.level.halfway_to(upper.level), is_tight)
         pending.push(upper)
         pending.push(middle)
         continue
@@ -183,11 +183,12 @@ fn Formula.widest_sheet(self) -> Sheet fails Problem {
 // Returns the place of an input's cell in that sheet.
 fn Formula.place_of(self, name: Str) -> Size { @places[:input(name)] + 1 }
 
-fn Formula.layer(self, widest: Sheet, level: Ratio) -> Layer {
+fn Formula.layer(self, widest: Sheet, level: Ratio, may_be_tight: Bool) -> Layer {
   proved require is_unit(level)
   claim result.level == level
 
-  sheet = @sheet_at(widest, level)
+  var sheet = @sheet_at(widest, level)
+  if not may_be_tight { sheet = sheet.hasty() }
   Layer { level, span: sheet.span(), sheet }
 }
 

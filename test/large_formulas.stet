@@ -31,6 +31,14 @@ fn margin(lines: Int, hours_on: fn(Int) -> Ratio?) -> Formula {
   gain.div(revenue)
 }
 
+// The monthly payment on a loan, which isn't tight.
+fn payment(months: Int) -> Formula {
+  (one, rate) = (Formula.exactly(1), Formula.input("i", Fuzzy.triangle(0.003, 0.004, 0.007)))
+  var growth = Formula.exactly(1)
+  for _ in 0..months { growth = growth.mul(one.add(rate)) }
+  Formula.exactly(200_000).mul(rate).mul(copy growth).div(growth.sub(one))
+}
+
 // Each two of the inputs are multiplied, and no input's sign is known.
 fn pairs(size: Int) -> Formula {
   inputs = List.filled_by(size, k => Formula.input("x{k}", Fuzzy.triangle(-2, 0.1, 3)))
@@ -65,6 +73,9 @@ fn main() -> u8 {
     }),
     is_quick("A margin on 200 lines that all differ", () => {
       margin(200, k => Ratio.fraction(k, 200)).work_out().is_tight
+    }),
+    is_quick("A payment over 180 months", () => {
+      payment(180).work_out().estimate.most_plausible().to_fixed(2) == "1560.83"
     }),
     is_quick("8 shared inputs of unknown sign", () => pairs(8).work_out().is_tight),
   ]
