@@ -1,7 +1,8 @@
 // Swings of formulas that turn within an input's range.
 
 import fuzzynum { Formula, Fuzzy, Ratio }
-import ./samples { over }
+import ./model { in_order }
+import ./samples { Place, over }
 
 fn triangle(name: Str, low: Int, peak: Int, high: Int) -> Formula {
   Formula.input(name, Fuzzy.triangle(low, peak, high))
@@ -27,4 +28,60 @@ test "a tight formula can turn once its other inputs are fixed" {
   expect swings.map(swing => swing.name) == ["y", "z", "x"]
   expect swings[0].width == Ratio(20) and swings[1].width == Ratio(10)
   expect is_close(swings[2].width, Ratio(1))
+}
+
+// A polynomial's factors for x, x * x and so on. It has none for 1.
+type Factors = List<Ratio>
+
+// The polynomial whose slope is the product of x minus each of these, so it turns nowhere else.
+fn turning_at(turns: [Ratio]) -> Factors {
+  var slope: List<Ratio> = [Ratio(1)]
+  for turn in turns {
+    (raised, level) = ([Ratio(0)] + slope, slope + [Ratio(0)])
+    slope = List.filled_by(raised.size, k => raised[k].sub(level[k].mul(turn)))
+  }
+
+  List.filled_by(slope.size, k => slope[k].mul(over(1, k + 1)))
+}
+
+fn polynomial(factors: Factors, x: Formula) -> Formula {
+  var sum = Formula.exactly(0), power = Formula.exactly(1)
+  for factor in factors {
+    power = power.mul(x)
+    sum = sum.add(power.mul(Formula.exactly(factor)))
+  }
+
+  sum
+}
+
+fn value_at(factors: Factors, x: Ratio) -> Ratio {
+  var value = Ratio(0)
+  for factor in factors.reversed() { value = value.add(factor).mul(x) }
+  value
+}
+
+type Turns = List<Place> where it.size <= 4
+type Span = Int where 1 <= it <= 16
+
+// A swing is from the lowest outcome to the highest, and each is at a turn or an end.
+test "a swing is within 1% of the true one, wherever its formula turns" (
+  places: Turns,
+  start: Place,
+  span: Span,
+  is_divisor: Bool,
+) {
+  turns = places.map(place => over(place, 3))
+  estimate = Fuzzy.between(over(start, 4), over(start + span, 4))
+  (factors, ends) = (turning_at(turns), estimate.support())
+  figures = [ends.low, ends.high] + turns.filter(turn => ends.has(turn))
+
+  // This is large enough to keep the divisor clear of 0, even with separate uses.
+  fee = Ratio(20_000)
+  total = polynomial(factors, Formula.input("x", estimate)).add(Formula.exactly(fee))
+  totals = figures.map(figure => value_at(factors, figure).add(fee))
+  formula = if is_divisor { Formula.exactly(1).div(total) } else { total }
+  outcomes =
+    in_order(if is_divisor { totals.filter_map(each => each.reciprocal()) } else { totals })
+  [swing] = formula.swings() else panic("there's one input")
+  expect is_close(swing.width, outcomes[outcomes.size - 1].sub(outcomes[0]))
 }
