@@ -25,6 +25,8 @@ None.
 16. Rounding is refused if the multiple is outside the estimate's widest range. The refusal names that multiple, and no other is put in its place, even if the one on the other side would do.
 17. The very end of a sloping side isn't ruled out, though its plausibility is 0. So (6, 10, 15) has an average of 15, rounded up to a unit of 5.
 18. At any level, kept or not, neither end of a formula's result is outside the range with each use varying separately by more than 1% of the largest size in the result's widest range. Levels where varying separately puts 0 in a divisor are exempt.
+19. No swing is less than the true one, and one that says it's tight is at most 1% more.
+20. Each swing of a formula that must be tight is exactly the true one, and says that it's tight.
 
 ## Other rules
 - Between two levels, a range's ends move in straight lines, so a triangle needs only two levels.

@@ -70,16 +70,17 @@ fn Sheet.limit_by_trial(self, end: End) -> Limit {
   as_it_stands = Limit { figure: end.of(@answer()), is_exact: @is_settled() }
   shared_places = @shared_places()
   if as_it_stands.is_exact or shared_places.size > max_tried { return as_it_stands }
-  place = shared_places.first_where(each => @is_first_degree_in(each)) else return as_it_stands
+  place = shared_places.first_where(each => @has_degree_within(each, 1)) else return as_it_stands
   (low, high) = (Range.only(@ranges[place].low), Range.only(@ranges[place].high))
   first = @narrowed([(place, low)]).pinned_toward(end).limit_by_trial(end)
   second = @narrowed([(place, high)]).pinned_toward(end).limit_by_trial(end)
   if first.figure.is_below(second.figure) == (end is :high) { second } else { first }
 }
 
-// Whether each cell is of the form (a * x + b) / (c * x + d) in this given cell x. Since no divisor
-// is 0, the answer then never turns as x rises, though other cells may decide which way it goes.
-fn Sheet.is_first_degree_in(self, given: Size) -> Bool {
+// Whether each cell is a quotient of polynomials in this given cell x, with no higher power than
+// this. With just the first, it's (a * x + b) / (c * x + d). Since no divisor is 0, the answer then
+// never turns as x rises, though other cells may decide which way it goes.
+fn Sheet.has_degree_within(self, given: Size, highest: Int) -> Bool {
   // The highest powers of x above and below each cell's fraction line.
   var degrees = List.filled(@rules.size, (0, 0))
   degrees[given] = (1, 0)
@@ -94,7 +95,7 @@ fn Sheet.is_first_degree_in(self, given: Size) -> Bool {
       :divide => (left_top + right_bottom, left_bottom + right_top)
     }
 
-    if top > 1 or bottom > 1 { return false }
+    if top > highest or bottom > highest { return false }
     degrees[place] = (top, bottom)
   }
 

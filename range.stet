@@ -200,7 +200,7 @@ fn spanning(a: Ratio, b: Ratio) -> Range {
   if b.is_below(a) { Range { low: b, high: a } } else { Range { low: a, high: b } }
 }
 
-fn Range.joined(self, other: Range) -> Range {
+internal fn Range.joined(self, other: Range) -> Range {
   claim inside(self, result) and inside(other, result)
   claim result.low == @low or result.low == other.low
   claim result.high == @high or result.high == other.high

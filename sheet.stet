@@ -5,7 +5,7 @@ import ./problem { Problem }
 import ./range { Operation, Range }
 import ./ratio { Ratio }
 
-part factoring, slopes, extremes, quotients, bending
+part factoring, slopes, extremes, quotients, halving, bending
 
 // How a cell is derived from the cells at two earlier places.
 pub data Rule { operation: Operation, left: Size, right: Size }

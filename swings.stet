@@ -3,8 +3,8 @@
 part of fuzzynum
 
 // The width of a formula's widest range, with every input but this one at its most plausible
-// figure.
-pub data Swing { name: Text, width: Ratio }
+// figure. It's never less than the true one, and if it's tight, it's at most 1% more.
+pub data Swing { name: Text, width: Ratio, is_tight: Bool }
 
 // Lists each vague input's swing, with the largest first, and ties in order of name. This fails if
 // `work_out` does.
@@ -22,7 +22,8 @@ pub fn Formula.swings(self) -> List<Swing> fails Problem {
       (copy widest).narrowed(peaks.filter(peak => peak.0 != place))
     }
 
-    swings.push(Swing { name, width: alone.span().range.width() })
+    width = alone.width()
+    swings.push(Swing { name, width: width.figure, is_tight: width.is_tight })
   }
 
   swings.sort_with((a, b) => if a.width == b.width {

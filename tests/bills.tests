@@ -169,7 +169,7 @@ fn bill_from(recipes: [LineRecipe], copies: Width, wage: Entry) -> Bill {
 test "any bill is tight" (recipes: LineRecipes, copies: Width, wage: Entry, wording: Wording) {
   bill = bill_from(recipes, copies, wage)
   answer = bill.profit(wording).work_out(steps: 2)
-  expect answer.is_tight
+  expect answer.is_tight and bill.profit(wording).swings().all(swing => swing.is_tight)
   for cut in answer.estimate.cuts() {
     expect answer.estimate.range_at(cut.level) == bill.true_range(cut.level)
   }
@@ -179,6 +179,7 @@ fn Bill.has_tight_margin(self, wording: Wording) -> Bool {
   answer = @margin(wording).work_out(steps: 2)
   not Ratio(1).is_below(answer.estimate.support().high)
     and answer.is_tight
+    and @margin(wording).swings().all(swing => swing.is_tight)
     and is_tight_to(answer.estimate, level => @true_margin(level))
 }
 

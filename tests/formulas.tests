@@ -281,6 +281,8 @@ test "a formula that's accepted has swings, even if it would be refused with an 
   divisor = x.mul(x).add(exact(26))
   expect exact(1).div(divisor.sub(x.mul(exact(6)))).work_out() fails :divisor_may_be_zero
   swings = exact(1).div(divisor.sub(x.mul(triangle("y", 2.0, 6.0, 10.0)))).swings()
-  expect swings.map(swing => swing.name) == ["x", "y"] and swings[1].width == over(4, 65)
-  expect not swings[0].width.is_below(over(1, 17).sub(over(1, 21)))
+  expect swings.map(swing => swing.name) == ["y", "x"] and swings[0].width == over(4, 65)
+  truth = over(1, 17).sub(over(1, 21))
+  expect swings[1].is_tight
+    and is_near(swings[1].width, truth.mul(over(201, 200)), truth.mul(over(1, 200)))
 }

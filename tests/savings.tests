@@ -82,7 +82,9 @@ test "any balance that starts above 0 is tight, if every return is above -1" (
   count = if has_own_returns { Int(years) } else { 1 }
   returns = List.filled_by(count, k => return_of(entries[k % 3], tenths))
   account = Account { start: above_zero(start), returns, years }
-  answer = account.balance(wording).work_out(steps: 2)
+  balance = account.balance(wording)
+  answer = balance.work_out(steps: 2)
+  expect balance.swings().all(swing => swing.is_tight)
   expect answer.is_tight and is_tight_to(answer.estimate, level => account.true_range(level))
 }
 

@@ -18,6 +18,7 @@ test "a price that sets its own demand matters less than the market" {
   swings = price.mul(market.sub(Formula.exactly(10).mul(price))).swings()
   expect swings.map(swing => swing.name) == ["market", "price"]
   expect swings[0].width == Ratio(100) and is_close(swings[1].width, Ratio(40))
+  expect swings.all(swing => swing.is_tight)
 }
 
 test "a tight formula can turn once its other inputs are fixed" {
@@ -27,7 +28,36 @@ test "a tight formula can turn once its other inputs are fixed" {
   expect answer.is_tight and "{answer.estimate.support()}" == "2 to 36"
   expect swings.map(swing => swing.name) == ["y", "z", "x"]
   expect swings[0].width == Ratio(20) and swings[1].width == Ratio(10)
-  expect is_close(swings[2].width, Ratio(1))
+  expect is_close(swings[2].width, Ratio(1)) and swings.all(swing => swing.is_tight)
+}
+
+fn power_of(x: Formula, exponent: Int) -> Formula {
+  var power = Formula.exactly(1)
+  for _ in 0..exponent { power = power.mul(x) }
+  power
+}
+
+// It's always 0, but no piece of x's range is short enough to show that.
+fn cancelling(degree: Int) -> Formula {
+  x = triangle("x", 1, 2, 3)
+  power_of(x, degree).sub(x.mul(x).mul(power_of(x, degree - 2)))
+}
+
+test "an input whose uses all cancel has no swing, up to its 32nd power" {
+  [swing] = cancelling(each(4, 32)).swings() else panic("there's one input")
+  expect swing.is_tight and swing.width == Ratio(0)
+}
+
+test "a swing that can't be shown to be within 1% says so" {
+  [swing] = cancelling(33).swings() else panic("there's one input")
+  expect not swing.is_tight and swing.width.sign() > 0
+}
+
+test "a swing is found between ends that have the same outcome" {
+  x = triangle("x", 0, 1, 2)
+  [swing] = power_of(x.mul(Formula.exactly(2).sub(x)), each(1, 16, 40)).swings()
+    else panic("there's one input")
+  expect swing.is_tight and is_close(swing.width, Ratio(1))
 }
 
 // A polynomial's factors for x, x * x and so on. It has none for 1.
@@ -60,11 +90,20 @@ fn value_at(factors: Factors, x: Ratio) -> Ratio {
   value
 }
 
+test "three turns close together are too much for the search, and the swing says so" {
+  factors = turning_at([over(4, 3), over(5, 3), Ratio(2)])
+  [swing] = polynomial(factors, Formula.input("x", Fuzzy.between(1.25, 2))).swings()
+    else panic("there's one input")
+  expect not swing.is_tight
+    and over(1, 324).is_below(swing.width)
+    and swing.width.is_below(over(1, 162))
+}
+
 type Turns = List<Place> where it.size <= 4
 type Span = Int where 1 <= it <= 16
 
 // A swing is from the lowest outcome to the highest, and each is at a turn or an end.
-test "a swing is within 1% of the true one, wherever its formula turns" (
+test "a swing that says so is within 1% of the true one, wherever its formula turns" (
   places: Turns,
   start: Place,
   span: Span,
@@ -83,5 +122,9 @@ test "a swing is within 1% of the true one, wherever its formula turns" (
   outcomes =
     in_order(if is_divisor { totals.filter_map(each => each.reciprocal()) } else { totals })
   [swing] = formula.swings() else panic("there's one input")
-  expect is_close(swing.width, outcomes[outcomes.size - 1].sub(outcomes[0]))
+  truth = outcomes[outcomes.size - 1].sub(outcomes[0])
+  expect if swing.is_tight { is_close(swing.width, truth) } else { not swing.width.is_below(truth) }
+
+  // With more turns close together, the terms can cancel too nearly for the search to finish.
+  if turns.size <= 2 { expect swing.is_tight }
 }

@@ -119,6 +119,11 @@ test "a swing is the width with every other input fixed, and the largest is firs
     alone.inputs[k] = question.inputs[k]
     swing = swings.first_where(each => each.name == "x{k}") else panic("x{k} has no swing")
     expect alone.outcomes(Ratio(0), 6) is some(found) and not swing.width.is_below(found.width())
-    if alone.answer(1) is some(answer) { expect swing.width == answer.estimate.support().width() }
+    if question.is_simple() { expect swing.is_tight }
+    answer = alone.answer(1) else continue
+    expect not answer.estimate.support().width().is_below(swing.width)
+    if answer.is_tight {
+      expect swing.is_tight and swing.width == answer.estimate.support().width()
+    }
   }
 }
