@@ -5,7 +5,7 @@ import ./problem { Problem }
 import ./range { Operation, Range }
 import ./ratio { Ratio }
 
-part factoring, slopes, extremes, quotients, halving, bending
+part factoring, slopes, extremes, quotients, isolating, halving, bending
 
 // How a cell is derived from the cells at two earlier places.
 pub data Rule { operation: Operation, left: Size, right: Size }
@@ -113,29 +113,6 @@ fn Sheet.part_for(self, last: Size) -> Sheet {
   }
 
   part
-}
-
-// Returns the cells of a sheet in which this given cell has another range. Those that don't come
-// from it are taken as they stand, so one line of a long bill gives a much shorter sheet.
-pub fn Sheet.cells_from(self, first: Size, take range: Range) -> List<Cell> {
-  var cells: List<Cell> = [:given(range)]
-  var places = List<Size?>.filled(@rules.size, none)
-  places[first] = 0
-  for place in first + 1..@rules.size {
-    rule = @rules[place] else continue
-    if places[rule.left] is none and places[rule.right] is none { continue }
-    left = places[rule.left] else add_cell(edit cells, :given(@ranges[rule.left]))
-    right = places[rule.right] else add_cell(edit cells, :given(@ranges[rule.right]))
-    places[place] = add_cell(edit cells, :derived(Rule { ..rule, left, right }))
-  }
-
-  cells
-}
-
-// Returns the cell's place.
-fn add_cell(edit cells: List<Cell>, take cell: Cell) -> Size {
-  cells.push(cell)
-  cells.size - 1
 }
 
 fn Rule.is_before(self, place: Int) -> Bool { @left < place and @right < place }

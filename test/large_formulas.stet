@@ -31,6 +31,18 @@ fn margin(lines: Int, hours_on: fn(Int) -> Ratio?) -> Formula {
   gain.div(revenue)
 }
 
+// Each product's price sets its own demand, so its revenue turns.
+fn takings(products: Int) -> Formula {
+  var total = Formula.exactly(0)
+  for k in 1..=products {
+    price = Formula.input("p{k}", Fuzzy.triangle(8, 10, 12))
+    market = Formula.input("m{k}", Fuzzy.triangle(195, 200, 205))
+    total = total.add(price.mul(market.sub(Formula.exactly(10).mul(price))))
+  }
+
+  total
+}
+
 // The monthly payment on a loan, which isn't tight.
 fn payment(months: Int) -> Formula {
   (one, rate) = (Formula.exactly(1), Formula.input("i", Fuzzy.triangle(0.003, 0.004, 0.007)))
@@ -74,8 +86,14 @@ fn main() -> u8 {
     is_quick("A margin on 200 lines that all differ", () => {
       margin(200, k => Ratio.fraction(k, 200)).work_out().is_tight
     }),
-    is_quick("A payment over 180 months", () => {
-      payment(180).work_out().estimate.most_plausible().to_fixed(2) == "1560.83"
+    is_quick(
+      "Finding the swings of 2,000 products",
+      () => takings(2000).swings().all(swing => swing.is_tight),
+    ),
+    is_quick("A payment over 180 months with its swing", () => {
+      formula = payment(180)
+      formula.work_out().estimate.most_plausible().to_fixed(2) == "1560.83"
+        and formula.swings()[0].is_tight
     }),
     is_quick("8 shared inputs of unknown sign", () => pairs(8).work_out().is_tight),
   ]
