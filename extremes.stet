@@ -159,6 +159,9 @@ fn Sheet.shared_places(self) -> List<Size> {
   for place in reverse 0..@rules.size {
     rule = @live_rule(place) else continue
     for used in [rule.left, rule.right] { counts[used] = min(counts[used] + counts[place], 2) }
+
+    // Only shared cells get a trial, and factoring mustn't cost a cell that.
+    if rule.is_factored and counts[place] > 0 { counts[rule.left] = 2 }
   }
 
   @varying_places().filter(place => counts[place] > 1)

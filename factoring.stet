@@ -33,7 +33,8 @@ pub fn factored(original: [Cell]) -> List<Cell> {
       rate = cells[product].multiplier_of(base) else continue
       (left, right) = if base == sum.left { (one, rate) } else { (rate, one) }
       cells[product] = :derived(Rule { operation: sum.operation, left, right })
-      cells[place] = :derived(Rule { operation: :multiply, left: base, right: product })
+      cells[place] =
+        :derived(Rule { operation: :multiply, left: base, right: product, is_factored: true })
       break
     }
   }
@@ -43,6 +44,6 @@ pub fn factored(original: [Cell]) -> List<Cell> {
 
 // If this cell is a product that has the base on one side, returns the place of the other.
 fn Cell.multiplier_of(self, base: Size) -> Size? {
-  :derived(Rule { operation: :multiply, left, right }) = self else return none
+  :derived(Rule { operation: :multiply, left, right, .. }) = self else return none
   if left == base { right } else if right == base { left } else { none }
 }

@@ -7,8 +7,9 @@ import ./ratio { Ratio }
 
 part factoring, slopes, extremes, quotients, isolating, halving, bending
 
-// How a cell is derived from the cells at two earlier places.
-pub data Rule { operation: Operation, left: Size, right: Size }
+// How a cell is derived from the cells at two earlier places. If it's factored, it stands for a sum
+// that used the left one twice.
+pub data Rule { operation: Operation, left: Size, right: Size, is_factored: Bool = false }
 
 pub type Cell = given(Range) | derived(Rule)
 
@@ -125,7 +126,7 @@ fn Rule.apply(self, ranges: [Range]) -> Range {
 
 // Returns the rule for when each cell has moved to the place that's listed at its old one.
 pub fn Rule.moved(self, places: [Size]) -> Rule {
-  Rule { operation: @operation, left: places[@left], right: places[@right] }
+  Rule { ..self, left: places[@left], right: places[@right] }
 }
 
 pub fn Sheet.answer(self) -> Range { @ranges[@ranges.size - 1] }

@@ -94,3 +94,11 @@ test "a gain that's also used elsewhere keeps its own value" {
   expect "{balance.add(gain).add(gain).work_out().estimate.support()}" == "120 to 280"
   expect "{gain.sub(balance).work_out().estimate.support()}" == "-180 to -80"
 }
+
+// Its slope by x has no known sign until each end of the balance is tried.
+test "a balance that's rewritten still counts as shared" {
+  (balance, x) =
+    (Formula.input("balance", Fuzzy.between(-3, 1)), Formula.input("x", Fuzzy.between(-0.1, 0.3)))
+  answer = x.mul(balance.mul(x).sub(balance)).work_out()
+  expect answer.is_tight and "{answer.estimate.support()}" == "-0.33 to 0.63"
+}
