@@ -6,44 +6,64 @@
 
 part of sheet
 
-// Returns cells that come to the same answer, and whose separate uses never give a wider range.
-// They start with a new cell for 1, so each of the others is one place later.
-pub fn factored(original: [Cell]) -> List<Cell> {
-  var cells: List<Cell> = [:given(Range.only(Ratio(1)))]
-  var use_counts = List.filled(original.size + 1, 0)
-  later: List<Size> = List.filled_by(original.size, place => place + 1)
-  for cell in original {
-    match cell {
-      :given(_) => cells.push(cell)
-      :derived(rule) => {
-        moved = rule.moved(later)
-        for used in [moved.left, moved.right] { use_counts[used] += 1 }
-        cells.push(:derived(moved))
-      }
+// A cell's rule, and a range that's already known to hold its outcomes.
+data Draft { rule: Rule?, known: Range? }
+
+// Returns a sheet with the same outcomes, whose ranges are no wider at any level. It starts with a
+// new cell for 1, so each of the others is one place later.
+pub fn Sheet.factored(self) -> Sheet {
+  later: List<Size> = List.filled_by(@rules.size, place => place + 1)
+  var drafts: List<Draft> = [Draft { rule: none, known: Range.only(Ratio(1)) }]
+  for place, each in @rules {
+    drafts.push(Draft { rule: each.map(rule => rule.moved(later)), known: @ranges[place] })
+  }
+
+  factor(edit drafts)
+  var sheet = Sheet { rules: [], ranges: [], has_cleared_divisor: @has_cleared_divisor }
+  for draft in drafts {
+    if draft.rule is some(rule) {
+      if sheet.divides_by_zero(rule) { panic("each divisor keeps its known range") }
+      sheet.push(rule, rule.apply(sheet.ranges))
+      if draft.known is some(known) { sheet.narrow(sheet.ranges.size - 1, known) }
+    } else {
+      sheet.push(none, draft.known else panic("a given cell keeps its range"))
     }
   }
 
-  one = 0
-  for place in 0..cells.size {
-    :derived(sum) = cells[place] else continue
+  sheet
+}
+
+// The first draft is the cell for 1.
+fn factor(edit drafts: List<Draft>) {
+  var use_counts = List.filled(drafts.size, 0)
+  for draft in drafts {
+    rule = draft.rule else continue
+    for used in [rule.left, rule.right] { use_counts[used] += 1 }
+  }
+
+  for place in 0..drafts.size {
+    sum = drafts[place].rule else continue
     if sum.operation is not :add | :subtract { continue }
     for (base, product) in [(sum.left, sum.right), (sum.right, sum.left)] {
       // The product's cell becomes 1 + r, so nothing else may need it.
       if use_counts[product] > 1 { continue }
-      rate = cells[product].multiplier_of(base) else continue
-      (left, right) = if base == sum.left { (one, rate) } else { (rate, one) }
-      cells[product] = :derived(Rule { operation: sum.operation, left, right })
-      cells[place] =
-        :derived(Rule { operation: :multiply, left: base, right: product, is_factored: true })
+      rate = drafts[product].rule?.multiplier_of(base) else continue
+      (left, right) = if base == sum.left { (0, rate) } else { (rate, 0) }
+      drafts[product] = Draft { rule: Rule { operation: sum.operation, left, right }, known: none }
+      drafts[place].rule = Rule {
+        operation: :multiply,
+        left: base,
+        right: product,
+        is_factored: true,
+      }
+
       break
     }
   }
-
-  cells
 }
 
-// If this cell is a product that has the base on one side, returns the place of the other.
-fn Cell.multiplier_of(self, base: Size) -> Size? {
-  :derived(Rule { operation: :multiply, left, right, .. }) = self else return none
-  if left == base { right } else if right == base { left } else { none }
+// If this is a product that has the base on one side, returns the place of the other.
+fn Rule.multiplier_of(self, base: Size) -> Size? {
+  if @operation is not :multiply { return none }
+  if @left == base { @right } else if @right == base { @left } else { none }
 }

@@ -73,7 +73,7 @@ pub fn Sheet.separately(take self) -> Sheet? {
   var sheet = Sheet { rules: [], ranges: [] }
   for place, each in @rules {
     if each is some(rule) {
-      if rule.operation is :divide and sheet.ranges[rule.right].has(Ratio(0)) { return none }
+      if sheet.divides_by_zero(rule) { return none }
       sheet.push(rule, rule.apply(sheet.ranges))
     } else {
       sheet.push(none, @ranges[place])
@@ -81,6 +81,10 @@ pub fn Sheet.separately(take self) -> Sheet? {
   }
 
   sheet
+}
+
+fn Sheet.divides_by_zero(self, rule: Rule) -> Bool {
+  rule.operation is :divide and @ranges[rule.right].has(Ratio(0))
 }
 
 // Returns a sheet whose answer is this cell, with just the cells that it comes from.

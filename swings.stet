@@ -22,7 +22,7 @@ pub fn Formula.swings(self) -> List<Swing> fails Problem {
       (copy widest).narrowed(peaks.filter(peak => peak.0 != place))
     }
 
-    width = alone.width()
+    width = alone.factored().width()
     swings.push(Swing { name, width: width.figure, is_tight: width.is_tight })
   }
 

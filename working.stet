@@ -21,7 +21,8 @@ pub fn Formula.work_out(self, steps: Steps = default_steps) -> Answer fails Prob
   var onto = Scale.ends()
   for _, estimate in @inputs { onto = onto.merged(estimate.scale) }
   is_curved = @is_curved()
-  @draw(@widest_sheet(), if is_curved { onto.with_steps(steps) } else { onto }, is_curved)
+  widest = @widest_sheet().factored()
+  @draw(widest, if is_curved { onto.with_steps(steps) } else { onto }, is_curved)
 }
 
 // Works out each of these levels, and halves any step of a curve that isn't known to be close
@@ -169,19 +170,14 @@ fn Formula.is_curved(self) -> Bool {
   false
 }
 
-// Returns the sheet at level 0.
+// Returns the sheet at level 0, which has a cell at each term's place.
 fn Formula.widest_sheet(self) -> Sheet fails Problem {
-  cells = @terms.map(term => match term {
+  Sheet(@terms.map(term => match term {
     :figure(figure) => Cell.given(Range.only(figure))
     :input(name) => Cell.given(@inputs[name].support())
     :derived(rule) => Cell.derived(rule)
-  })
-
-  Sheet(factored(cells))
+  }))
 }
-
-// Returns the place of an input's cell in that sheet.
-fn Formula.place_of(self, name: Str) -> Size { @places[:input(name)] + 1 }
 
 fn Formula.layer(self, widest: Sheet, level: Ratio, may_be_tight: Bool) -> Layer {
   proved require is_unit(level)
@@ -192,10 +188,11 @@ fn Formula.layer(self, widest: Sheet, level: Ratio, may_be_tight: Bool) -> Layer
   Layer { level, span: sheet.span(), sheet }
 }
 
+// The widest sheet has been factored, so each input is one place later than its term.
 fn Formula.sheet_at(self, widest: Sheet, level: Ratio) -> Sheet {
   proved require is_unit(level)
 
-  widest.narrowed(@inputs.map((name, estimate) => (@place_of(name), estimate.cut(level))))
+  widest.narrowed(@inputs.map((name, estimate) => (Size(@place_of(name) + 1), estimate.cut(level))))
 }
 
 // The terms that claims use.

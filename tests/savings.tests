@@ -102,3 +102,12 @@ test "a balance that's rewritten still counts as shared" {
   answer = x.mul(balance.mul(x).sub(balance)).work_out()
   expect answer.is_tight and "{answer.estimate.support()}" == "-0.33 to 0.63"
 }
+
+// The divisor is always 0.5, but that's only looked into because separate uses put 0 in it.
+test "a divisor that's rewritten still has its true range" {
+  (x, half) = (Formula.input("x", Fuzzy.triangle(0.001, 8, 8)), Formula.exactly(0.5))
+  share = x.sub(x.mul(half)).div(half.mul(x.add(x)))
+  answer = share.add(x).div(share).work_out()
+  expect answer.is_tight and "{answer.estimate.support()}" == "1.002 to 17"
+  expect "{share.add(x).div(share).swings()[0].width}" == "15.998"
+}
