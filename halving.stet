@@ -21,6 +21,12 @@ pub fn Sheet.width(self) -> Width {
   if span.is_exact { return Width { figure: span.range.width(), is_tight: true } }
   [given] = @varying_places() else panic("just one given cell varies")
 
+  // A quotient's sides can move almost in step, and then it takes very many halvings.
+  hasty = @hasty()
+  if hasty.limit_of_quotient(:low) is some(low) and hasty.limit_of_quotient(:high) is some(high) {
+    return Width { figure: high.figure.sub(low.figure), is_tight: true }
+  }
+
   // No limit that's above 0 is within 1% of 0, so halving couldn't show this.
   if @is_flat_in(given) { return Width { figure: Ratio(0), is_tight: true } }
   @rough().width_by_halving(given, @ranges[given], span.range)

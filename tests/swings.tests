@@ -60,6 +60,12 @@ test "a swing is found between ends that have the same outcome" {
   expect swing.is_tight and is_close(swing.width, Ratio(1))
 }
 
+test "a quotient that hardly moves has an exact swing" {
+  cube = power_of(triangle("x", 100, 150, 200), 3)
+  [swing] = cube.div(cube.add(Formula.exactly(1))).swings() else panic("there's one input")
+  expect swing.is_tight and swing.width == over(1, 1_000_001).sub(over(1, 8_000_001))
+}
+
 // A polynomial's factors for x, x * x and so on. It has none for 1.
 type Factors = List<Ratio>
 
