@@ -71,9 +71,8 @@ fn Sheet.limit_by_trial(self, end: End) -> Limit {
   shared_places = @shared_places()
   if as_it_stands.is_exact or shared_places.size > max_tried { return as_it_stands }
   place = shared_places.first_where(each => @has_degree_within(each, 1)) else return as_it_stands
-  (low, high) = (Range.only(@ranges[place].low), Range.only(@ranges[place].high))
-  first = @narrowed([(place, low)]).pinned_toward(end).limit_by_trial(end)
-  second = @narrowed([(place, high)]).pinned_toward(end).limit_by_trial(end)
+  first = @fixed(place, @ranges[place].low).pinned_toward(end).limit_by_trial(end)
+  second = @fixed(place, @ranges[place].high).pinned_toward(end).limit_by_trial(end)
   if first.figure.is_below(second.figure) == (end is :high) { second } else { first }
 }
 

@@ -20,7 +20,7 @@ fn Sheet.limit_of_quotient(self, end: End) -> Limit? {
   // After the first, each guess is an outcome at a corner, and is further out than the one before.
   var guess = Ratio(0)
   loop {
-    corner = try @with_gap(quotient, guess).corner_toward(gap_end)
+    corner = try (copy self).with_gap(quotient, guess).corner_toward(gap_end)
     if corner.ranges[place].low == guess {
       return Limit { figure: corner.ranges[@ranges.size - 1].low, is_exact: true }
     }

@@ -151,6 +151,10 @@ pub fn Sheet.narrowed(take self, changes: [(Size, Range)]) -> Sheet {
   self
 }
 
+fn Sheet.fixed(self, place: Size, figure: Ratio) -> Sheet {
+  (copy self).narrowed([(place, Range.only(figure))])
+}
+
 fn Sheet.narrow(edit self, place: Size, narrower: Range) {
   @ranges[place] = @ranges[place].overlap(narrower) else panic("both hold the cell's outcomes")
 }

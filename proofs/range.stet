@@ -78,7 +78,20 @@ proof fn two_corners_span_products(
   require is_corner(range.low, :multiply, a, b), is_corner(range.high, :multiply, a, b)
   claim spans_outcomes(range, :multiply, a, b)
 
-  corners_span_products(range, a, b, low_low, a.low.mul(b.high), a.high.mul(b.low), high_high)
+  // If no end is negative, the other two corners lie between these.
+  if a.low.top() >= 0 and b.low.top() >= 0 {
+    ratio.product_keeps_order(a.low, a.high, b.low, range.low)
+    ratio.product_keeps_order(b.low, b.high, a.low, range.low)
+    ratio.product_keeps_order(a.low, a.high, b.high, range.high)
+    ratio.product_keeps_order(b.low, b.high, a.high, range.high)
+  }
+
+  prove every x: Ratio, y: Ratio, product: Ratio {
+    if a.holds(x) and b.holds(y) and is_product(product, x, y) { range.holds(product) }
+  } by {
+    corners_bound_product(product, x, y, a, b, range.low)
+    corners_bound_product(product, x, y, a, b, range.high)
+  }
 }
 
 proof fn corners_bound_product(

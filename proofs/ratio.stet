@@ -133,7 +133,7 @@ pub proof fn factors_commute(a: Ratio, b: Ratio, bound: Ratio) {
   claim excess(a, b, bound) == excess(b, a, bound)
 }
 
-proof fn product_keeps_order(a: Ratio, b: Ratio, factor: Ratio, bound: Ratio) {
+pub proof fn product_keeps_order(a: Ratio, b: Ratio, factor: Ratio, bound: Ratio) {
   require if factor.top() >= 0 { at_most(a, b) } else { at_most(b, a) }
   claim if excess(a, factor, bound) >= 0 { excess(b, factor, bound) >= 0 }
   claim if excess(b, factor, bound) <= 0 { excess(a, factor, bound) <= 0 }
