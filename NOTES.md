@@ -1,7 +1,8 @@
 # Notes
 
 ## Open questions about the spec
-None.
+- Which formulas "must themselves be tight", so that their swings must be too? They're taken to be the kinds in rule 11. Any other formula that comes out tight gets the same search for its swings, and says so if that falls short.
+- Which bills must have a tight margin? They're taken to be those in rule 11. A short bill whose quantities may be below 0 has a tight profit because that's a simple formula, but its margin may not be tight, and then says so.
 
 ## Rules that must always hold
 1. A more plausible range always lies inside every less plausible one.
@@ -18,6 +19,7 @@ None.
     - A simple formula with up to 8 shared inputs.
     - The profit on a bill of any length whose lines share one wage and whose inputs are above 0, and its margin.
     - A balance that starts above 0 and gains a return above -1 each year, for any number of years.
+    - The present value of a rent at one rate above -1, for any number of months.
 12. A formula is refused if a divisor's true widest range includes 0. One that must be tight is refused for no other divisor, and any other only where varying each use separately puts 0 in a divisor's widest range.
 13. A formula's result keeps every level of its inputs. If it multiplies two vague parts, or divides by one, it also keeps its steps and may gain more levels. No other gains any. One operation on two different inputs gives the same ranges as it does on their estimates.
 14. A rounded figure is less than one unit from the unrounded one.
@@ -27,6 +29,7 @@ None.
 18. At any level, kept or not, neither end of a formula's result is outside the range with each use varying separately by more than 1% of the largest size in the result's widest range. Levels where varying separately puts 0 in a divisor are exempt.
 19. No swing is less than the true one, and one that says it's tight is at most 1% more.
 20. Each swing of a formula that must be tight is exactly the true one, and says that it's tight.
+21. A present value over 360 months takes at most five times as long as the same sums on plain estimates.
 
 ## Other rules
 - Between two levels, a range's ends move in straight lines, so a triangle needs only two levels.

@@ -107,21 +107,25 @@ fn main() {
 | Build on it | `add`, `sub`, `mul`, `div`, `neg` |
 | Work it out | `work_out()` gives an ordinary `estimate`, and `is_tight` |
 | Compare two | `exceeds` and `at_least` give the degrees of their difference against 0 |
-| See what to pin down first | `swings()` gives each vague input's `name` and `width`, with the largest first. That's the width of the formula's widest range, with every other input at its `most_plausible()` |
+| See what to pin down first | `swings()` gives each vague input's `name`, `width` and `is_tight`, with the largest first. The width is that of the formula's widest range, with every other input at its `most_plausible()` |
 
 A formula's true range at a level spans its outcomes when each input takes one figure from its range there. At each level that a result keeps, its range holds the true one, and is never wider than with each use varying separately.
 
 A result is **tight** if each range that it keeps is exactly the true one, and between those levels each end is within 1% of the largest size in its widest range. A vague input that's used more than once is *shared*. These are always tight, and say so:
 
 - **A simple formula with up to 8 shared inputs,** whatever the signs. A formula is simple if no shared input is on both sides of a product, or in a divisor. If its last operation is a division, as in a margin, that divisor may have shared inputs, but no divisor inside it may.
-- **The profit on a bill of any length,** where each line has its own quantity and price and takes an exact number of hours for each unit, all lines share one wage, and every input is above 0.
+- **The profit on a bill of any length, and its margin,** which is (revenue - cost) / revenue. Each line has its own quantity and price and takes an exact number of hours for each unit, all lines share one wage, and every input is above 0.
+- **A balance over any number of years,** that becomes balance + balance × return each year, with one return for all years or one for each. It has to start above 0, and every return has to be above -1. Work out the return first, as in balance × (percent / 100), and use that product nowhere else.
+- **The present value of a rent over any number of months,** at one rate that's above -1. Each month the discount is multiplied by 1 + rate, and rent / discount is added.
 
-Many others are tight too, such as a margin as a percentage, or a balance with compound interest. But any other may come out wider, and then `is_tight` is false. That's so for x × (10 - x) where x can be either side of 5, and often for the margin on a bill of several lines, since its prices are shared too. Between the levels that such a result keeps, nothing is promised about its ends.
+Many others are tight too, such as a margin as a percentage. But any other may come out wider, and then `is_tight` is false. That's so for x × (10 - x) where x can be either side of 5, and for a mortgage payment, which can be many times too wide. Between the levels that such a result keeps, it may leave out an outcome. But at any level, neither end is outside the range with each use varying separately by more than 1% of the largest size in its widest range, unless varying separately puts 0 in a divisor there.
+
+A swing is never less than the true one, and is **tight** if it's at most 1% more. Each swing of the four kinds above is exactly the true one. Where a formula turns within an input's range, as price × (market - 10 × price) does, the swing is found by halving that range. The limit is 200 halvings, falling to 30 for a formula that has over a thousand operations on that input. That's enough for most, but not where terms nearly cancel, as with several turns close together. Such a swing has `is_tight` false, and may be listed too early.
 
 - **Levels.** A result keeps every level of its inputs. A formula that multiplies two vague parts, or divides by one, also keeps 10 equal steps, or as many as you give `work_out`, `exceeds` or `at_least` with `steps:`, and may gain more levels. One operation on two different inputs gives the same ranges as it does on their estimates.
-- **Refusals.** Joining two formulas fails with `conflicting_name`, which has the name, if they give it to estimates whose ranges differ at any level. Working out, comparing and listing swings fail if a divisor's true widest range includes 0. A formula of neither kind above may also be refused where varying each use separately puts 0 in a divisor's widest range.
+- **Refusals.** Joining two formulas fails with `conflicting_name`, which has the name, if they give it to estimates whose ranges differ at any level. Working out, comparing and listing swings fail if a divisor's true widest range includes 0. A formula of none of the kinds above may also be refused where varying each use separately puts 0 in a divisor's widest range.
 - **A comparison is only as tight as the difference,** which `a.sub(b).work_out()` shows. The difference of two margins, for one, isn't simple. If it's wider, the certainty can be too low and the possibility too high.
-- **Time.** A bill of 200 lines takes 0.25 s, and its 401 swings as long again. 10,000 lines take 9 s, and the swings of 2,000 take 18 s. Compounding a vague rate takes 0.9 s for 120 months, and 16 s for 360. With 8 shared inputs of unknown sign, the sum of all their products in pairs takes 0.4 s, and a quotient of two such sums takes 6 s.
+- **Time.** The profit on a bill of 200 lines takes 0.15 s, and its 401 swings 0.01 s. 10,000 lines take 9 s, and their swings 6 s. A margin takes about four times as long as its profit, or forty times if the quantities and prices run over powers of ten, since it then needs some 150 levels. Compounding a vague rate takes 0.06 s for 120 months, and 1 s for 360. A present value over 360 months takes about as long as on plain estimates, which is 2.5 s at a rate such as 0.004, and 15 s at a float such as 0.05 / 12. With 8 shared inputs of unknown sign, the sum of all their products in pairs takes 0.3 s, and a quotient of two such sums takes a few seconds.
 
 ## What's proved
 
@@ -141,14 +145,16 @@ These rules are about calls on estimates, and hold however an estimate was made.
 - **Rounding.** A rounded figure is the whole multiple of the unit that the direction calls for, with a half going away from 0. It's less than one unit from the unrounded figure, and one that's already a multiple comes back unchanged. That it's in the widest range is checked on every call. With a finite unit, a call is refused exactly when that check fails or the unit isn't above 0.
 - **Entering an estimate.** The shapes accept finite figures exactly when they're in order, or for `around`, when the spread isn't negative, and they move no corner. `Fuzzy.nested` accepts your ranges exactly when they're nested, none is reversed, and their levels are all different, are from 0 to 1 and include 1. It keeps each range unchanged at its level, and adds none but a copy of the widest at level 0. `Cut(…)` holds the figures that it's given.
 
-The proofs are about calls that return, so they don't rule out a panic, running out of memory, or `mul`, `div` or `work_out` halving forever. They start from the fraction that a figure was converted to, and take the claims of the `big` and standard libraries as given. They rely on two more checks at run time. Whenever a fraction is put in lowest terms, the common divisor is checked to leave no remainder. And each of a formula's ranges is cut down to fit inside the one before, which checks that the two overlap.
+The proofs are about calls that return, so they don't rule out a panic, running out of memory, or `mul`, `div` or `work_out` going on forever. They start from the fraction that a figure was converted to, and take the claims of the `big` and standard libraries as given. They rely on two more checks at run time. Whenever a fraction is put in lowest terms, the common divisor is checked to leave no remainder. And each of a formula's ranges is cut down to fit inside the one before, which checks that the two overlap.
 
 ## What's only tested
 
 The generated estimates have whole, fractional, tiny and huge ends, and may have been through arithmetic or a hedge.
 
-- That a formula leaves out no outcome, that it's no wider than with each use varying separately, that a result that says it's tight is tight, and that the two kinds above say so. Generated formulas of up to 4 inputs and 7 operations are compared with their outcomes on a grid of figures, and generated bills with their true ranges. Formulas with 7 to 9 shared inputs are tested in a few examples.
-- Which formulas are refused, which levels a result keeps, that `work_out` finishes, and a formula's degrees and swings.
+- That a formula leaves out no outcome, that it's no wider than with each use varying separately, that a result that says it's tight is tight, and that the four kinds above say so. Generated formulas of up to 4 inputs and 7 operations are compared with their outcomes on a grid of figures, and generated bills, margins and balances with their true ranges. Present values, and formulas with 7 to 9 shared inputs, are tested in a few examples.
+- That a result that isn't tight stays near the range with separate uses, at a few levels in each step.
+- That no swing is less than the true one, and that one that says it's tight is. Generated polynomials are compared with their true swings.
+- Which formulas are refused, which levels a result keeps, that `work_out` finishes, and a formula's degrees and the order of its swings.
 - That scaling by an exact figure is exact between its levels, and that there are 10 steps by default.
 - That `mul` and `div` finish, that they only halve a step whose curve calls for it, that triangles whose ends are from half to twice their peak gain no level at the default steps, and that the order of a product's sides makes no difference.
 - That a figure's plausibility in a product or a quotient is within a step of what its curve gives it.
