@@ -1,6 +1,6 @@
-type Bottom = i16 where it > 0
+import ./tests/figures { over }
 
-fn over(top: Int, bottom: Int) -> Ratio { Ratio.fraction(top, bottom) else panic("not over 0") }
+type Bottom = i16 where it > 0
 
 fn Amount.reduced(self) -> Ratio {
   Ratio.from_integer(@top).div(Ratio.from_integer(@bottom)) else panic("not over 0")

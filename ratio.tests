@@ -1,6 +1,6 @@
-type Divisor = i32 where it != 0
+import ./tests/figures { over }
 
-fn over(top: Int, bottom: Int) -> Ratio { Ratio.fraction(top, bottom) else panic("not over 0") }
+type Divisor = i32 where it != 0
 
 expect over(2, 4) == over(1, 2) and over(1, -2) == over(-1, 2) and over(0, -7) == Ratio(0)
 expect Ratio.fraction(1, 0) is none

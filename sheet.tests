@@ -1,5 +1,7 @@
 // These sheets are small and their figures plain, so many more of them are tried than formulas are.
 
+import ./tests/figures { over, part_way }
+
 type Figure = Int where -6 <= it <= 6
 type Reach = Int where 0 <= it <= 4
 type Pick = Int where 0 <= it <= 7
@@ -11,8 +13,6 @@ data Given { peak: Figure, left: Reach, right: Reach }
 data Move { operation: Operation, left: Pick, right: Pick }
 
 type Moves = List<Move> where 1 <= it.size <= 6
-
-fn over(top: Int, bottom: Int) -> Ratio { Ratio.fraction(top, bottom) else panic("not over 0") }
 
 fn Given.range(self, unit: Ratio) -> Range {
   (low, high) =
@@ -41,7 +41,7 @@ fn outcome_of(figures: [Ratio], moves: [Move]) -> Ratio {
 fn choices(ranges: [Range], parts: Int) -> List<List<Ratio>> {
   var found: List<List<Ratio>> = [[]]
   for range in ranges {
-    figures = List.filled_by(parts + 1, n => range.low.toward(range.high, over(n, parts)))
+    figures = List.filled_by(parts + 1, n => part_way(range.low, range.high, over(n, parts)))
     found = found.flat_map(chosen => figures.map(figure => chosen + [figure]))
   }
 

@@ -1,5 +1,6 @@
 import fuzzynum { Cut, Fuzzy }
-import ./samples { Sample, over }
+import ./figures { over }
+import ./samples { Sample }
 
 test "each estimate gains the other's levels" {
   a = Fuzzy.nested([Cut(0, 0, 8), Cut(0.5, 2, 4), Cut(1, 3, 3)])

@@ -1,7 +1,8 @@
 import big { Integer }
 import fuzzynum { Cut, Fuzzy, Ratio }
+import ./figures { over }
 import ./model { Sign, in_order, levels_of, outcomes_at }
-import ./samples { FewSteps, Sample, away_from_zero, over }
+import ./samples { FewSteps, Sample, away_from_zero }
 
 test "triangles add and subtract corner by corner" {
   (a, b) = (Fuzzy.triangle(6, 10, 15), Fuzzy.triangle(2, 3, 5))

@@ -1,8 +1,9 @@
 // Bills whose lines each have their own quantity and price, and share one wage.
 
 import fuzzynum { Formula, Fuzzy, Problem, Range, Ratio }
+import ./figures { over }
 import ./model { in_order, is_tight_to }
-import ./samples { Entry, Twelfths, Width, above_zero, over }
+import ./samples { Entry, Twelfths, Width, above_zero }
 
 data Line { quantity: Fuzzy, price: Fuzzy, hours: Ratio }
 

@@ -1,5 +1,6 @@
 import fuzzynum { Cut, Fuzzy, Ratio }
-import ./samples { Sample, figures_to_try, ten_to_the }
+import ./figures { ten_to_the }
+import ./samples { Sample, figures_to_try }
 
 test "overlapping triangles" {
   (ten, eight) = (Fuzzy.triangle(6, 10, 15), Fuzzy.triangle(5, 8, 9))

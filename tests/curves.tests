@@ -1,58 +1,47 @@
 // How close a product or a quotient is to its curve.
 
 import fuzzynum { Cut, Fuzzy, Range, Ratio }
+import ./figures { decimal, is_between, is_near, over, part_way, size, ten_to_the }
 import ./model { Sign, in_order, levels_of, outcomes_at }
-import ./samples { FewSteps, Sample, away_from_zero, over, ten_to_the }
-
-fn decimal(figure: F64) -> Ratio { Ratio.from_float(figure) else panic("it's finite") }
-
-fn size(figure: Ratio) -> Ratio {
-  if figure.sign() < 0 { figure.neg() } else { figure }
-}
-
-fn is_near(found: Ratio, right: F64, room: F64) -> Bool {
-  not decimal(room).is_below(size(found.sub(decimal(right))))
-}
-
-fn is_from(found: Ratio, low: F64, high: F64) -> Bool {
-  not found.is_below(decimal(low)) and not decimal(high).is_below(found)
-}
+import ./samples { FewSteps, Sample, away_from_zero }
 
 test "1 over a divisor that comes near 0" {
   quotient = Fuzzy.exactly(1).div(Fuzzy.triangle(0.001, 1, 2))
   found = quotient.range_at(0.05)
-  expect is_near(found.low, 0.5128, 0.197) and is_near(found.high, 19.627, 0.197)
-  expect is_from(quotient.average(), 3.73, 3.88)
+  expect is_near(found.low, decimal(0.5128), decimal(0.197))
+    and is_near(found.high, decimal(19.627), decimal(0.197))
+  expect is_between(quotient.average(), decimal(3.73), decimal(3.88))
   expect "{quotient.support()}" == "0.5 to 1000" and quotient.cuts().size <= 200
 }
 
 test "1 over a divisor that comes very near 0" {
   quotient = Fuzzy.exactly(1).div(Fuzzy.triangle(0.000000000001, 1, 2))
-  expect is_from(quotient.average(), 13.88, 14.44)
+  expect is_between(quotient.average(), decimal(13.88), decimal(14.44))
   expect quotient.cuts().size <= 1000
 }
 
 test "a cost over a thin margin" {
   quotient = Fuzzy.triangle(90, 100, 120).div(Fuzzy.triangle(0.1, 10, 20))
-  expect is_near(quotient.range_at(0.05).high, 200.0, 2.02)
+  expect is_near(quotient.range_at(0.05).high, Ratio(200), decimal(2.02))
   expect quotient.exceeds(Fuzzy.exactly(600)).possibility.to_fixed(3) == "0.010"
   expect "{quotient.range_at(0.5)}" == "19/3 to 2200/101"
 }
 
 test "a dividend of either sign over a negative divisor" {
   found = Fuzzy.triangle(-20, 10, 50).div(Fuzzy.triangle(-20, -10, -0.1)).range_at(0.05)
-  expect is_near(found.low, -80.672, 0.841) and is_near(found.high, 31.092, 0.841)
+  expect is_near(found.low, decimal(-80.672), decimal(0.841))
+    and is_near(found.high, decimal(31.092), decimal(0.841))
 }
 
 test "a product of two rare, long tails" {
   side = Fuzzy.nested([Cut(0, 1, 100), Cut(0.1, 1, 2), Cut(1, 1, 1)])
-  expect is_near(side.mul(side).range_at(0.05).high, 2601.0, 100.0)
+  expect is_near(side.mul(side).range_at(0.05).high, Ratio(2601), Ratio(100))
 }
 
 test "a product in one step" {
   side = Fuzzy.triangle(0, 10, 20)
   found = side.mul(side, steps: 1).range_at(0.5)
-  expect is_near(found.low, 25.0, 4.0) and is_near(found.high, 225.0, 4.0)
+  expect is_near(found.low, Ratio(25), Ratio(4)) and is_near(found.high, Ratio(225), Ratio(4))
 }
 
 test "ordinary work stays as it is" {
@@ -137,11 +126,7 @@ fn sizes(range: Range) -> [Ratio; 2] {
 // Whether each end is within this share of its allowance of the true end.
 fn Question.accepts(self, level: Ratio, low: Ratio, high: Ratio, share: Ratio = Ratio(1)) -> Bool {
   (right, room) = (@true_range(level), @allowance(level).mul(share))
-  not room.is_below(size(low.sub(right.low))) and not room.is_below(size(high.sub(right.high)))
-}
-
-fn part_way(from: Ratio, to: Ratio, fraction: Ratio) -> Ratio {
-  from.add(to.sub(from).mul(fraction))
+  is_near(low, right.low, room) and is_near(high, right.high, room)
 }
 
 type Hundredths = Int where 1 <= it <= 99

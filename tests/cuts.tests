@@ -1,6 +1,7 @@
 import fuzzynum { Cut, Fuzzy, Ratio }
 import json
-import ./samples { Entry, Sample, Twelfths, over }
+import ./figures { over }
+import ./samples { Entry, Sample, Twelfths }
 
 test "ranges can be entered in any order" {
   days = Fuzzy.nested([Cut(1, 10, 10), Cut(0, 6, 15), Cut(0.5, 9, 11)])

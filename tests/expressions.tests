@@ -2,8 +2,9 @@
 // words.
 
 import fuzzynum { Formula, Fuzzy, Range, Ratio }
+import ./figures { over, part_way }
 import ./model { Sign, outcome }
-import ./samples { Entry, Place, away_from_zero, over }
+import ./samples { Entry, Place, away_from_zero }
 
 // This has each use written out, however often a part is repeated.
 pub type Expression =
@@ -116,7 +117,7 @@ pub fn Question.outcomes(self, level: Ratio, parts: Int) -> Range? {
   for k, input in @inputs {
     range = input.range_at(level)
     count = if @is_vague(k) and @expression.uses().has(k) { parts + 1 } else { 1 }
-    figures = List.filled_by(count, n => range.low.add(range.width().mul(over(n, parts))))
+    figures = List.filled_by(count, n => part_way(range.low, range.high, over(n, parts)))
     choices = choices.flat_map(chosen => figures.map(figure => chosen + [figure]))
   }
 

@@ -1,8 +1,9 @@
 // Examples of formulas, starting with the ticket's.
 
 import fuzzynum { Cut, Formula, Fuzzy, Problem, Ratio }
+import ./figures { is_between, is_near, over, ten_to_the }
 import ./model { levels_of }
-import ./samples { FewSteps, Sample, away_from_zero, over, ten_to_the }
+import ./samples { FewSteps, Sample, away_from_zero }
 
 fn triangle(name: Str, low: F64, peak: F64, high: F64) -> Formula {
   Formula.input(name, Fuzzy.triangle(low, peak, high))
@@ -20,10 +21,6 @@ fn sure_profit() -> Formula { exact(12).mul(q()).sub(exact(10).mul(q())) }
 test "a quantity that's sold and bought is one quantity" {
   expect "{sure_profit().work_out().estimate}" == "160 to 260 at 0, 200 to 200 at 1"
   expect "{q().sub(q()).work_out().estimate}" == "0"
-}
-
-fn is_near(found: Ratio, right: Ratio, room: Ratio) -> Bool {
-  not found.is_below(right.sub(room)) and not right.add(room).is_below(found)
 }
 
 test "a profit at a vague price and cost" {
@@ -283,6 +280,5 @@ test "a formula that's accepted has swings, even if it would be refused with an 
   swings = exact(1).div(divisor.sub(x.mul(triangle("y", 2.0, 6.0, 10.0)))).swings()
   expect swings.map(swing => swing.name) == ["y", "x"] and swings[0].width == over(4, 65)
   truth = over(1, 17).sub(over(1, 21))
-  expect swings[1].is_tight
-    and is_near(swings[1].width, truth.mul(over(201, 200)), truth.mul(over(1, 200)))
+  expect swings[1].is_tight and is_between(swings[1].width, truth, truth.mul(over(101, 100)))
 }

@@ -1,5 +1,6 @@
 import fuzzynum { Fuzzy, Ratio }
-import ./samples { FewSteps, Sample, figures_to_try, over }
+import ./figures { over }
+import ./samples { FewSteps, Sample, figures_to_try }
 
 test "very squares a plausibility, and roughly takes its square root" {
   ten = Fuzzy.triangle(6, 10, 15)

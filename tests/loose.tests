@@ -2,12 +2,9 @@
 
 import fuzzynum { Formula, Fuzzy, Ratio }
 import ./expressions { Expression, Question, Recipe }
+import ./figures { decimal, is_between, over, part_way }
 import ./model { Sign, levels_of, room_in }
-import ./samples { FewSteps, over }
-
-fn is_between(low: F64, figure: Ratio, high: F64) -> Bool {
-  Fuzzy.between(low, high).support().has(figure)
-}
+import ./samples { FewSteps }
 
 // x * (10 - x) / m, where m comes near 0.
 fn steep_quotient() -> Formula {
@@ -17,10 +14,10 @@ fn steep_quotient() -> Formula {
 
 test "a steep quotient that isn't tight is about as good as on plain estimates" {
   estimate = steep_quotient().work_out().estimate
-  expect is_between(12.0, estimate.average(), 20.0)
-  expect is_between(49.9, estimate.range_at(0.05).high, 431.0)
+  expect is_between(estimate.average(), Ratio(12), Ratio(20))
+  expect is_between(estimate.range_at(0.05).high, decimal(49.9), Ratio(431))
   raised = steep_quotient().add(Formula.exactly(100)).work_out().estimate
-  expect is_between(112.0, raised.average(), 120.0)
+  expect is_between(raised.average(), Ratio(112), Ratio(120))
 }
 
 // Whether each end is outside the range with separate uses by no more than the room, at a few
@@ -30,7 +27,7 @@ fn Question.keeps_near_separate_uses(self, steps: FewSteps) -> Bool {
   (levels, room) = (levels_of(estimate), room_in(estimate))
   for step in 1..levels.size {
     for hundredths in [0, 3, 30, 50, 70, 97] {
-      level = levels[step - 1].add(levels[step].sub(levels[step - 1]).mul(over(hundredths, 100)))
+      level = part_way(levels[step - 1], levels[step], over(hundredths, 100))
       separately = @separately(level) else continue
       found = estimate.range_at(level)
       if found.low.add(room).is_below(separately.low) { return false }

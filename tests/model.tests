@@ -1,7 +1,7 @@
 // What arithmetic should come to, worked out the plain way, one level at a time.
 
 import fuzzynum { Fuzzy, Range, Ratio }
-import ./samples { over }
+import ./figures { is_near, over, part_way, size }
 
 pub type Sign = plus | minus | times | divided
 
@@ -38,25 +38,20 @@ fn larger(a: Ratio, b: Ratio) -> Ratio {
   if a.is_below(b) { b } else { a }
 }
 
-fn size(figure: Ratio) -> Ratio { larger(figure, figure.neg()) }
-
 // 1% of the largest size in the estimate's widest range.
 pub fn room_in(estimate: Fuzzy) -> Ratio {
   larger(size(estimate.support().low), size(estimate.support().high)).mul(over(1, 100))
 }
 
 pub fn ends_are_within(room: Ratio, a: Range, b: Range) -> Bool {
-  not room.is_below(larger(size(a.low.sub(b.low)), size(a.high.sub(b.high))))
+  is_near(a.low, b.low, room) and is_near(a.high, b.high, room)
 }
 
 // Whether the estimate has the true range at each level that it keeps, and is close to it a third
 // of the way to the next.
 pub fn is_tight_to(estimate: Fuzzy, true_range: fn(Ratio) -> Range) -> Bool {
   levels = levels_of(estimate)
-  between = List.filled_by(levels.size - 1, k => {
-    levels[k].add(levels[k + 1].sub(levels[k]).mul(over(1, 3)))
-  })
-
+  between = List.filled_by(levels.size - 1, k => part_way(levels[k], levels[k + 1], over(1, 3)))
   levels.all(level => estimate.range_at(level) == true_range(level)) and between.all(level => {
     ends_are_within(room_in(estimate), estimate.range_at(level), true_range(level))
   })

@@ -1,5 +1,6 @@
 import fuzzynum { Fuzzy, Ratio }
-import ./samples { Sample, corners, over }
+import ./figures { over }
+import ./samples { Sample, corners }
 
 fn figures(estimate: Fuzzy) -> List<Ratio> {
   [estimate.most_plausible(), estimate.average(), estimate.centroid()]

@@ -1,6 +1,7 @@
 import big { Integer }
 import fuzzynum { Direction, Formula, Fuzzy, Problem, Ratio, Reduction }
-import ./samples { Sample, over, ten_to_the }
+import ./figures { over, ten_to_the }
+import ./samples { Sample }
 
 fn days() -> Fuzzy { Fuzzy.triangle(6, 10, 15) }
 

@@ -1,7 +1,7 @@
 // Generated estimates. Their levels and figures come from small sets, so ties are common.
 
-import big { Integer }
 import fuzzynum { Cut, Fuzzy, Ratio }
+import ./figures { over, part_way, ten_to_the }
 
 pub type Twelfths = Int where 0 <= it <= 12
 pub type Width = Int where 0 <= it <= 4
@@ -30,13 +30,6 @@ pub type History = List<Change> where it.size <= 2
 
 // An estimate that may have been through some arithmetic or hedging since it was entered.
 pub data Sample { entry: Entry, history: History }
-
-pub fn over(top: Int, bottom: Int) -> Ratio { Ratio.fraction(top, bottom) else panic("not over 0") }
-
-pub fn ten_to_the(exponent: Int) -> Ratio {
-  power = Ratio.from_integer(Integer.from_int(10).pow(exponent.abs()))
-  if exponent >= 0 { power } else { power.reciprocal() else panic("not over 0") }
-}
 
 pub fn Unit.figure(self, place: Int) -> Ratio {
   match self {
@@ -108,6 +101,6 @@ pub fn corners(estimate: Fuzzy) -> List<Ratio> {
 // Each corner, a figure between each two of them, and one that's ruled out on each side.
 pub fn figures_to_try(estimate: Fuzzy) -> List<Ratio> {
   at = corners(estimate)
-  between = List.filled_by(at.size - 1, i => at[i].add(at[i + 1].sub(at[i]).mul(over(1, 3))))
+  between = List.filled_by(at.size - 1, i => part_way(at[i], at[i + 1], over(1, 3)))
   at + between + [at[0].sub(ten_to_the(-30)), at[at.size - 1].add(ten_to_the(-30))]
 }

@@ -1,8 +1,9 @@
 // Balances that become balance + balance × return each year.
 
 import fuzzynum { Formula, Fuzzy, Range, Ratio }
+import ./figures { over }
 import ./model { is_tight_to }
-import ./samples { Entry, Width, above_zero, over }
+import ./samples { Entry, Width, above_zero }
 
 fn compounded(start: Int, factor: Ratio, years: Int) -> Ratio {
   var balance = Ratio(start)

@@ -1,12 +1,13 @@
 import big { Integer }
 import fuzzynum { Cut, Fuzzy, Problem, Ratio }
+import ./figures { over }
 
 test "a triangle narrows to its peak" {
   ten = Fuzzy.triangle(6, 10, 15)
   expect "{ten.support()}, {ten.core()}" == "6 to 15, 10 to 10"
   expect ten.range_at(0) == ten.support() and ten.range_at(1) == ten.core()
   expect "{ten.range_at(0.5)}" == "8 to 12.5"
-  expect "{ten.range_at(Ratio.fraction(1, 3) else panic("not over 0"))}" == "22/3 to 40/3"
+  expect "{ten.range_at(over(1, 3))}" == "22/3 to 40/3"
   expect ten.exact_value() is none
 }
 

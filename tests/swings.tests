@@ -1,23 +1,19 @@
 // Swings of formulas that turn within an input's range.
 
 import fuzzynum { Formula, Fuzzy, Ratio }
+import ./figures { decimal, is_between, over }
 import ./model { in_order }
-import ./samples { Place, over }
+import ./samples { Place }
 
 fn triangle(name: Str, low: Int, peak: Int, high: Int) -> Formula {
   Formula.input(name, Fuzzy.triangle(low, peak, high))
-}
-
-// Whether the width is from the true one to 1% more.
-fn is_close(width: Ratio, truth: Ratio) -> Bool {
-  not width.is_below(truth) and not truth.mul(over(101, 100)).is_below(width)
 }
 
 test "a price that sets its own demand matters less than the market" {
   (price, market) = (triangle("price", 8, 10, 12), triangle("market", 195, 200, 205))
   swings = price.mul(market.sub(Formula.exactly(10).mul(price))).swings()
   expect swings.map(swing => swing.name) == ["market", "price"]
-  expect swings[0].width == Ratio(100) and is_close(swings[1].width, Ratio(40))
+  expect swings[0].width == Ratio(100) and is_between(swings[1].width, Ratio(40), decimal(40.4))
   expect swings.all(swing => swing.is_tight)
 }
 
@@ -28,7 +24,8 @@ test "a tight formula can turn once its other inputs are fixed" {
   expect answer.is_tight and "{answer.estimate.support()}" == "2 to 36"
   expect swings.map(swing => swing.name) == ["y", "z", "x"]
   expect swings[0].width == Ratio(20) and swings[1].width == Ratio(10)
-  expect is_close(swings[2].width, Ratio(1)) and swings.all(swing => swing.is_tight)
+  expect is_between(swings[2].width, Ratio(1), decimal(1.01))
+    and swings.all(swing => swing.is_tight)
 }
 
 fn power_of(x: Formula, exponent: Int) -> Formula {
@@ -57,7 +54,7 @@ test "a swing is found between ends that have the same outcome" {
   x = triangle("x", 0, 1, 2)
   [swing] = power_of(x.mul(Formula.exactly(2).sub(x)), each(1, 16, 40)).swings()
     else panic("there's one input")
-  expect swing.is_tight and is_close(swing.width, Ratio(1))
+  expect swing.is_tight and is_between(swing.width, Ratio(1), decimal(1.01))
 }
 
 test "a quotient that hardly moves has an exact swing" {
@@ -129,7 +126,10 @@ test "a swing that says so is within 1% of the true one, wherever its formula tu
     in_order(if is_divisor { totals.filter_map(each => each.reciprocal()) } else { totals })
   [swing] = formula.swings() else panic("there's one input")
   truth = outcomes[outcomes.size - 1].sub(outcomes[0])
-  expect if swing.is_tight { is_close(swing.width, truth) } else { not swing.width.is_below(truth) }
+  expect not swing.width.is_below(truth)
+  if swing.is_tight {
+    expect is_between(swing.width, truth, truth.mul(over(101, 100)))
+  }
 
   // With more turns close together, the terms can cancel too nearly for the search to finish.
   if turns.size <= 2 { expect swing.is_tight }

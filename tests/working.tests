@@ -2,8 +2,9 @@
 
 import fuzzynum { Answer, Fuzzy, Ratio }
 import ./expressions { Question, Recipe }
+import ./figures { over, part_way }
 import ./model { ends_are_within, in_order, levels_of, room_in }
-import ./samples { FewSteps, over }
+import ./samples { FewSteps }
 
 // Returns none if the formula is refused.
 fn Question.answer(self, steps: Int) -> Answer? {
@@ -55,7 +56,7 @@ test "a simple formula says that it's tight, and any that says so is" (
   room = room_in(answer.estimate)
   for step in 1..levels.size {
     for fraction in [over(1, 5), over(4, 5), over(hundredths, 100)] {
-      level = levels[step - 1].add(levels[step].sub(levels[step - 1]).mul(fraction))
+      level = part_way(levels[step - 1], levels[step], fraction)
       found = answer.estimate.range_at(level)
       truth = question.outcomes(level, 1) else panic("no divisor is 0")
       expect ends_are_within(room, found, truth)
