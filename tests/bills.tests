@@ -104,17 +104,17 @@ fn bill_of(hours: [Ratio]) -> Bill {
   }
 }
 
-fn ticket_bill() -> Bill { bill_of(List.filled_by(200, k => over(k + 1, 200))) }
+fn long_bill() -> Bill { bill_of(List.filled_by(200, k => over(k + 1, 200))) }
 
 test "the profit on a bill of 200 lines" {
-  answer = ticket_bill().profit().work_out()
+  answer = long_bill().profit().work_out()
   expect answer.is_tight and "{answer.estimate.support()}" == "69891.25 to 259480"
   expect "{answer.estimate.range_at(0.5)}" == "102982.5 to 194982.5"
   expect "{answer.estimate.core()}" == "139500 to 139500"
 }
 
 test "the wage is the first of that bill's swings" {
-  swings = ticket_bill().profit().swings()
+  swings = long_bill().profit().swings()
   expect swings.size == 401 and swings[0].name == "c" and swings[0].width == Ratio(50_250)
 }
 

@@ -78,13 +78,14 @@ fn Side.fuzzy(self) -> Fuzzy {
 // A divisor that's `near` stops short of 0 by its width over 10^n.
 type Kind = product | quotient | near(Digits)
 
-data Recipe { first: Side, kind: Kind, second: Side, steps: FewSteps }
+data CalculationRecipe { first: Side, kind: Kind, second: Side, steps: FewSteps }
 
-data Question { a: Fuzzy, sign: Sign, b: Fuzzy, steps: Int }
+// A product or a quotient of two estimates.
+data Calculation { a: Fuzzy, sign: Sign, b: Fuzzy, steps: Int }
 
-fn Recipe.question(self) -> Question {
+fn CalculationRecipe.calculation(self) -> Calculation {
   b = @second.fuzzy()
-  Question {
+  Calculation {
     a: @first.fuzzy(),
     sign: if @kind is :product { :times } else { :divided },
     b: match @kind {
@@ -104,14 +105,14 @@ fn near_zero(estimate: Fuzzy, digits: Digits) -> Fuzzy {
   away_from_zero(estimate.sub(Fuzzy.exactly(shift)))
 }
 
-fn Question.answer(self) -> Fuzzy {
+fn Calculation.answer(self) -> Fuzzy {
   if @sign is :times { @a.mul(@b, @steps) } else { @a.div(@b, @steps) }
 }
 
-fn Question.true_range(self, level: Ratio) -> Range { outcomes_at(level, @a, @sign, @b) }
+fn Calculation.true_range(self, level: Ratio) -> Range { outcomes_at(level, @a, @sign, @b) }
 
-// This is in the ticket's words.
-fn Question.allowance(self, level: Ratio) -> Ratio {
+// This is in README.md's words.
+fn Calculation.allowance(self, level: Ratio) -> Ratio {
   if @sign is :times { return sizes(@true_range(Ratio(0)))[1].mul(over(1, 100)) }
   (largest, smallest) = (sizes(@a.support())[1], sizes(@b.range_at(level))[0])
   largest.mul(over(1, 100)).div(smallest) else panic("the divisor isn't 0")
@@ -124,7 +125,13 @@ fn sizes(range: Range) -> [Ratio; 2] {
 }
 
 // Whether each end is within this share of its allowance of the true end.
-fn Question.accepts(self, level: Ratio, low: Ratio, high: Ratio, share: Ratio = Ratio(1)) -> Bool {
+fn Calculation.accepts(
+  self,
+  level: Ratio,
+  low: Ratio,
+  high: Ratio,
+  share: Ratio = Ratio(1),
+) -> Bool {
   (right, room) = (@true_range(level), @allowance(level).mul(share))
   is_near(low, right.low, room) and is_near(high, right.high, room)
 }
@@ -132,40 +139,45 @@ fn Question.accepts(self, level: Ratio, low: Ratio, high: Ratio, share: Ratio = 
 type Hundredths = Int where 1 <= it <= 99
 
 test "each end is the true one at a level that's kept, and within its allowance between them" (
-  recipe: Recipe,
+  recipe: CalculationRecipe,
   hundredths: Hundredths,
 ) {
-  question = recipe.question()
-  answer = question.answer()
+  calculation = recipe.calculation()
+  answer = calculation.answer()
   levels = levels_of(answer)
-  for level in levels { expect answer.range_at(level) == question.true_range(level) }
+  for level in levels {
+    expect answer.range_at(level) == calculation.true_range(level)
+  }
+
   for step in 1..levels.size {
     for fraction in [over(1, 2), over(hundredths, 100)] {
       level = part_way(levels[step - 1], levels[step], fraction)
       found = answer.range_at(level)
-      expect question.accepts(level, found.low, found.high)
+      expect calculation.accepts(level, found.low, found.high)
     }
   }
 }
 
-test "a step is only halved if its straight line is too far from the curve" (recipe: Recipe) {
-  question = recipe.question()
-  levels = levels_of(question.answer())
-  equal_steps = List.filled_by(question.steps + 1, k => over(k, question.steps))
-  plain = in_order(levels_of(question.a) + levels_of(question.b) + equal_steps)
+test "a step is only halved if its straight line is too far from the curve" (
+  recipe: CalculationRecipe,
+) {
+  calculation = recipe.calculation()
+  levels = levels_of(calculation.answer())
+  equal_steps = List.filled_by(calculation.steps + 1, k => over(k, calculation.steps))
+  plain = in_order(levels_of(calculation.a) + levels_of(calculation.b) + equal_steps)
   var steps = List.filled_by(plain.size - 1, i => (plain[i], plain[i + 1]))
   while steps.pop() is some((from, to)) {
     next = levels[levels.partition_point(level => not from.is_below(level))]
     if not next.is_below(to) { continue }
     middle = part_way(from, to, over(1, 2))
-    expect question.strays_between(from, to) and levels.has(middle)
+    expect calculation.strays_between(from, to) and levels.has(middle)
     steps.extend([(from, middle), (middle, to)])
   }
 }
 
 // Whether a straight line uses over 99% of the allowance at any of 1,023 levels, widest apart
 // first.
-fn Question.strays_between(self, from: Ratio, to: Ratio) -> Bool {
+fn Calculation.strays_between(self, from: Ratio, to: Ratio) -> Bool {
   (lower, upper) = (@true_range(from), @true_range(to))
   for halvings in 1..=10 {
     for n in 1..1 << halvings by 2 {
@@ -192,9 +204,9 @@ test "a line that's off by just its allowance gains no level" {
 // The high end goes from one corner to another at level 1/3, where a line is off by just 3.
 test "a kink that's off by just its allowance doesn't stall the search" {
   (a, b) = (Fuzzy.triangle(-100, -9, 4.5), Fuzzy.between(2, 3))
-  question = Question { a, sign: :times, b, steps: 1 }
-  found = question.answer().range_at(over(1, 3))
-  expect question.accepts(over(1, 3), found.low, found.high)
+  calculation = Calculation { a, sign: :times, b, steps: 1 }
+  found = calculation.answer().range_at(over(1, 3))
+  expect calculation.accepts(over(1, 3), found.low, found.high)
 }
 
 test "a kink that's just within its allowance gains no level" {

@@ -1,5 +1,4 @@
-// Generated formulas, and what they should come to, worked out the plain way from the ticket's
-// words.
+// Generated formulas, and what they should come to, worked out the plain way.
 
 import fuzzynum { Formula, Fuzzy, Range, Ratio }
 import ./figures { over, part_way }

@@ -1,20 +1,10 @@
-// Examples of formulas, starting with the ticket's.
+// Examples of working out and comparing formulas. Bills, savings and swings have their own files.
 
 import fuzzynum { Cut, Formula, Fuzzy, Problem, Ratio }
-import ./figures { is_between, is_near, over, ten_to_the }
+import ./figures { is_near, over, ten_to_the }
+import ./inputs { exact, margin, p, profit, q, triangle }
 import ./model { levels_of }
 import ./samples { FewSteps, Sample, away_from_zero }
-
-fn triangle(name: Str, low: F64, peak: F64, high: F64) -> Formula {
-  Formula.input(name, Fuzzy.triangle(low, peak, high))
-}
-
-fn q() -> Formula { triangle("q", 80.0, 100.0, 130.0) }
-fn p() -> Formula { triangle("p", 11.0, 12.0, 14.0) }
-fn c() -> Formula { triangle("c", 8.0, 10.0, 13.0) }
-fn exact(figure: Int) -> Formula { Formula.exactly(figure) }
-
-fn profit() -> Formula { q().mul(p()).sub(q().mul(c())) }
 
 fn sure_profit() -> Formula { exact(12).mul(q()).sub(exact(10).mul(q())) }
 
@@ -30,8 +20,6 @@ test "a profit at a vague price and cost" {
   (found, room) = (estimate.range_at(0.25), over(78, 10))
   expect is_near(found.low, over(-1225, 10), room) and is_near(found.high, over(6125, 10), room)
 }
-
-fn margin() -> Formula { profit().div(q().mul(p())) }
 
 test "a margin" {
   estimate = margin().work_out().estimate
@@ -207,19 +195,6 @@ test "one operation on two different inputs is that operation on their estimates
   expect x.neg().work_out(steps).estimate.cuts() == a.neg().cuts()
 }
 
-test "a balance that's used twice a month for 120 months" {
-  rate = triangle("i", 0.0, 0.01, 0.02)
-  var balance = exact(1000), highest = Ratio(1000)
-  for _ in 0..120 {
-    balance = balance.add(balance.mul(rate))
-    highest = highest.mul(over(102, 100))
-  }
-
-  widest = balance.work_out().estimate.support()
-  expect widest.low == Ratio(1000) and widest.high == highest
-  expect highest.to_fixed(2) == "10765.16"
-}
-
 // Its slope is exactly 0 where x is highest, and rounding would hide that.
 test "a formula that only just rises is tight, however long its fractions are" {
   var top = over(1000, 1001)
@@ -248,37 +223,4 @@ test "a profit or a margin is half certain to be above 0" {
 test "a comparison is refused if the difference is" {
   expect q().exceeds(triangle("q", 80.0, 100.0, 131.0)) fails :conflicting_name("q")
   expect q().at_least(exact(100).div(profit())) fails :divisor_may_be_zero
-}
-
-fn swings_of(formula: Formula) -> Text {
-  formula.swings().map(swing => "{swing.name} {swing.width}").join(", ")
-}
-
-test "the swings of a profit and a margin" {
-  expect swings_of(profit()) == "c 500, p 300, q 100"
-  expect swings_of(margin()) == "c 5/12, p 15/77, q 0"
-  expect exact(100).div(profit()).swings() fails :divisor_may_be_zero
-}
-
-test "swings that tie go in order of name, and an exact input has none" {
-  var sum = Formula.input("fee", Fuzzy.exactly(5))
-  expect swings_of(sum) == ""
-  for name in ["q2", "a", "q10", "Z"] { sum = sum.add(triangle(name, 1.0, 2.0, 4.0)) }
-  expect swings_of(sum) == "Z 3, a 3, q10 3, q2 3"
-}
-
-test "an input with a wide core is fixed at its middle" {
-  rate = Formula.input("rate", Fuzzy.trapezoid(0, 1, 3, 10))
-  expect swings_of(q().mul(rate)) == "rate 1000, q 100"
-}
-
-// The divisor is at least 1, which the search can show when y may be 10, but not when it's 6.
-test "a formula that's accepted has swings, even if it would be refused with an input fixed" {
-  x = triangle("x", 1.0, 2.0, 5.0)
-  divisor = x.mul(x).add(exact(26))
-  expect exact(1).div(divisor.sub(x.mul(exact(6)))).work_out() fails :divisor_may_be_zero
-  swings = exact(1).div(divisor.sub(x.mul(triangle("y", 2.0, 6.0, 10.0)))).swings()
-  expect swings.map(swing => swing.name) == ["y", "x"] and swings[0].width == over(4, 65)
-  truth = over(1, 17).sub(over(1, 21))
-  expect swings[1].is_tight and is_between(swings[1].width, truth, truth.mul(over(101, 100)))
 }

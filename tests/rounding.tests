@@ -1,6 +1,7 @@
 import big { Integer }
-import fuzzynum { Direction, Formula, Fuzzy, Problem, Ratio, Reduction }
+import fuzzynum { Direction, Fuzzy, Problem, Ratio, Reduction }
 import ./figures { over, ten_to_the }
+import ./inputs { profit }
 import ./samples { Sample }
 
 fn days() -> Fuzzy { Fuzzy.triangle(6, 10, 15) }
@@ -37,12 +38,9 @@ test "a price rounds to the nearest 100 or 250" {
 }
 
 test "what a formula came to can be rounded" {
-  q = Formula.input("q", Fuzzy.triangle(80, 100, 130))
-  p = Formula.input("p", Fuzzy.triangle(11, 12, 14))
-  c = Formula.input("c", Fuzzy.triangle(8, 10, 13))
-  profit = q.mul(p).sub(q.mul(c)).work_out().estimate
-  expect quotes(profit, Ratio(25)) == "[200, 225, 250]"
-  expect quotes(profit, Ratio(50), :down) == "[200, 200, 200]"
+  estimate = profit().work_out().estimate
+  expect quotes(estimate, Ratio(25)) == "[200, 225, 250]"
+  expect quotes(estimate, Ratio(50), :down) == "[200, 200, 200]"
 }
 
 test "floats and huge figures round exactly" {

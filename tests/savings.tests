@@ -2,6 +2,7 @@
 
 import fuzzynum { Formula, Fuzzy, Range, Ratio }
 import ./figures { over }
+import ./inputs { exact, triangle }
 import ./model { is_tight_to }
 import ./samples { Entry, Width, above_zero }
 
@@ -9,6 +10,19 @@ fn compounded(start: Int, factor: Ratio, years: Int) -> Ratio {
   var balance = Ratio(start)
   for _ in 0..years { balance = balance.mul(factor) }
   balance
+}
+
+test "a balance that's used twice a month for 120 months" {
+  rate = triangle("i", 0.0, 0.01, 0.02)
+  var balance = exact(1000), highest = Ratio(1000)
+  for _ in 0..120 {
+    balance = balance.add(balance.mul(rate))
+    highest = highest.mul(over(102, 100))
+  }
+
+  widest = balance.work_out().estimate.support()
+  expect widest.low == Ratio(1000) and widest.high == highest
+  expect highest.to_fixed(2) == "10765.16"
 }
 
 test "30 years of savings, with a return that may be negative" {

@@ -1,16 +1,46 @@
-// Swings of formulas that turn within an input's range.
+// Swings and their order, and then those of formulas that turn within an input's range.
 
 import fuzzynum { Formula, Fuzzy, Ratio }
 import ./figures { decimal, is_between, over }
+import ./inputs { exact, margin, profit, q, triangle }
 import ./model { in_order }
 import ./samples { Place }
 
-fn triangle(name: Str, low: Int, peak: Int, high: Int) -> Formula {
-  Formula.input(name, Fuzzy.triangle(low, peak, high))
+fn swings_of(formula: Formula) -> Text {
+  formula.swings().map(swing => "{swing.name} {swing.width}").join(", ")
+}
+
+test "the swings of a profit and a margin" {
+  expect swings_of(profit()) == "c 500, p 300, q 100"
+  expect swings_of(margin()) == "c 5/12, p 15/77, q 0"
+  expect exact(100).div(profit()).swings() fails :divisor_may_be_zero
+}
+
+test "swings that tie go in order of name, and an exact input has none" {
+  var sum = Formula.input("fee", Fuzzy.exactly(5))
+  expect swings_of(sum) == ""
+  for name in ["q2", "a", "q10", "Z"] { sum = sum.add(triangle(name, 1.0, 2.0, 4.0)) }
+  expect swings_of(sum) == "Z 3, a 3, q10 3, q2 3"
+}
+
+test "an input with a wide core is fixed at its middle" {
+  rate = Formula.input("rate", Fuzzy.trapezoid(0, 1, 3, 10))
+  expect swings_of(q().mul(rate)) == "rate 1000, q 100"
+}
+
+// The divisor is at least 1, which the search can show when y may be 10, but not when it's 6.
+test "a formula that's accepted has swings, even if it would be refused with an input fixed" {
+  x = triangle("x", 1.0, 2.0, 5.0)
+  divisor = x.mul(x).add(exact(26))
+  expect exact(1).div(divisor.sub(x.mul(exact(6)))).work_out() fails :divisor_may_be_zero
+  swings = exact(1).div(divisor.sub(x.mul(triangle("y", 2.0, 6.0, 10.0)))).swings()
+  expect swings.map(swing => swing.name) == ["y", "x"] and swings[0].width == over(4, 65)
+  truth = over(1, 17).sub(over(1, 21))
+  expect swings[1].is_tight and is_between(swings[1].width, truth, truth.mul(over(101, 100)))
 }
 
 test "a price that sets its own demand matters less than the market" {
-  (price, market) = (triangle("price", 8, 10, 12), triangle("market", 195, 200, 205))
+  (price, market) = (triangle("price", 8.0, 10.0, 12.0), triangle("market", 195.0, 200.0, 205.0))
   swings = price.mul(market.sub(Formula.exactly(10).mul(price))).swings()
   expect swings.map(swing => swing.name) == ["market", "price"]
   expect swings[0].width == Ratio(100) and is_between(swings[1].width, Ratio(40), decimal(40.4))
@@ -18,7 +48,8 @@ test "a price that sets its own demand matters less than the market" {
 }
 
 test "a tight formula can turn once its other inputs are fixed" {
-  (x, y, z) = (triangle("x", 4, 5, 6), triangle("y", 8, 10, 12), triangle("z", 0, 5, 10))
+  (x, y, z) =
+    (triangle("x", 4.0, 5.0, 6.0), triangle("y", 8.0, 10.0, 12.0), triangle("z", 0.0, 5.0, 10.0))
   formula = x.mul(y.sub(x)).sub(z)
   (answer, swings) = (formula.work_out(), formula.swings())
   expect answer.is_tight and "{answer.estimate.support()}" == "2 to 36"
@@ -36,7 +67,7 @@ fn power_of(x: Formula, exponent: Int) -> Formula {
 
 // It's always 0, but no piece of x's range is short enough to show that.
 fn cancelling(degree: Int) -> Formula {
-  x = triangle("x", 1, 2, 3)
+  x = triangle("x", 1.0, 2.0, 3.0)
   power_of(x, degree).sub(x.mul(x).mul(power_of(x, degree - 2)))
 }
 
@@ -51,14 +82,14 @@ test "a swing that can't be shown to be within 1% says so" {
 }
 
 test "a swing is found between ends that have the same outcome" {
-  x = triangle("x", 0, 1, 2)
+  x = triangle("x", 0.0, 1.0, 2.0)
   [swing] = power_of(x.mul(Formula.exactly(2).sub(x)), each(1, 16, 40)).swings()
     else panic("there's one input")
   expect swing.is_tight and is_between(swing.width, Ratio(1), decimal(1.01))
 }
 
 test "a quotient that hardly moves has an exact swing" {
-  cube = power_of(triangle("x", 100, 150, 200), 3)
+  cube = power_of(triangle("x", 100.0, 150.0, 200.0), 3)
   [swing] = cube.div(cube.add(Formula.exactly(1))).swings() else panic("there's one input")
   expect swing.is_tight and swing.width == over(1, 1_000_001).sub(over(1, 8_000_001))
 }
