@@ -2,7 +2,7 @@
 // slip in one of those would then be in the check too.
 
 import big { Integer }
-import fuzzynum { Ratio }
+import fuzzynum { Range, Ratio }
 
 pub fn over(top: Int, bottom: Int) -> Ratio { Ratio.fraction(top, bottom) else panic("not over 0") }
 
@@ -31,3 +31,5 @@ pub fn is_between(found: Ratio, low: Ratio, high: Ratio) -> Bool {
 pub fn is_near(found: Ratio, right: Ratio, room: Ratio) -> Bool {
   is_between(found, right.sub(room), right.add(room))
 }
+
+pub fn to_cents(range: Range) -> Text { "{range.low.to_fixed(2)} to {range.high.to_fixed(2)}" }

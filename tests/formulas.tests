@@ -1,6 +1,7 @@
 // Examples of working out and comparing formulas. Bills, savings and swings have their own files.
 
 import fuzzynum { Cut, Formula, Fuzzy, Problem, Ratio }
+import json
 import ./figures { is_near, over, ten_to_the }
 import ./inputs { exact, margin, p, profit, q, triangle }
 import ./model { levels_of }
@@ -26,6 +27,30 @@ test "a margin" {
   expect "{estimate.support()}" == "-2/11 to 3/7" and "{estimate.core()}" == "1/6 to 1/6"
   expect "{estimate.range_at(0.5)}" == "0 to 4/13"
   expect "{q().div(q()).work_out().estimate}" == "1"
+}
+
+test "the revenue to break even" {
+  (price, unit_cost) = (triangle("price", 13.0, 15.0, 18.0), triangle("unit cost", 8.0, 10.0, 12.0))
+  revenue = triangle("fixed cost", 900.0, 1000.0, 1300.0).div(price.sub(unit_cost)).mul(price)
+  (answer, swings) = (revenue.work_out(), revenue.swings())
+  expect answer.is_tight and "{answer.estimate.support()}" == "1620 to 16900"
+  expect "{answer.estimate.range_at(0.5)}" == "2090 to 16100/3"
+  expect "{answer.estimate.core()}" == "3000 to 3000"
+  expect swings.map(swing => "{swing.name} {swing.width}")
+    == ["unit cost 20000/7", "price 6250/3", "fixed cost 1200"]
+  expect swings.all(swing => swing.is_tight)
+}
+
+test "a result can be saved as JSON, and be an input to another formula" {
+  saved = json.encode(profit().work_out().estimate.cuts())
+  before_tax = Formula.input("profit", Fuzzy.nested(json.decode<List<Cut>>(saved)))
+  after_tax = before_tax.sub(before_tax.mul(Formula.exactly(0.25)))
+  answer = after_tax.work_out()
+  expect answer.is_tight and "{answer.estimate.support()}" == "-195 to 585"
+  expect "{answer.estimate.range_at(0.5)}" == "0 to 345"
+  expect "{answer.estimate.core()}" == "150 to 150"
+  [swing] = after_tax.swings() else panic("there's one input")
+  expect swing.is_tight and swing.width == Ratio(780)
 }
 
 test "a simple formula with up to 8 shared inputs is tight" {
@@ -103,6 +128,15 @@ test "a divisor is judged by its true range" {
   expect exact(100).div(profit()).work_out() fails :divisor_may_be_zero
   expect exact(100).div(profit().add(exact(260))).work_out() fails :divisor_may_be_zero
   expect "{exact(1).div(profit().add(exact(261))).work_out().estimate.support()}" == "1/1041 to 1"
+}
+
+test "a divisor that's never 0 is refused if that can't be shown" {
+  x = triangle("x", -1.0, 0.0, 2.0)
+  formula = exact(1).div(x.mul(x).add(exact(1)))
+  expect formula.work_out() fails :divisor_may_be_zero
+  expect formula.exceeds(exact(0)) fails :divisor_may_be_zero
+  expect formula.at_least(exact(0)) fails :divisor_may_be_zero
+  expect formula.swings() fails :divisor_may_be_zero
 }
 
 test "a part that's found to be exact as a divisor is exact in its earlier uses too" {

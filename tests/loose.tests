@@ -1,8 +1,9 @@
-// How far a result that isn't tight may stray between its levels.
+// Results that aren't tight, and how far they may stray between their levels.
 
 import fuzzynum { Formula, Fuzzy, Ratio }
 import ./expressions { Expression, Question, Recipe }
-import ./figures { decimal, is_between, over, part_way }
+import ./figures { decimal, is_between, over, part_way, to_cents }
+import ./inputs { exact, triangle }
 import ./model { Sign, levels_of, room_in }
 import ./samples { FewSteps }
 
@@ -18,6 +19,30 @@ test "a steep quotient that isn't tight is about as good as on plain estimates" 
   expect is_between(estimate.range_at(0.05).high, decimal(49.9), Ratio(431))
   raised = steep_quotient().add(Formula.exactly(100)).work_out().estimate
   expect is_between(raised.average(), Ratio(112), Ratio(120))
+}
+
+// Its true widest range is about 909.29 to 1199.10.
+test "a loan's payment is far too wide and says so, but its swing is tight" {
+  set_time_limit(120s)
+  rate = triangle("i", 0.003, 0.004, 0.005)
+  var growth = exact(1)
+  for _ in 0..360 { growth = growth.mul(exact(1).add(rate)) }
+  payment = exact(200_000).mul(rate).mul(growth).div(growth.sub(exact(1)))
+  answer = payment.work_out()
+  expect not answer.is_tight and to_cents(answer.estimate.support()) == "351.20 to 3104.54"
+  expect to_cents(answer.estimate.core()) == "1049.33 to 1049.33"
+  [swing] = payment.swings() else panic("there's one input")
+  expect swing.is_tight and swing.width.to_fixed(2) == "289.81"
+}
+
+// At level 1/3, x runs from 0, so separate uses give a low end of 0. The room is 1% of 9.
+test "a square in one step stays within the room where its input passes 0" {
+  x = triangle("x", -1.0, 2.0, 3.0)
+  answer = x.mul(x).work_out(steps: 1)
+  expect not answer.is_tight and "{answer.estimate.support()}" == "-3 to 9"
+  low = answer.estimate.range_at(over(1, 3)).low
+  expect not low.is_below(decimal(-0.09))
+  expect low == over(-85, 1536)
 }
 
 // Whether each end is outside the range with separate uses by no more than the room, at a few

@@ -94,6 +94,13 @@ test "an estimate that lies between two multiples is refused in every direction"
     == Problem.ruled_out(Ratio(multiple))
 }
 
+test "a caller can take the multiple from a refusal" {
+  task = Fuzzy.triangle(2.2, 2.5, 2.9)
+  expect task.rounded(:centroid, 1, :up) fails :ruled_out(_)
+  quote = task.rounded(:centroid, 1, :up) catch :ruled_out(multiple) { multiple }
+  expect quote == Ratio(3) and task.rounded(:centroid, 0.25, :up) == over(11, 4)
+}
+
 test "the ends of the widest range aren't ruled out" {
   expect Fuzzy.triangle(6, 6.2, 15).rounded(:most_plausible, 1) == Ratio(6)
   expect quotes(days(), Ratio(5), :up) == "[10, 15, 15]"

@@ -1,7 +1,7 @@
 // Balances that become balance + balance × return each year.
 
 import fuzzynum { Formula, Fuzzy, Range, Ratio }
-import ./figures { over }
+import ./figures { over, to_cents }
 import ./inputs { exact, triangle }
 import ./model { is_tight_to }
 import ./samples { Entry, Width, above_zero }
@@ -42,6 +42,18 @@ test "30 years of savings, with a return that may be negative" {
   expect answer.estimate.core().width() == Ratio(0)
     and answer.estimate.core().low.to_fixed(2) == "4321.94"
   expect answer.is_tight
+}
+
+test "30 years of savings, with a yearly deposit" {
+  (rate, deposit) = (triangle("return", -0.05, 0.05, 0.12), triangle("deposit", 80.0, 100.0, 130.0))
+  var balance = exact(1000)
+  for _ in 0..30 { balance = balance.add(balance.mul(rate)).add(deposit) }
+  (answer, swings) = (balance.work_out(), balance.swings())
+  expect answer.is_tight and to_cents(answer.estimate.support()) == "1471.22 to 61333.17"
+  expect to_cents(answer.estimate.core()) == "10965.83 to 10965.83"
+  expect swings.map(swing => "{swing.name} {swing.width.to_fixed(2)}")
+    == ["return 52307.83", "deposit 3321.94"]
+  expect swings.all(swing => swing.is_tight)
 }
 
 // The ways to write a year's change. A loss is the return with its sign turned.
