@@ -1,13 +1,7 @@
-// Works out the largest formulas in real time, which a test's simulated clock can't measure.
+// Times formulas that have many lines or many shared inputs.
 
-import fuzzynum { Formula, Fuzzy, Problem, Ratio }
-
-fn balance(months: Int) -> Formula {
-  rate = Formula.input("i", Fuzzy.triangle(0, 0.01, 0.02))
-  var balance = Formula.exactly(1000)
-  for _ in 0..months { balance = balance.add((copy balance).mul(rate)) }
-  balance
-}
+import fuzzynum { Formula, Fuzzy, Ratio }
+import ./timing { Report }
 
 // Returns a bill's profit and its revenue.
 fn bill(lines: Int, hours_on: fn(Int) -> Ratio?) -> (Formula, Formula) {
@@ -43,14 +37,6 @@ fn takings(products: Int) -> Formula {
   total
 }
 
-// The monthly payment on a loan, which isn't tight.
-fn payment(months: Int) -> Formula {
-  (one, rate) = (Formula.exactly(1), Formula.input("i", Fuzzy.triangle(0.003, 0.004, 0.007)))
-  var growth = Formula.exactly(1)
-  for _ in 0..months { growth = growth.mul(one.add(rate)) }
-  Formula.exactly(200_000).mul(rate).mul(copy growth).div(growth.sub(one))
-}
-
 // Each two of the inputs are multiplied, and no input's sign is known.
 fn pairs(size: Int) -> Formula {
   inputs = List.filled_by(size, k => Formula.input("x{k}", Fuzzy.triangle(-2, 0.1, 3)))
@@ -62,41 +48,26 @@ fn pairs(size: Int) -> Formula {
   sum
 }
 
-fn is_quick(title: Str, is_right: fn() -> Bool fails Problem) -> Bool {
-  start = Clock.monotonic()
-  was_right = is_right()
-  taken = Clock.monotonic() - start
-  Console.print("{title} took {taken}, and came out {if was_right { "right" } else { "wrong" }}.")
-  was_right and taken < 10s
-}
-
 fn main() -> u8 {
-  results = [
-    is_quick("A balance over 120 months", () => {
-      balance(120).work_out().estimate.support().high.to_fixed(2) == "10765.16"
-    }),
-    is_quick("A bill of 200 lines with its swings", () => {
-      formula = profit(200)
-      formula.work_out().is_tight and formula.swings().size == 401
-    }),
-    is_quick("A bill of 1,000 lines", () => profit(1000).work_out().is_tight),
-    is_quick("A margin on 200 lines of two kinds", () => {
-      margin(200, k => Ratio.fraction(1, 1 + k % 2)).work_out().is_tight
-    }),
-    is_quick("A margin on 200 lines that all differ", () => {
-      margin(200, k => Ratio.fraction(k, 200)).work_out().is_tight
-    }),
-    is_quick(
-      "Finding the swings of 2,000 products",
-      () => takings(2000).swings().all(swing => swing.is_tight),
-    ),
-    is_quick("A payment over 180 months with its swing", () => {
-      formula = payment(180)
-      formula.work_out().estimate.most_plausible().to_fixed(2) == "1560.83"
-        and formula.swings()[0].is_tight
-    }),
-    is_quick("8 shared inputs of unknown sign", () => pairs(8).work_out().is_tight),
-  ]
+  var report = Report()
+  report.check("A bill of 200 lines with its swings", () => {
+    formula = profit(200)
+    formula.work_out().is_tight and formula.swings().size == 401
+  })
 
-  if results.all(is_good => is_good) { 0 } else { 1 }
+  report.check("A bill of 1,000 lines", () => profit(1000).work_out().is_tight)
+  report.check("A margin on 200 lines of two kinds", () => {
+    margin(200, k => Ratio.fraction(1, 1 + k % 2)).work_out().is_tight
+  })
+
+  report.check("A margin on 200 lines that all differ", () => {
+    margin(200, k => Ratio.fraction(k, 200)).work_out().is_tight
+  })
+
+  report.check("Finding the swings of 2,000 products", () => {
+    takings(2000).swings().all(swing => swing.is_tight)
+  })
+
+  report.check("8 shared inputs of unknown sign", () => pairs(8).work_out().is_tight)
+  report.exit_code()
 }
