@@ -109,7 +109,7 @@ fn Fuzzy.combine(self, operation: Operation, other: Fuzzy, onto: Scale) -> Fuzzy
 // Multiplies or divides at each of these levels, and halves any step that's too far from the curve.
 // Halving gives different results many of the same levels, so a sum of them doesn't have too many.
 fn Fuzzy.follow_curve(self, operation: Operation, other: Fuzzy, onto: Scale) -> Fuzzy {
-  proved require is_curved(operation, other.ranges[0])
+  proved require is_product_or_quotient(operation, other.ranges[0])
   claim result.combines(operation, self, other) and result.scale.includes(onto)
   claim if onto.includes(@scale) and onto.includes(other.scale) {
     result.is_within_allowance(operation, self, other)
@@ -157,7 +157,7 @@ fn Fuzzy.follow_curve(self, operation: Operation, other: Fuzzy, onto: Scale) -> 
 }
 
 fn Fuzzy.section(self, operation: Operation, other: Fuzzy, level: Ratio) -> Section {
-  proved require is_unit(level), is_curved(operation, other.ranges[0])
+  proved require is_unit(level), is_product_or_quotient(operation, other.ranges[0])
   claim @has_section(operation, other, level, result)
 
   of_other = other.cut(level)

@@ -22,10 +22,10 @@ pub data Section { a: Range, b: Range, outcomes: Outcomes }
 data Probe { section: Section, drawn: Range }
 
 pub fn Section.new(operation: Operation, take a: Range, take b: Range) -> Section {
-  proved require is_curved(operation, b)
+  proved require is_product_or_quotient(operation, b)
   claim result.a == old a and result.b == old b and result.is_of(operation)
 
-  outcomes = if operation is :divide { a.div(b) } else { a.mul(b) }
+  outcomes = if operation is :divide { a.div_with_corners(b) } else { a.mul_with_corners(b) }
   Section { a, b, outcomes }
 }
 
@@ -214,12 +214,12 @@ pub spec fn allowance(operation: Operation, widest: Range, b: Range) -> Rational
 }
 
 // It's a product, or a quotient by a range that doesn't have 0.
-pub spec fn is_curved(operation: Operation, b: Range) -> Bool {
+pub spec fn is_product_or_quotient(operation: Operation, b: Range) -> Bool {
   operation is :multiply or (operation is :divide and not b.holds_zero())
 }
 
 pub spec fn Section.is_of(self, operation: Operation) -> Bool {
-  is_curved(operation, @b) and @outcomes.are_of(operation, @a, @b)
+  is_product_or_quotient(operation, @b) and @outcomes.are_of(operation, @a, @b)
 }
 
 pub spec fn is_step(operation: Operation, lower: Section, upper: Section) -> Bool {

@@ -7,7 +7,7 @@
 pub module
 
 import json { Json }
-import ./curve { Curve, Section, allowance, ends_are_near, is_curved }
+import ./curve { Curve, Section, allowance, ends_are_near, is_product_or_quotient }
 import ./figure { Figure }
 import ./problem
 import ./range { Operation, inside, is_range_blend, same_range, spans_outcomes }

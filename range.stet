@@ -54,14 +54,7 @@ pub fn Range.width(self) -> Ratio {
 pub fn Range.middle(self) -> Ratio {
   claim @holds(result)
 
-  half = Ratio.fraction(1, 2) else panic("2 isn't 0")
-  middle = @low.toward(@high, half)
-  proof {
-    ratio.blend_leaves_start(middle, @low, @high, half)
-    ratio.blend_reaches_end(middle, @low, @high, half)
-  }
-
-  middle
+  @low.halfway_to(@high)
 }
 
 // Whether it has just one number.
@@ -116,8 +109,8 @@ internal fn Range.apply(self, operation: Operation, other: Range) -> Range {
   match operation {
     :add => @add(other)
     :subtract => @sub(other)
-    :multiply => @product(other)
-    :divide => @quotient(other)
+    :multiply => @mul(other)
+    :divide => @div(other)
   }
 }
 
@@ -140,13 +133,12 @@ fn Range.sub(self, other: Range) -> Range {
   range
 }
 
-// This is the range that `mul` gives, but it skips corners that can't be ends, since each is slow
-// to put in lowest terms.
-fn Range.product(self, other: Range) -> Range {
+// It skips corners that can't be ends, since each is slow to put in lowest terms.
+fn Range.mul(self, other: Range) -> Range {
   claim spans_outcomes(result, :multiply, self, other)
 
   if not (@is_single() or other.is_single() or (@low.sign() >= 0 and other.low.sign() >= 0)) {
-    return @mul(other).range
+    return @mul_with_corners(other).range
   }
 
   low_low = @low.mul(other.low)
@@ -156,18 +148,19 @@ fn Range.product(self, other: Range) -> Range {
   range
 }
 
-fn Range.quotient(self, divisor: Range) -> Range {
+fn Range.div(self, divisor: Range) -> Range {
   proved require not divisor.holds_zero()
   claim spans_outcomes(result, :divide, self, divisor)
 
   inverse = divisor.reciprocal()
-  range = @product(inverse)
+  range = @mul(inverse)
   proof products_span_quotients(range, self, inverse, divisor)
   range
 }
 
-// Either range may have negative numbers, so any two ends could give the lowest or highest product.
-internal fn Range.mul(self, other: Range) -> Outcomes {
+// Returns the range that `mul` does, and all four corners too, which a curve needs. Either range
+// may have negative numbers, so any corner could be the lowest or the highest.
+internal fn Range.mul_with_corners(self, other: Range) -> Outcomes {
   claim result.are_of(:multiply, self, other)
 
   low_low = @low.mul(other.low)
@@ -179,12 +172,13 @@ internal fn Range.mul(self, other: Range) -> Outcomes {
   Outcomes { range, corners: [low_low, low_high, high_low, high_high] }
 }
 
-internal fn Range.div(self, divisor: Range) -> Outcomes {
+// The same, for `div`.
+internal fn Range.div_with_corners(self, divisor: Range) -> Outcomes {
   proved require not divisor.holds_zero()
   claim result.are_of(:divide, self, divisor)
 
   inverse = divisor.reciprocal()
-  var outcomes = @mul(inverse)
+  var outcomes = @mul_with_corners(inverse)
   proof products_span_quotients(outcomes.range, self, inverse, divisor)
 
   // The reciprocal's low end comes from the divisor's high one.

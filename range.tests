@@ -41,8 +41,8 @@ test "a result runs from the lowest outcome to the highest" (
 
 test "a product and a quotient say what each two ends come to" {
   (a, b) = (range_of(-2, 3), range_of(4, 5))
-  expect "{a.mul(b).corners}" == "[-8, -10, 12, 15]"
-  expect "{a.div(b).corners}" == "[-0.5, -0.4, 0.75, 0.6]"
+  expect "{a.mul_with_corners(b).corners}" == "[-8, -10, 12, 15]"
+  expect "{a.div_with_corners(b).corners}" == "[-0.5, -0.4, 0.75, 0.6]"
 }
 
 test "both ends move toward an inner range" {

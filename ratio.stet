@@ -154,6 +154,7 @@ internal fn Ratio.toward(self, end: Ratio, fraction: Ratio) -> Ratio {
 
 internal fn Ratio.halfway_to(self, end: Ratio) -> Ratio {
   claim if below(self, end) { below(self, result) and below(result, end) }
+  claim if at_most(self, end) { at_most(self, result) and at_most(result, end) }
 
   half = Ratio.fraction(1, 2) else panic("2 isn't 0")
   middle = @toward(end, half)

@@ -5,7 +5,7 @@ import ./problem { Problem }
 import ./range { Operation, Range }
 import ./ratio { Ratio }
 
-part factoring, slopes, extremes, quotients, isolating, halving, bending
+part factoring, slopes, extremes, quotients, isolating, halving, curvature
 
 // How a cell is derived from the cells at two earlier places. If it's factored, it stands for a sum
 // that used the left one twice.

@@ -68,7 +68,8 @@ test "no outcome is beyond a limit, and an exact limit is an outcome" (
   }
 }
 
-// The search only turns to this with three shared cells, which those sheets don't have.
+// A span only turns to this with three shared cells, which those sheets don't have. A swing's width
+// turns to it with one.
 test "a quotient's limit is its furthest outcome" (
   given: [Given; 3],
   moves: Moves,
@@ -114,25 +115,25 @@ test "a slope holds the rise between any two figures" (given: [Given; 2], moves:
   }
 }
 
-// Whether the bend is at least the second derivative of each path from a corner to the peaks.
-// Somewhere on a path, that's 4 times the second difference over its two halves.
-fn bend_is_enough(given: [Given], moves: [Move], unit: Ratio) -> Bool {
+// Whether the limit on curvature is at least the second derivative of each path from a corner to
+// the peaks. Somewhere on a path, that's 4 times the second difference over its two halves.
+fn curvature_is_enough(given: [Given], moves: [Move], unit: Ratio) -> Bool {
   (ranges, peaks) = (given.map(each => each.range(unit)), given.map(each => Ratio(each.peak)))
   outer = sheet_of(ranges, moves) else return true
   inner = sheet_of(peaks.map(peak => Range.only(peak)), moves) else panic("a divisor is 0")
-  bend = outer.bend_toward(inner)
+  limit = outer.curvature_toward(inner)
   choices(ranges, 1).all(corner => {
     halfway = List.filled_by(corner.size, k => corner[k].halfway_to(peaks[k]))
     ends = outcome_of(corner, moves).add(outcome_of(peaks, moves))
-    curvature = ends.sub(outcome_of(halfway, moves).mul(Ratio(2))).mul(Ratio(4))
-    not bend.is_below(curvature) and not bend.is_below(curvature.neg())
+    found = ends.sub(outcome_of(halfway, moves).mul(Ratio(2))).mul(Ratio(4))
+    not limit.is_below(found) and not limit.is_below(found.neg())
   })
 }
 
-// With narrow ranges the bend has next to nothing to spare.
-test "no path bends more than its limit" (given: [Given; 3], moves: Moves) {
+// With narrow ranges the limit has next to nothing to spare.
+test "no path curves more than its limit" (given: [Given; 3], moves: Moves) {
   unit = each(Ratio(1), over(1, 1000), long_unit().mul(over(1, 1000)))
-  for size in 1..=moves.size { expect bend_is_enough(given, moves[..size], unit) }
+  for size in 1..=moves.size { expect curvature_is_enough(given, moves[..size], unit) }
 }
 
 test "that's so for any operation on the results of any two others" {
@@ -143,18 +144,18 @@ test "that's so for any operation on the results of any two others" {
     Move { operation: each(operations), left: 3, right: 4 },
     Move { operation: each(operations), left: 0, right: 1 },
   ]
-  expect bend_is_enough(given, moves, over(1, 1000))
+  expect curvature_is_enough(given, moves, over(1, 1000))
 }
 
-// In 1 / (1 + x * y), nearly all of the bend is the divisor's own.
-test "and for a divisor that bends while it hardly moves" {
+// In 1 / (1 + x * y), nearly all of the curvature is the divisor's own.
+test "and for a divisor that curves while it hardly moves" {
   near_zero = Given { peak: 0, left: 1, right: 1 }
   moves = [
     Move { operation: :multiply, left: 0, right: 1 },
     Move { operation: :add, left: 0, right: 3 },
     Move { operation: :divide, left: 4, right: 0 },
   ]
-  expect bend_is_enough(
+  expect curvature_is_enough(
     [Given { peak: 1, left: 0, right: 0 }, near_zero, near_zero],
     moves,
     over(1, 1000),

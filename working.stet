@@ -86,13 +86,13 @@ fn Formula.draw(self, widest: Sheet, onto: Scale, is_curved: Bool) -> Answer {
 // layers.
 //
 // The high end follows the highest of many paths, so it can have kinks, but they all point down. If
-// no path's second derivative is larger than `bend`, lowering it by an arc that's `bend` / 8 deep
-// makes it convex. And a convex curve is nowhere more than twice as far from its line as it is
-// halfway along. The low end is the same, upside down.
+// no path's second derivative is larger than some curvature, lowering it by an arc that's an
+// eighth of that deep makes it convex. And a convex curve is nowhere more than twice as far from
+// its line as it is halfway along. The low end is the same, upside down.
 fn furthest_stray(lower: Layer, middle: Layer, upper: Layer) -> Ratio {
   twice_line = lower.span.range.apply(:add, upper.span.range)
   twice_truth = middle.span.range.apply(:add, middle.span.range)
-  twice_arc = lower.sheet.bend_toward(upper.sheet).div(Ratio(4)) else panic("4 isn't 0")
+  twice_arc = lower.sheet.curvature_toward(upper.sheet).div(Ratio(4)) else panic("4 isn't 0")
   twice_line.shift_to(twice_truth).add(twice_arc)
 }
 

@@ -46,7 +46,7 @@ proof fn step_is_nested(operation: Operation, lower: Section, upper: Section) {
 }
 
 proof fn Curve.allowance_shrinks(self, outer: Range, inner: Range) {
-  require inside(inner, outer), is_curved(@operation, outer)
+  require inside(inner, outer), is_product_or_quotient(@operation, outer)
   claim @allowance(inner).is_at_most(@allowance(outer))
 
   if @operation is :divide {

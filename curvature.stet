@@ -7,25 +7,25 @@
 
 part of sheet
 
-// Limits on the sizes of a cell's first and second derivatives by t, along any such path. Only
-// a limit is needed, so long fractions are rounded up.
-data Motion { speed: Ratio, bend: Ratio }
+// Limits on the sizes of a cell's first derivative by t, its speed, and of its second, its
+// curvature, along any such path. Only a limit is needed, so long fractions are rounded up.
+data Motion { speed: Ratio, curvature: Ratio }
 
 // Returns a limit on the size of the answer's second derivative by t, on the way from this sheet to
 // the one at a higher level.
-pub fn Sheet.bend_toward(self, inner: Sheet) -> Ratio {
+pub fn Sheet.curvature_toward(self, inner: Sheet) -> Ratio {
   var motions = List<Motion>()
   for place, range in @ranges {
     motion = if @live_rule(place) is some(rule) {
       @motion_of(place, rule, motions[rule.left], motions[rule.right])
     } else {
-      Motion { speed: range.shift_to(inner.ranges[place]), bend: Ratio(0) }
+      Motion { speed: range.shift_to(inner.ranges[place]), curvature: Ratio(0) }
     }
 
-    motions.push(Motion { speed: motion.speed.rough(:up), bend: motion.bend.rough(:up) })
+    motions.push(Motion { speed: motion.speed.rough(:up), curvature: motion.curvature.rough(:up) })
   }
 
-  motions[motions.size - 1].bend
+  motions[motions.size - 1].curvature
 }
 
 fn Sheet.motion_of(self, place: Size, rule: Rule, x: Motion, y: Motion) -> Motion {
@@ -33,14 +33,19 @@ fn Sheet.motion_of(self, place: Size, rule: Rule, x: Motion, y: Motion) -> Motio
 
   (left, right) = (@ranges[rule.left].rough(), @ranges[rule.right].rough())
   match rule.operation {
-    :add | :subtract => Motion { speed: x.speed.add(y.speed), bend: x.bend.add(y.bend) }
+    :add | :subtract => Motion {
+      speed: x.speed.add(y.speed),
+      curvature: x.curvature.add(y.curvature),
+    }
 
     // (xy)' = x'y + xy', and (xy)'' = x''y + xy'' + 2x'y'.
     :multiply => {
       (x_size, y_size) = (left.largest_size(), right.largest_size())
       Motion {
         speed: x.speed.mul(y_size).add(x_size.mul(y.speed)),
-        bend: x.bend.mul(y_size).add(x_size.mul(y.bend)).add(Ratio(2).mul(x.speed).mul(y.speed)),
+        curvature: x.curvature.mul(y_size)
+          .add(x_size.mul(y.curvature))
+          .add(Ratio(2).mul(x.speed).mul(y.speed)),
       }
     }
 
@@ -51,7 +56,10 @@ fn Sheet.motion_of(self, place: Size, rule: Rule, x: Motion, y: Motion) -> Motio
       speed = x.speed.add(z_size.mul(y.speed)).mul(over_y)
       Motion {
         speed,
-        bend: x.bend.add(z_size.mul(y.bend)).add(Ratio(2).mul(speed).mul(y.speed)).mul(over_y),
+        curvature: x.curvature
+          .add(z_size.mul(y.curvature))
+          .add(Ratio(2).mul(speed).mul(y.speed))
+          .mul(over_y),
       }
     }
   }
