@@ -15,7 +15,7 @@ import ./ratio {
   at_most, below, equal, is_difference, is_negation, is_blend, is_sum, is_unit, overshoot,
 }
 import ./scale { Position, Scale, is_rising }
-import ./sheet { Cell, Rule, Sheet, Span }
+import ./sheet/sheet { Cell, Rule, Sheet, Span }
 
 part shapes
 part cuts

@@ -1,6 +1,6 @@
 // These sheets are small and their figures plain, so many more of them are tried than formulas are.
 
-import ./tests/figures { over, part_way }
+import ../tests/figures { over, part_way }
 
 type Figure = Int where -6 <= it <= 6
 type Reach = Int where 0 <= it <= 4

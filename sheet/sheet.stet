@@ -1,11 +1,12 @@
 // A formula at one level, laid out like a column of a spreadsheet. Each cell is either given or
 // derived from two earlier ones, and the last is the answer.
 
-import ./problem { Problem }
-import ./range { Operation, Range }
-import ./ratio { Ratio }
+import ../problem { Problem }
+import ../range { Operation, Range }
+import ../ratio { Ratio }
 
-part factoring, slopes, extremes, quotients, isolating, halving, curvature
+part factoring, isolating, curvature
+part search/extremes, search/slopes, search/quotients, search/halving
 
 // How a cell is derived from the cells at two earlier places. If it's factored, it stands for a sum
 // that used the left one twice.
