@@ -183,9 +183,8 @@ fn Formula.layer(self, widest: Sheet, level: Ratio, may_be_tight: Bool) -> Layer
   proved require is_unit(level)
   claim result.level == level
 
-  var sheet = @sheet_at(widest, level)
-  if not may_be_tight { sheet = sheet.hasty() }
-  Layer { level, span: sheet.span(), sheet }
+  sheet = @sheet_at(widest, level)
+  Layer { level, span: sheet.span(if may_be_tight { :thorough } else { :hasty }), sheet }
 }
 
 // The widest sheet has been factored, so each input is one place later than its term.

@@ -6,7 +6,8 @@ import ../range { Operation, Range }
 import ../ratio { Ratio }
 
 part factoring, isolating, curvature
-part search/extremes, search/slopes, search/quotients, search/halving
+part search/search, search/settling, search/pinning, search/slopes
+part search/quotients, search/trials, search/powers, search/halving
 
 // How a cell is derived from the cells at two earlier places. If it's factored, it stands for a sum
 // that used the left one twice.
@@ -20,9 +21,6 @@ pub type Sheet {
   rules: List<Rule?>,
   ranges: List<Range>,
   is_rough: Bool = false,
-
-  // A hasty sheet makes do with rough slopes, so its span may be wider where one just touches 0.
-  is_hasty: Bool = false,
 
   // Unless a divisor had to be cleared of 0, each range is the one with separate uses.
   has_cleared_divisor: Bool = false,
@@ -61,7 +59,7 @@ fn Sheet.clear_of_zero(edit self, divisor: Size) fails Problem {
   claim if succeeds { divisor < @ranges.size and not @ranges[divisor].holds_zero() }
 
   if not @ranges[divisor].has(Ratio(0)) { return }
-  span = @part_for(divisor).span()
+  span = @part_for(divisor).span(:thorough)
   self = @narrowed([(divisor, span.range)])
   @has_cleared_divisor = true
   if @ranges[divisor].has(Ratio(0)) { fail :divisor_may_be_zero }
@@ -160,11 +158,6 @@ fn Sheet.narrow(edit self, place: Size, narrower: Range) {
   @ranges[place] = @ranges[place].overlap(narrower) else panic("both hold the cell's outcomes")
 }
 
-pub fn Sheet.hasty(take self) -> Sheet {
-  @is_hasty = true
-  self
-}
-
 fn Sheet.rough(self) -> Sheet {
   Sheet {
     rules: List.filled_by(@rules.size, place => @live_rule(place)),
@@ -184,6 +177,16 @@ fn Sheet.live_rule(self, place: Size) -> Rule? {
 }
 
 fn Sheet.varies(self, place: Size) -> Bool { not @ranges[place].is_single() }
+
+// Returns the given cells that can be more than one figure.
+fn Sheet.varying_places(self) -> List<Size> {
+  var places = List<Size>()
+  for place, rule in @rules {
+    if rule is none and @varies(place) { places.push(place) }
+  }
+
+  places
+}
 
 // The terms that claims use.
 

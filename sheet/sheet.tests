@@ -56,15 +56,11 @@ test "no outcome is beyond a limit, and an exact limit is an outcome" (
   for size in 1..=moves.size {
     sheet = sheet_of(ranges, moves[..size]) else return
     outcomes = choices(ranges, 5).map(figures => outcome_of(figures, moves[..size]))
-    span = sheet.span()
+    span = sheet.span(:thorough)
     expect outcomes.all(outcome => span.range.has(outcome))
-    if sheet.limit(:low, sheet.trends()).is_exact or span.is_exact {
-      expect outcomes.has(span.range.low)
-    }
-
-    if sheet.limit(:high, sheet.trends()).is_exact or span.is_exact {
-      expect outcomes.has(span.range.high)
-    }
+    (low, high) = sheet.limits(:thorough)
+    if low.is_exact or span.is_exact { expect outcomes.has(span.range.low) }
+    if high.is_exact or span.is_exact { expect outcomes.has(span.range.high) }
   }
 }
 
@@ -81,7 +77,7 @@ test "a quotient's limit is its furthest outcome" (
   if last is some(move) { all_moves.push(move) }
   sheet = sheet_of(ranges, all_moves) else return
   end = each(End.low, End.high)
-  limit = sheet.limit_of_quotient(end) else return
+  limit = sheet.limit_of_quotient(end, :thorough) else return
   outcomes = choices(ranges, 2).map(figures => outcome_of(figures, all_moves))
   outward = if end is :high { 1 } else { -1 }
   expect outcomes.has(limit.figure)

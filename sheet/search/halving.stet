@@ -5,12 +5,6 @@
 
 part of sheet
 
-// Up to this power of the cell, a sheet whose uses of it all cancel is found to be constant.
-const max_flat_degree = 32
-
-// It's no less than the true width. If it's tight, it's at most 1% more.
-pub data Width { figure: Ratio, is_tight: Bool }
-
 // A figure for the cell that varies, and a rough range for the outcome there.
 data Sample { figure: Ratio, outcome: Range }
 
@@ -18,36 +12,6 @@ data Sample { figure: Ratio, outcome: Range }
 data Seen { low: Ratio, high: Ratio }
 
 data Piece { from: Sample, to: Sample, outcomes: Range }
-
-pub fn Sheet.width(self) -> Width {
-  span = @span()
-  if span.is_exact { return Width { figure: span.range.width(), is_tight: true } }
-  [given] = @varying_places() else panic("just one given cell varies")
-
-  // A quotient's sides can move almost in step, and then it takes very many halvings.
-  hasty = @hasty()
-  if hasty.limit_of_quotient(:low) is some(low) and hasty.limit_of_quotient(:high) is some(high) {
-    return Width { figure: high.figure.sub(low.figure), is_tight: true }
-  }
-
-  // No limit that's above 0 is within 1% of 0, so halving couldn't show this.
-  if @is_flat_in(given) { return Width { figure: Ratio(0), is_tight: true } }
-  @rough().width_by_halving(given, @ranges[given], span.range)
-}
-
-// A quotient of polynomials that has one outcome at more figures than its degree has it everywhere.
-fn Sheet.is_flat_in(self, given: Size) -> Bool {
-  if not @has_degree_within(given, max_flat_degree) { return false }
-  range = @ranges[given]
-  outcome = @sample(given, range.low).outcome
-  var figure = range.high
-  for _ in 0..max_flat_degree {
-    if @sample(given, figure).outcome != outcome { return false }
-    figure = range.low.halfway_to(figure)
-  }
-
-  true
-}
 
 // The given cell runs over `range`, and `known` already holds every outcome.
 fn Sheet.width_by_halving(self, given: Size, range: Range, known: Range) -> Width {

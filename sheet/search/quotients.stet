@@ -10,7 +10,7 @@ part of sheet
 
 // Returns none unless the answer depends on just one quotient, and slopes are enough to find its
 // limit.
-fn Sheet.limit_of_quotient(self, end: End) -> Limit? {
+fn Sheet.limit_of_quotient(self, end: End, effort: Effort) -> Limit? {
   place = @last_fork()
   quotient = try @live_rule(place)
   if quotient.operation is not :divide { return none }
@@ -20,13 +20,21 @@ fn Sheet.limit_of_quotient(self, end: End) -> Limit? {
   // After the first, each guess is an outcome at a corner, and is further out than the one before.
   var guess = Ratio(0)
   loop {
-    corner = try (copy self).with_gap(quotient, guess).corner_toward(gap_end)
+    corner = (copy self).with_gap(quotient, guess).pinned_until(Sheet.is_corner, gap_end, effort)
+    if not corner.is_corner() { return none }
     if corner.ranges[place].low == guess {
       return Limit { figure: corner.ranges[@ranges.size - 1].low, is_exact: true }
     }
 
     guess = corner.ranges[place].low
   }
+}
+
+// Returns none unless both limits are found. It's hasty, since halving is there to fall back on.
+fn Sheet.width_of_quotient(self) -> Ratio? {
+  low = try @limit_of_quotient(:low, :hasty)
+  high = try @limit_of_quotient(:high, :hasty)
+  high.figure.sub(low.figure)
 }
 
 // Goes back from the answer through steps that have one fixed side, such as turning a margin into a
@@ -53,13 +61,5 @@ fn Sheet.with_gap(take self, quotient: Rule, guess: Ratio) -> Sheet {
   self
 }
 
-// Pins every given cell where it takes the answer furthest, or returns none if slopes can't tell.
-fn Sheet.corner_toward(take self, end: End) -> Sheet? {
-  while not @varying_places().is_empty() {
-    trends = @trends()
-    if trends.is_empty() { return none }
-    self = @pinned_by(trends, end)
-  }
-
-  self
-}
+// Whether every given cell is pinned.
+fn Sheet.is_corner(self) -> Bool { @varying_places().is_empty() }

@@ -7,29 +7,6 @@ part of sheet
 // q is.
 data Slope { factor: Range, times: Size? = none }
 
-// The answer only rises or only falls with the given cell at this place, whatever the others are.
-data Trend { place: Size, is_rising: Bool }
-
-// Returns a trend for each given cell that varies, and whose slope has a known sign.
-fn Sheet.trends(self) -> List<Trend> {
-  // Only a slope's sign matters, so the exact ones are just needed where rounding may hide that.
-  if @ranges.any(range => range.is_long()) {
-    trends = @rough().trends_at(@varying_places())
-    if @is_hasty or not trends.is_empty() { return trends }
-  }
-
-  @trends_at(@varying_places())
-}
-
-fn Sheet.trends_at(self, places: [Size]) -> List<Trend> {
-  slopes = @slopes()
-  places.filter_map(place => {
-    slope = @range_of(slopes[place])
-    if slope.low.sign() < 0 and slope.high.sign() > 0 { return none }
-    Trend { place, is_rising: slope.low.sign() >= 0 }
-  })
-}
-
 // For each cell that varies, this holds the answer's derivative by that cell. The chain rule gives
 // them all in one pass, from the answer back.
 fn Sheet.slopes(self) -> List<Slope> {

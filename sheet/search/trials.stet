@@ -1,0 +1,20 @@
+// Trying both ends of a shared cell whose slope has no known sign.
+
+part of sheet
+
+// Each trial doubles the work, so they're only made if no more than this many shared cells are
+// left.
+const max_tried = 8
+
+// A cell is only tried if the answer can't turn between its ends.
+// allow(may-not-terminate): Each trial pins a shared cell, and there are at most `max_tried`.
+fn Sheet.limit_by_trial(self, end: End, effort: Effort) -> Limit {
+  as_it_stands = Limit { figure: end.of(@answer()), is_exact: @is_settled() }
+  shared_places = @shared_places()
+  if as_it_stands.is_exact or shared_places.size > max_tried { return as_it_stands }
+  place = shared_places.first_where(each => @has_degree_within(each, 1)) else return as_it_stands
+  at_low = @fixed(place, @ranges[place].low).pinned_until(Sheet.is_settled, end, effort)
+  at_high = @fixed(place, @ranges[place].high).pinned_until(Sheet.is_settled, end, effort)
+  (first, second) = (at_low.limit_by_trial(end, effort), at_high.limit_by_trial(end, effort))
+  if first.figure.is_below(second.figure) == (end is :high) { second } else { first }
+}
