@@ -91,5 +91,3 @@ fn Formula.place(edit self, take term: Term) -> Size {
   @terms.push(term)
   @terms.size - 1
 }
-
-fn Formula.place_of(self, name: Str) -> Size { @places[:input(name)] }

@@ -21,18 +21,19 @@ pub fn Formula.work_out(self, steps: Steps = default_steps) -> Answer fails Prob
   var onto = Scale.ends()
   for _, estimate in @inputs { onto = onto.merged(estimate.scale) }
   is_curved = @is_curved()
-  widest = @widest_sheet().factored()
-  @draw(widest, if is_curved { onto.with_steps(steps) } else { onto }, is_curved)
+  var layout = @lay_out()
+  layout.widest = layout.widest.factored()
+  layout.draw(if is_curved { onto.with_steps(steps) } else { onto }, is_curved)
 }
 
 // Works out each of these levels, and halves any step of a curve that isn't known to be close
 // enough. That's to the true range while the answer may still be tight, and after that, to the
 // range with separate uses.
-fn Formula.draw(self, widest: Sheet, onto: Scale, is_curved: Bool) -> Answer {
+fn Layout.draw(self, onto: Scale, is_curved: Bool) -> Answer {
   claim result.estimate.scale.includes(onto)
   claim if not is_curved { result.estimate.scale.levels == onto.levels }
 
-  var lower = @layer(widest, onto.levels[0], may_be_tight: true)
+  var lower = @layer(onto.levels[0], may_be_tight: true)
   var levels: List<Ratio> = [lower.level], ranges: List<Range> = [lower.span.range]
   var is_tight = lower.span.is_exact
   room = lower.span.range.largest_size().div(Ratio(100)) else panic("100 isn't 0")
@@ -42,7 +43,7 @@ fn Formula.draw(self, widest: Sheet, onto: Scale, is_curved: Bool) -> Answer {
     invariant ranges.size == levels.size and (is_curved or levels == onto.levels[..step])
 
     // The layers still to reach in this step, with the next one last.
-    var pending: List<Layer> = [@layer(widest, onto.levels[step], is_tight)]
+    var pending: List<Layer> = [@layer(onto.levels[step], is_tight)]
     while pending.pop() is some(upper) {
       invariant is_drawn_up_to(levels, lower, onto, step)
         and leads_to(onto.levels[step], lower, pending)
@@ -54,9 +55,17 @@ fn Formula.draw(self, widest: Sheet, onto: Scale, is_curved: Bool) -> Answer {
 
       // A true end stays between where it starts and where it stops, so halving has to end.
       if is_tight and is_curved and room.is_below(lower.span.range.shift_to(upper.span.range)) {
-        middle = @layer(widest, lower.level.halfway_to(upper.level), is_tight)
+        middle = @layer(lower.level.halfway_to(upper.level), is_tight)
         is_tight = middle.span.is_exact
-        if is_tight and room.is_below(furthest_stray(lower, middle, upper)) {
+        if is_tight
+            and room.is_below(
+              furthest_stray(
+                lower.span.range,
+                middle.span.range,
+                upper.span.range,
+                lower.sheet.curvature_toward(upper.sheet),
+              )
+            ) {
           pending.push(upper)
           pending.push(middle)
           continue
@@ -64,8 +73,8 @@ fn Formula.draw(self, widest: Sheet, onto: Scale, is_curved: Bool) -> Answer {
       }
 
       drawn = ranges[ranges.size - 1]
-      if not is_tight and is_curved and @may_stick_out(widest, drawn, lower, upper, room) {
-        middle = @layer(widest, lower.level.halfway_to(upper.level), is_tight)
+      if not is_tight and is_curved and @may_stick_out(drawn, lower, upper, room) {
+        middle = @layer(lower.level.halfway_to(upper.level), is_tight)
         pending.push(upper)
         pending.push(middle)
         continue
@@ -82,50 +91,37 @@ fn Formula.draw(self, widest: Sheet, onto: Scale, is_curved: Bool) -> Answer {
   Answer { estimate: Fuzzy { scale: Scale.of(levels), ranges }, is_tight }
 }
 
-// Returns a limit on how far either true end strays from its straight line, given three exact
-// layers.
+// Returns a limit on how far either end of a sheet's range strays from its straight line along a
+// step, given that range at the step's start, middle and end.
 //
 // The high end follows the highest of many paths, so it can have kinks, but they all point down. If
-// no path's second derivative is larger than some curvature, lowering it by an arc that's an
+// no path's second derivative is larger than the curvature, lowering it by an arc that's an
 // eighth of that deep makes it convex. And a convex curve is nowhere more than twice as far from
 // its line as it is halfway along. The low end is the same, upside down.
-fn furthest_stray(lower: Layer, middle: Layer, upper: Layer) -> Ratio {
-  twice_line = lower.span.range.apply(:add, upper.span.range)
-  twice_truth = middle.span.range.apply(:add, middle.span.range)
-  twice_arc = lower.sheet.curvature_toward(upper.sheet).div(Ratio(4)) else panic("4 isn't 0")
+fn furthest_stray(lower: Range, middle: Range, upper: Range, curvature: Ratio) -> Ratio {
+  twice_line = lower.apply(:add, upper)
+  twice_truth = middle.apply(:add, middle)
+  twice_arc = curvature.div(Ratio(4)) else panic("4 isn't 0")
   twice_line.shift_to(twice_truth).add(twice_arc)
 }
 
 // Whether straight lines from the range that's drawn at the lower layer may pass outside the range
 // with separate uses by more than the room. Levels where that has 0 in a divisor don't count.
-fn Formula.may_stick_out(
-  self,
-  widest: Sheet,
-  drawn: Range,
-  lower: Layer,
-  upper: Layer,
-  room: Ratio,
-) -> Bool {
+fn Layout.may_stick_out(self, drawn: Range, lower: Layer, upper: Layer, room: Ratio) -> Bool {
   proved require is_unit(lower.level) and is_unit(upper.level) and below(lower.level, upper.level)
 
   // Both ranges only narrow along the step, so this limit shrinks with it, and halving has to end.
-  last = Layer.separately(upper.level, upper.sheet) else return false
-  within = drawn.overlap(last.span.range) else panic("both hold the upper layer's outcomes")
+  last = @separately(upper.sheet) else return false
+  within = drawn.overlap(last.answer()) else panic("both hold the upper layer's outcomes")
   if not room.is_below(drawn.shift_to(within)) { return false }
 
   // Otherwise it's enough for that range to be nearly straight, since the lines start and end in
   // it.
-  first = Layer.separately(lower.level, lower.sheet) else return true
+  first = @separately(lower.sheet) else return true
   level = lower.level.halfway_to(upper.level)
-  middle = Layer.separately(level, @sheet_at(widest, level)) else panic("divisors only narrow")
-  room.is_below(furthest_stray(first, middle, last))
-}
-
-// The layer of a formula in which each use is an input of its own, so its plain range is exact.
-// Returns none if that formula would be refused.
-fn Layer.separately(level: Ratio, take sheet: Sheet) -> Layer? {
-  separate = try sheet.separately()
-  Layer { level, span: Span { range: separate.answer(), is_exact: true }, sheet: separate }
+  middle = @separately(@sheet_at(level)) else panic("divisors only narrow")
+  curvature = first.curvature_toward(last)
+  room.is_below(furthest_stray(first.answer(), middle.answer(), last.answer(), curvature))
 }
 
 // One operation on two different inputs is just that operation on their estimates, down to the
@@ -170,28 +166,12 @@ fn Formula.is_curved(self) -> Bool {
   false
 }
 
-// Returns the sheet at level 0, which has a cell at each term's place.
-fn Formula.widest_sheet(self) -> Sheet fails Problem {
-  Sheet(@terms.map(term => match term {
-    :figure(figure) => Cell.given(Range.only(figure))
-    :input(name) => Cell.given(@inputs[name].support())
-    :derived(rule) => Cell.derived(rule)
-  }))
-}
-
-fn Formula.layer(self, widest: Sheet, level: Ratio, may_be_tight: Bool) -> Layer {
+fn Layout.layer(self, level: Ratio, may_be_tight: Bool) -> Layer {
   proved require is_unit(level)
   claim result.level == level
 
-  sheet = @sheet_at(widest, level)
+  sheet = @sheet_at(level)
   Layer { level, span: sheet.span(if may_be_tight { :thorough } else { :hasty }), sheet }
-}
-
-// The widest sheet has been factored, so each input is one place later than its term.
-fn Formula.sheet_at(self, widest: Sheet, level: Ratio) -> Sheet {
-  proved require is_unit(level)
-
-  widest.narrowed(@inputs.map((name, estimate) => (Size(@place_of(name) + 1), estimate.cut(level))))
 }
 
 // The terms that claims use.

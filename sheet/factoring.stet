@@ -6,64 +6,53 @@
 
 part of sheet
 
-// A cell's rule, and a range that's already known to hold its outcomes.
-data Draft { rule: Rule?, known: Range? }
-
-// Returns a sheet with the same outcomes, whose ranges are no wider at any level. It starts with a
-// new cell for 1, so each of the others is one place later.
-pub fn Sheet.factored(self) -> Sheet {
-  later: List<Size> = List.filled_by(@rules.size, place => place + 1)
-  var drafts: List<Draft> = [Draft { rule: none, known: Range.only(Ratio(1)) }]
-  for place, each in @rules {
-    drafts.push(Draft { rule: each.map(rule => rule.moved(later)), known: @ranges[place] })
-  }
-
-  factor(edit drafts)
-  var sheet = Sheet { rules: [], ranges: [], has_cleared_divisor: @has_cleared_divisor }
-  for draft in drafts {
-    if draft.rule is some(rule) {
-      if sheet.divides_by_zero(rule) { panic("each divisor keeps its known range") }
-      sheet.push(rule, rule.apply(sheet.ranges))
-      if draft.known is some(known) { sheet.narrow(sheet.ranges.size - 1, known) }
-    } else {
-      sheet.push(none, draft.known else panic("a given cell keeps its range"))
-    }
-  }
-
-  sheet
-}
-
-// The first draft is the cell for 1.
-fn factor(edit drafts: List<Draft>) {
-  var use_counts = List.filled(drafts.size, 0)
-  for draft in drafts {
-    rule = draft.rule else continue
-    for used in [rule.left, rule.right] { use_counts[used] += 1 }
-  }
-
-  for place in 0..drafts.size {
-    sum = drafts[place].rule else continue
+// Returns a sheet with the same outcomes, whose ranges are no wider at any level. Each cell keeps
+// its place, and only the one for each b * r changes its meaning, to 1 + r.
+pub fn Sheet.factored(take self) -> Sheet {
+  users = @only_users()
+  var first = @cells.size
+  for place in 0..@cells.size {
+    sum = @cells[place].rule else continue
     if sum.operation is not :add | :subtract { continue }
     for (base, product) in [(sum.left, sum.right), (sum.right, sum.left)] {
       // The product's cell becomes 1 + r, so nothing else may need it.
-      if use_counts[product] > 1 { continue }
-      rate = drafts[product].rule?.multiplier_of(base) else continue
-      (left, right) = if base == sum.left { (0, rate) } else { (rate, 0) }
-      drafts[product] = Draft { rule: Rule { operation: sum.operation, left, right }, known: none }
-      drafts[place].rule = Rule {
-        operation: :multiply,
-        left: base,
-        right: product,
-        is_factored: true,
-      }
-
+      if users[product] != place { continue }
+      rate = @cells[product].rule?.multiplier_of(base) else continue
+      (left, right) = if base == sum.left { (place_of_one, rate) } else { (rate, place_of_one) }
+      factor = Rule { operation: sum.operation, left, right }
+      @cells[product] = Cell { rule: factor, range: @range_by(factor) }
+      @cells[place].rule = Rule { operation: :multiply, left: base, right: product }
+      first = min(first, place)
       break
     }
   }
+
+  @work_out_from(first)
+  self
+}
+
+// For each cell that's used just once, this has the place of the cell that uses it.
+fn Sheet.only_users(self) -> List<Size?> {
+  var users = List<Size?>.filled(@cells.size, none), is_used = List.filled(@cells.size, false)
+  for place, cell in @cells {
+    rule = cell.rule else continue
+    for used in [rule.left, rule.right] {
+      users[used] = if is_used[used] { none } else { place }
+      is_used[used] = true
+    }
+  }
+
+  users
 }
 
 // If this is a product that has the base on one side, returns the place of the other.
 fn Rule.multiplier_of(self, base: Size) -> Size? {
   if @operation is not :multiply { return none }
   if @left == base { @right } else if @right == base { @left } else { none }
+}
+
+// Returns how often a rule used its left side before factoring, which is twice for b * (1 + r).
+fn Sheet.left_uses_as_written(self, rule: Rule) -> Int {
+  factor = @cells[rule.right].rule else return 1
+  if factor.left == place_of_one or factor.right == place_of_one { 2 } else { 1 }
 }

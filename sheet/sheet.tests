@@ -20,16 +20,21 @@ fn Given.range(self, unit: Ratio) -> Range {
   Range.between(low, high) else panic("they're in order")
 }
 
+// The given cells come right after the one for 1.
+const first_given: Size = place_of_one + 1
+
 // Returns none if it's refused.
 fn sheet_of(ranges: [Range], moves: [Move]) -> Sheet? {
-  var cells = ranges.map(range => Cell.given(range))
+  var sheet = Sheet()
+  var places = ranges.map(range => sheet.add_given(range))
   for move in moves {
-    (left, right) =
-      (cells.size - 1 - move.left % cells.size, cells.size - 1 - move.right % cells.size)
-    cells.push(:derived(Rule { operation: move.operation, left, right }))
+    left = places[places.size - 1 - move.left % places.size]
+    right = places[places.size - 1 - move.right % places.size]
+    rule = Rule { operation: move.operation, left, right }
+    places.push(sheet.add_derived(rule) catch :divisor_may_be_zero { return none })
   }
 
-  Sheet(cells) catch :divisor_may_be_zero { none }
+  sheet
 }
 
 fn outcome_of(figures: [Ratio], moves: [Move]) -> Ratio {
@@ -93,10 +98,11 @@ fn long_unit() -> Ratio {
 
 test "a rough sheet holds the exact one's ranges and slopes" (given: [Given; 2], moves: Moves) {
   sheet = sheet_of(given.map(each => each.range(long_unit())), moves) else return
-  pin = (0, Range.only(sheet.ranges[0].low))
+  pin = (first_given, Range.only(sheet.cells[first_given].range.low))
   (rough, exact) = (sheet.rough().narrowed([pin]), sheet.narrowed([pin]))
   expect exact.answer().is_inside(rough.answer())
-  expect exact.range_of(exact.slopes()[1]).is_inside(rough.range_of(rough.slopes()[1]))
+  expect exact.range_of(exact.slopes()[first_given + 1])
+    .is_inside(rough.range_of(rough.slopes()[first_given + 1]))
 }
 
 // Somewhere between two figures, the slope is that of the straight line through their outcomes.
@@ -104,7 +110,7 @@ test "a slope holds the rise between any two figures" (given: [Given; 2], moves:
   unit = each(Ratio(1), over(1, 1000))
   ranges = given.map(each => each.range(unit))
   sheet = sheet_of(ranges, moves) else return
-  slope = sheet.range_of(sheet.slopes()[0])
+  slope = sheet.range_of(sheet.slopes()[first_given])
   for figures in choices(ranges, 2) {
     rise = outcome_of(figures, moves).sub(outcome_of([ranges[0].low, figures[1]], moves))
     if rise.div(figures[0].sub(ranges[0].low)) is some(found) { expect slope.has(found) }
