@@ -15,7 +15,7 @@ import ./ratio {
   at_most, below, equal, is_difference, is_negation, is_blend, is_sum, is_unit, overshoot,
 }
 import ./scale { Position, Scale, is_rising }
-import ./sheet/sheet { Rule, Sheet, Span }
+import ./sheet/sheet { Effort, Rule, Sheet, Span }
 
 part shapes
 part cuts
@@ -23,7 +23,7 @@ part arithmetic
 part comparing
 part hedges
 part reducing
-part formulas, layout, working, swings
+part formulas, layout, working, drawing, swings
 part proofs/fuzzynum
 part proofs/between, proofs/sections
 part proofs/comparing, proofs/hedges
