@@ -12,9 +12,14 @@ pub fn Sheet.factored(take self) -> Sheet {
   users = @only_users()
   var first = @cells.size
   for place in 0..@cells.size {
+    invariant are_sound(@cells) and has_no_other_divider(users, @cells)
+
     sum = @cells[place].rule else continue
     if sum.operation is not :add | :subtract { continue }
     for (base, product) in [(sum.left, sum.right), (sum.right, sum.left)] {
+      invariant are_sound(@cells) and has_no_other_divider(users, @cells)
+      invariant @cells[place].rule == sum
+
       // The product's cell becomes 1 + r, so nothing else may need it.
       if users[product] != place { continue }
       rate = @cells[product].rule?.multiplier_of(base) else continue
@@ -33,8 +38,15 @@ pub fn Sheet.factored(take self) -> Sheet {
 
 // For each cell that's used just once, this has the place of the cell that uses it.
 fn Sheet.only_users(self) -> List<Size?> {
+  claim has_no_other_divider(result, @cells)
+
   var users = List<Size?>.filled(@cells.size, none), is_used = List.filled(@cells.size, false)
   for place, cell in @cells {
+    invariant has_no_other_divider(users, @cells[..place])
+    invariant every earlier in @cells[..place] {
+      if earlier.rule is some(rule) { is_used[rule.right] }
+    }
+
     rule = cell.rule else continue
     for used in [rule.left, rule.right] {
       users[used] = if is_used[used] { none } else { place }
@@ -55,4 +67,15 @@ fn Rule.multiplier_of(self, base: Size) -> Size? {
 fn Sheet.left_uses_as_written(self, rule: Rule) -> Int {
   factor = @cells[rule.right].rule else return 1
   if factor.left == place_of_one or factor.right == place_of_one { 2 } else { 1 }
+}
+
+// The terms that claims use.
+
+// If a cell is listed with a user, no other cell divides by it.
+spec fn has_no_other_divider(users: [Size?], cells: [Cell]) -> Bool {
+  every place, cell in cells {
+    if cell.rule is some(rule) and rule.operation is :divide {
+      rule.right < users.size and (users[rule.right] is none or users[rule.right] == place)
+    }
+  }
 }

@@ -22,9 +22,7 @@ data Cell { rule: Rule?, range: Range }
 
 // A rough sheet rounds long fractions outward as it goes, so it's quick, but never exact.
 pub type Sheet { cells: List<Cell>, is_rough: Bool }
-  claim every place, cell in @cells {
-    if cell.rule is some(rule) { rule.is_before(place) and rule.is_safe_in(@cells) }
-  }
+  claim are_sound(@cells)
 
 pub fn Sheet.new() -> Sheet {
   Sheet { cells: [Cell { rule: none, range: Range.only(Ratio(1)) }], is_rough: false }
@@ -184,6 +182,13 @@ fn Sheet.varying_places(self) -> List<Size> {
 }
 
 // The terms that claims use.
+
+// Each rule uses earlier cells, and is safe.
+spec fn are_sound(cells: [Cell]) -> Bool {
+  every place, cell in cells {
+    if cell.rule is some(rule) { rule.is_before(place) and rule.is_safe_in(cells) }
+  }
+}
 
 // It doesn't divide by a range that has 0.
 spec fn Rule.is_safe_in(self, cells: [Cell]) -> Bool {
