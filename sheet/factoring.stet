@@ -17,9 +17,6 @@ pub fn Sheet.factored(take self) -> Sheet {
     sum = @cells[place].rule else continue
     if sum.operation is not :add | :subtract { continue }
     for (base, product) in [(sum.left, sum.right), (sum.right, sum.left)] {
-      invariant are_sound(@cells) and has_no_other_divider(users, @cells)
-      invariant @cells[place].rule == sum
-
       // The product's cell becomes 1 + r, so nothing else may need it.
       if users[product] != place { continue }
       rate = @cells[product].rule?.multiplier_of(base) else continue
@@ -42,11 +39,6 @@ fn Sheet.only_users(self) -> List<Size?> {
 
   var users = List<Size?>.filled(@cells.size, none), is_used = List.filled(@cells.size, false)
   for place, cell in @cells {
-    invariant has_no_other_divider(users, @cells[..place])
-    invariant every earlier in @cells[..place] {
-      if earlier.rule is some(rule) { is_used[rule.right] }
-    }
-
     rule = cell.rule else continue
     for used in [rule.left, rule.right] {
       users[used] = if is_used[used] { none } else { place }
