@@ -15,11 +15,11 @@ data Motion { speed: Ratio, curvature: Ratio }
 // the one at a higher level.
 pub fn Sheet.curvature_toward(self, inner: Sheet) -> Ratio {
   var motions = List<Motion>()
-  for place, cell in @cells {
+  for place, range in @ranges {
     motion = if @live_rule(place) is some(rule) {
       @motion_of(place, rule, motions[rule.left], motions[rule.right])
     } else {
-      Motion { speed: cell.range.shift_to(inner.cells[place].range), curvature: Ratio(0) }
+      Motion { speed: range.shift_to(inner.ranges[place]), curvature: Ratio(0) }
     }
 
     motions.push(Motion { speed: motion.speed.rough(:up), curvature: motion.curvature.rough(:up) })
@@ -29,9 +29,9 @@ pub fn Sheet.curvature_toward(self, inner: Sheet) -> Ratio {
 }
 
 fn Sheet.motion_of(self, place: Size, rule: Rule, x: Motion, y: Motion) -> Motion {
-  proved require rule.is_safe_in(@cells)
+  proved require rule.is_safe_in(@ranges)
 
-  (left, right) = (@cells[rule.left].range.rough(), @cells[rule.right].range.rough())
+  (left, right) = (@ranges[rule.left].rough(), @ranges[rule.right].rough())
   match rule.operation {
     :add | :subtract => Motion {
       speed: x.speed.add(y.speed),
@@ -51,7 +51,7 @@ fn Sheet.motion_of(self, place: Size, rule: Rule, x: Motion, y: Motion) -> Motio
 
     // For z = x / y, z' = (x' - zy') / y, and z'' = (x'' - zy'' - 2z'y') / y.
     :divide => {
-      z_size = @cells[place].range.rough().largest_size()
+      z_size = @ranges[place].rough().largest_size()
       over_y = Range.only(Ratio(1)).apply(:divide, right).largest_size()
       speed = x.speed.add(z_size.mul(y.speed)).mul(over_y)
       Motion {

@@ -10,20 +10,21 @@ part of sheet
 // its place, and only the one for each b * r changes its meaning, to 1 + r.
 pub fn Sheet.factored(take self) -> Sheet {
   users = @only_users()
-  var first = @cells.size
-  for place in 0..@cells.size {
-    invariant are_sound(@cells) and has_no_other_divider(users, @cells)
+  var first = @rules.size
+  for place in 0..@rules.size {
+    invariant are_sound(@rules, @ranges) and has_no_other_divider(users, @rules)
 
-    sum = @cells[place].rule else continue
+    sum = @rules[place] else continue
     if sum.operation is not :add | :subtract { continue }
     for (base, product) in [(sum.left, sum.right), (sum.right, sum.left)] {
       // The product's cell becomes 1 + r, so nothing else may need it.
       if users[product] != place { continue }
-      rate = @cells[product].rule?.multiplier_of(base) else continue
+      rate = @rules[product]?.multiplier_of(base) else continue
       (left, right) = if base == sum.left { (place_of_one, rate) } else { (rate, place_of_one) }
       factor = Rule { operation: sum.operation, left, right }
-      @cells[product] = Cell { rule: factor, range: @range_by(factor) }
-      @cells[place].rule = Rule { operation: :multiply, left: base, right: product }
+      @ranges[product] = @range_by(factor)
+      @rules[product] = factor
+      @rules[place] = Rule { operation: :multiply, left: base, right: product }
       first = min(first, place)
       break
     }
@@ -35,11 +36,11 @@ pub fn Sheet.factored(take self) -> Sheet {
 
 // For each cell that's used just once, this has the place of the cell that uses it.
 fn Sheet.only_users(self) -> List<Size?> {
-  claim has_no_other_divider(result, @cells)
+  claim has_no_other_divider(result, @rules)
 
-  var users = List<Size?>.filled(@cells.size, none), is_used = List.filled(@cells.size, false)
-  for place, cell in @cells {
-    rule = cell.rule else continue
+  var users = List<Size?>.filled(@rules.size, none), is_used = List.filled(@rules.size, false)
+  for place, each in @rules {
+    rule = each else continue
     for used in [rule.left, rule.right] {
       users[used] = if is_used[used] { none } else { place }
       is_used[used] = true
@@ -57,16 +58,16 @@ fn Rule.multiplier_of(self, base: Size) -> Size? {
 
 // Returns how often a rule used its left side before factoring, which is twice for b * (1 + r).
 fn Sheet.left_uses_as_written(self, rule: Rule) -> Int {
-  factor = @cells[rule.right].rule else return 1
+  factor = @rules[rule.right] else return 1
   if factor.left == place_of_one or factor.right == place_of_one { 2 } else { 1 }
 }
 
 // The terms that claims use.
 
 // If a cell is listed with a user, no other cell divides by it.
-spec fn has_no_other_divider(users: [Size?], cells: [Cell]) -> Bool {
-  every place, cell in cells {
-    if cell.rule is some(rule) and rule.operation is :divide {
+spec fn has_no_other_divider(users: [Size?], rules: [Rule?]) -> Bool {
+  every place, each in rules {
+    if each is some(rule) and rule.operation is :divide {
       rule.right < users.size and (users[rule.right] is none or users[rule.right] == place)
     }
   }

@@ -14,10 +14,10 @@ data Shifted { base: Size, place: Size }
 // at once. So one line of a long bill gives just a few cells.
 pub fn Sheet.isolated(self, first: Size, take range: Range) -> Sheet fails Problem {
   var short = Sheet()
-  var shifted = List<Shifted?>.filled(@cells.size, none)
+  var shifted = List<Shifted?>.filled(@rules.size, none)
   shifted[first] = Shifted { base: first, place: short.add_given(range) }
-  for place in first + 1..@cells.size {
-    rule = @cells[place].rule else continue
+  for place in first + 1..@rules.size {
+    rule = @rules[place] else continue
     shifted[place] = match (shifted[rule.left], rule.operation, shifted[rule.right]) {
       (none, _, none) => none
       (some(side), :add | :subtract, none) | (none, :add, some(side)) => side
@@ -35,9 +35,9 @@ pub fn Sheet.isolated(self, first: Size, take range: Range) -> Sheet fails Probl
 // Returns the place in the short sheet of a cell that's equal to this one, and adds that if need
 // be.
 fn Sheet.add_side(self, edit short: Sheet, edit shifted: List<Shifted?>, side: Size) -> Size {
-  known = shifted[side] else return short.add_given(@cells[side].range)
+  known = shifted[side] else return short.add_given(@ranges[side])
   if known.base == side { return known.place }
-  amount = short.add_given(@cells[side].range.apply(:subtract, @cells[known.base].range))
+  amount = short.add_given(@ranges[side].apply(:subtract, @ranges[known.base]))
   place = short.add_derived(Rule { operation: :add, left: known.place, right: amount })
   shifted[side] = Shifted { base: side, place }
   place

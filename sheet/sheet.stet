@@ -16,20 +16,26 @@ const place_of_one: Size = 0
 // How a cell is derived from the cells at two earlier places.
 pub data Rule { operation: Operation, left: Size, right: Size }
 
-// A given cell has no rule. The range holds all that the cell can come to when each given cell
-// takes one figure from its own.
-data Cell { rule: Rule?, range: Range }
+// A cell is the rule and the range at one place. A given cell has no rule. A range holds all that
+// its cell can come to when each given cell takes one figure from its own.
+//
+// The rules have a list to themselves because many passes read little else. In one list with the
+// ranges, the swings of a long bill take twice as long.
+pub type Sheet {
+  rules: List<Rule?>,
+  ranges: List<Range>,
 
-// A rough sheet rounds long fractions outward as it goes, so it's quick, but never exact.
-pub type Sheet { cells: List<Cell>, is_rough: Bool }
-  claim are_sound(@cells)
+  // A rough sheet rounds long fractions outward as it goes, so it's quick, but never exact.
+  is_rough: Bool,
+}
+  claim are_sound(@rules, @ranges)
 
 pub fn Sheet.new() -> Sheet {
-  Sheet { cells: [Cell { rule: none, range: Range.only(Ratio(1)) }], is_rough: false }
+  Sheet { rules: [none], ranges: [Range.only(Ratio(1))], is_rough: false }
 }
 
 // Returns the new cell's place.
-pub fn Sheet.add_given(edit self, take range: Range) -> Size { @push(Cell { rule: none, range }) }
+pub fn Sheet.add_given(edit self, take range: Range) -> Size { @push(none, range) }
 
 // Returns the new cell's place. If its divisor's range has 0, that may only be because each use of
 // a cell was left to vary separately, so the divisor is searched and narrowed. This fails if that
@@ -46,27 +52,32 @@ pub fn Sheet.add_derived(edit self, rule: Rule) -> Size fails Problem {
 // The same, with no search. Returns none if the divisor's range has 0.
 fn Sheet.add_plainly(edit self, rule: Rule) -> Size? {
   if @divides_by_zero(rule) { return none }
-  @push(Cell { rule, range: @range_by(rule) })
+  @push(rule, @range_by(rule))
 }
 
-fn Sheet.push(edit self, take cell: Cell) -> Size {
-  require if cell.rule is some(rule) { rule.is_before(@cells.size) }
-  proved require if cell.rule is some(rule) { rule.is_safe_in(@cells) }
+fn Sheet.push(edit self, rule: Rule?, take range: Range) -> Size {
+  require if rule is some(known) { known.is_before(@rules.size) }
+  proved require if rule is some(known) { known.is_safe_in(@ranges) }
 
-  @cells.push(cell)
-  @cells.size - 1
+  @rules.push(rule)
+  @ranges.push(range)
+  @rules.size - 1
 }
 
 pub fn Sheet.divides_by_zero(self, rule: Rule) -> Bool {
-  rule.operation is :divide and @cells[rule.right].range.has(Ratio(0))
+  rule.operation is :divide and @ranges[rule.right].has(Ratio(0))
 }
 
 // Returns the sheet with each use of a cell varying separately, or none if that puts 0 in a
 // divisor. It's the same sheet, unless a divisor had to be cleared of 0.
 pub fn Sheet.separately(self) -> Sheet? {
-  var sheet = Sheet { cells: [], is_rough: @is_rough }
-  for cell in @cells {
-    _ = if cell.rule is some(rule) { try sheet.add_plainly(rule) } else { sheet.push(cell) }
+  var sheet = Sheet { rules: [], ranges: [], is_rough: @is_rough }
+  for place, range in @ranges {
+    _ = if @rules[place] is some(rule) {
+      try sheet.add_plainly(rule)
+    } else {
+      sheet.add_given(range)
+    }
   }
 
   sheet
@@ -79,28 +90,27 @@ fn Sheet.part_for(self, last: Size) -> Sheet {
   is_used[last] = true
   for place in reverse 0..last + 1 {
     invariant every k in place..=last {
-      if is_used[k] and @cells[k].rule is some(rule) { is_used[rule.right] }
+      if is_used[k] and @rules[k] is some(rule) { is_used[rule.right] }
     }
 
-    if is_used[place] and @cells[place].rule is some(rule) {
+    if is_used[place] and @rules[place] is some(rule) {
       is_used[rule.left] = true
       is_used[rule.right] = true
     }
   }
 
-  var part = Sheet { cells: [], is_rough: @is_rough }, places = List<Size>()
+  var part = Sheet { rules: [], ranges: [], is_rough: @is_rough }, places = List<Size>()
   for place in 0..=last {
     invariant places.size == place
     invariant every k in 0..place {
       if is_used[k] {
-        places[k] < part.cells.size and part.cells[places[k]].range == @cells[k].range
+        places[k] < part.ranges.size and part.ranges[places[k]] == @ranges[k]
       }
     }
 
-    places.push(part.cells.size)
+    places.push(part.rules.size)
     if is_used[place] {
-      cell = @cells[place]
-      _ = part.push(Cell { rule: cell.rule.map(rule => rule.moved(places)), range: cell.range })
+      _ = part.push(@rules[place].map(rule => rule.moved(places)), @ranges[place])
     }
   }
 
@@ -116,17 +126,17 @@ pub fn Rule.moved(self, places: [Size]) -> Rule {
 
 // Returns what the rule's two sides come to, if they vary separately.
 fn Sheet.range_by(self, rule: Rule) -> Range {
-  proved require rule.is_safe_in(@cells)
+  proved require rule.is_safe_in(@ranges)
 
-  @cells[rule.left].range.apply(rule.operation, @cells[rule.right].range)
+  @ranges[rule.left].apply(rule.operation, @ranges[rule.right])
 }
 
-pub fn Sheet.answer(self) -> Range { @cells[@cells.size - 1].range }
+pub fn Sheet.answer(self) -> Range { @ranges[@ranges.size - 1] }
 
 // Returns the sheet with some cells narrowed to these ranges, and the later ones worked out again.
 // No cell gets any wider, so a divisor that's clear of 0 stays so.
 pub fn Sheet.narrowed(take self, changes: [(Size, Range)]) -> Sheet {
-  var first = @cells.size
+  var first = @rules.size
   for (place, narrower) in changes {
     @narrow(place, narrower)
     first = min(first, place)
@@ -137,7 +147,7 @@ pub fn Sheet.narrowed(take self, changes: [(Size, Range)]) -> Sheet {
 }
 
 fn Sheet.work_out_from(edit self, first: Size) {
-  for place in first..@cells.size {
+  for place in first..@rules.size {
     if @live_rule(place) is some(rule) { @narrow(place, @kept(@range_by(rule))) }
   }
 }
@@ -147,16 +157,15 @@ fn Sheet.fixed(self, place: Size, figure: Ratio) -> Sheet {
 }
 
 fn Sheet.narrow(edit self, place: Size, narrower: Range) {
-  @cells[place].range =
-    @cells[place].range.overlap(narrower) else panic("both hold the cell's outcomes")
+  @ranges[place] = @ranges[place].overlap(narrower) else panic("both hold the cell's outcomes")
 }
 
 fn Sheet.rough(self) -> Sheet {
-  cells = List.filled_by(@cells.size, place => {
-    Cell { rule: @live_rule(place), range: @cells[place].range.rough() }
-  })
-
-  Sheet { cells, is_rough: true }
+  Sheet {
+    rules: List.filled_by(@rules.size, place => @live_rule(place)),
+    ranges: @ranges.map(range => range.rough()),
+    is_rough: true,
+  }
 }
 
 // Returns a range that has been worked out, as this sheet would keep it.
@@ -166,16 +175,16 @@ fn Sheet.kept(self, take range: Range) -> Range {
 
 // Returns none for a given cell, and for one that can only be one figure, whatever it comes from.
 fn Sheet.live_rule(self, place: Size) -> Rule? {
-  if @varies(place) { @cells[place].rule } else { none }
+  if @varies(place) { @rules[place] } else { none }
 }
 
-fn Sheet.varies(self, place: Size) -> Bool { not @cells[place].range.is_single() }
+fn Sheet.varies(self, place: Size) -> Bool { not @ranges[place].is_single() }
 
 // Returns the given cells that can be more than one figure.
 fn Sheet.varying_places(self) -> List<Size> {
   var places = List<Size>()
-  for place, cell in @cells {
-    if cell.rule is none and @varies(place) { places.push(place) }
+  for place, rule in @rules {
+    if rule is none and @varies(place) { places.push(place) }
   }
 
   places
@@ -184,13 +193,13 @@ fn Sheet.varying_places(self) -> List<Size> {
 // The terms that claims use.
 
 // Each rule uses earlier cells, and is safe.
-spec fn are_sound(cells: [Cell]) -> Bool {
-  every place, cell in cells {
-    if cell.rule is some(rule) { rule.is_before(place) and rule.is_safe_in(cells) }
+spec fn are_sound(rules: [Rule?], ranges: [Range]) -> Bool {
+  rules.size == ranges.size and every place, rule in rules {
+    if rule is some(known) { known.is_before(place) and known.is_safe_in(ranges) }
   }
 }
 
 // It doesn't divide by a range that has 0.
-spec fn Rule.is_safe_in(self, cells: [Cell]) -> Bool {
-  @operation is not :divide or (@right < cells.size and not cells[@right].range.holds_zero())
+spec fn Rule.is_safe_in(self, ranges: [Range]) -> Bool {
+  @operation is not :divide or (@right < ranges.size and not ranges[@right].holds_zero())
 }

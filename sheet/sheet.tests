@@ -98,7 +98,7 @@ fn long_unit() -> Ratio {
 
 test "a rough sheet holds the exact one's ranges and slopes" (given: [Given; 2], moves: Moves) {
   sheet = sheet_of(given.map(each => each.range(long_unit())), moves) else return
-  pin = (first_given, Range.only(sheet.cells[first_given].range.low))
+  pin = (first_given, Range.only(sheet.ranges[first_given].low))
   (rough, exact) = (sheet.rough().narrowed([pin]), sheet.narrowed([pin]))
   expect exact.answer().is_inside(rough.answer())
   expect exact.range_of(exact.slopes()[first_given + 1])

@@ -54,7 +54,7 @@ fn furthest_of(pieces: [Piece], end: End) -> Size {
 
 // A sheet that needs more is left wider, and says so. Each takes a few passes over the cells, so a
 // long sheet gets fewer.
-fn Sheet.max_halvings(self) -> Int { (40_000 / @cells.size).clamp(30, 200) }
+fn Sheet.max_halvings(self) -> Int { (40_000 / @rules.size).clamp(30, 200) }
 
 fn Sheet.sample(self, given: Size, figure: Ratio) -> Sample {
   Sample { figure, outcome: @fixed(given, figure).answer() }

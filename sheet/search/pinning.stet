@@ -32,7 +32,7 @@ fn Sheet.pinned_until(take self, is_done: fn(Sheet) -> Bool, end: End, effort: E
 fn Sheet.pinned_by(take self, trends: [Trend], end: End) -> Sheet {
   pins = trends.map(trend => {
     side = if trend.is_rising { end } else { end.opposite() }
-    (trend.place, Range.only(side.of(@cells[trend.place].range)))
+    (trend.place, Range.only(side.of(@ranges[trend.place])))
   })
 
   @narrowed(pins)
@@ -41,7 +41,7 @@ fn Sheet.pinned_by(take self, trends: [Trend], end: End) -> Sheet {
 // Returns a trend for each given cell that varies, and whose slope has a known sign.
 fn Sheet.trends(self, effort: Effort) -> List<Trend> {
   // Only a slope's sign matters, so the exact ones are just needed where rounding may hide that.
-  if @cells.any(cell => cell.range.is_long()) {
+  if @ranges.any(range => range.is_long()) {
     trends = @rough().trends_at(@varying_places())
     if effort is :hasty or not trends.is_empty() { return trends }
   }

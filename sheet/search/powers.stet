@@ -10,9 +10,9 @@ const max_flat_degree = 32
 // never turns as x rises, though other cells may decide which way it goes.
 fn Sheet.has_degree_within(self, given: Size, highest: Int) -> Bool {
   // The highest powers of x above and below each cell's fraction line.
-  var degrees = List.filled(@cells.size, (0, 0))
+  var degrees = List.filled(@rules.size, (0, 0))
   degrees[given] = (1, 0)
-  for place in given + 1..@cells.size {
+  for place in given + 1..@rules.size {
     rule = @live_rule(place) else continue
     (left_top, left_bottom) = degrees[rule.left]
     (right_top, right_bottom) = degrees[rule.right]
@@ -33,7 +33,7 @@ fn Sheet.has_degree_within(self, given: Size, highest: Int) -> Bool {
 // A quotient of polynomials that has one outcome at more figures than its degree has it everywhere.
 fn Sheet.is_flat_in(self, given: Size) -> Bool {
   if not @has_degree_within(given, max_flat_degree) { return false }
-  range = @cells[given].range
+  range = @ranges[given]
   outcome = @fixed(given, range.low).answer()
   var figure = range.high
   for _ in 0..max_flat_degree {

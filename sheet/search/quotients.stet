@@ -14,7 +14,7 @@ fn Sheet.limit_of_quotient(self, end: End, effort: Effort) -> Limit? {
   place = @last_fork()
   quotient = try @live_rule(place)
   if quotient.operation is not :divide { return none }
-  is_same_way = @pulls()[place].up == (@cells[quotient.right].range.low.sign() > 0)
+  is_same_way = @pulls()[place].up == (@ranges[quotient.right].low.sign() > 0)
   gap_end = if is_same_way { end } else { end.opposite() }
 
   // After the first, each guess is an outcome at a corner, and is further out than the one before.
@@ -22,11 +22,11 @@ fn Sheet.limit_of_quotient(self, end: End, effort: Effort) -> Limit? {
   loop {
     corner = (copy self).with_gap(quotient, guess).pinned_until(Sheet.is_corner, gap_end, effort)
     if not corner.is_corner() { return none }
-    if corner.cells[place].range.low == guess {
-      return Limit { figure: corner.cells[@cells.size - 1].range.low, is_exact: true }
+    if corner.ranges[place].low == guess {
+      return Limit { figure: corner.ranges[@ranges.size - 1].low, is_exact: true }
     }
 
-    guess = corner.cells[place].range.low
+    guess = corner.ranges[place].low
   }
 }
 
@@ -40,7 +40,7 @@ fn Sheet.width_of_quotient(self) -> Ratio? {
 // Goes back from the answer through steps that have one fixed side, such as turning a margin into a
 // percentage. The answer only rises or only falls with the cell that this reaches.
 fn Sheet.last_fork(self) -> Size {
-  var place: Size = @cells.size - 1
+  var place: Size = @rules.size - 1
   while @live_rule(place) is some(rule) and not (@varies(rule.left) and @varies(rule.right)) {
     decreases place
 

@@ -72,7 +72,7 @@ pub fn Sheet.width(self) -> Width {
 
   [given] = @varying_places() else panic("just one given cell varies")
   if @is_flat_in(given) { return Width { figure: Ratio(0), is_tight: true } }
-  @rough().width_by_halving(given, @cells[given].range, span.range)
+  @rough().width_by_halving(given, @ranges[given], span.range)
 }
 
 fn End.of(self, range: Range) -> Ratio {

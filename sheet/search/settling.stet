@@ -21,11 +21,11 @@ fn Sheet.is_settled(self) -> Bool {
 }
 
 fn Sheet.pulls(self) -> List<Pull> {
-  var pulls = List.filled(@cells.size, Pull { up: false, down: false })
+  var pulls = List.filled(@rules.size, Pull { up: false, down: false })
   pulls[pulls.size - 1].up = true
-  for place in reverse 0..@cells.size {
+  for place in reverse 0..@rules.size {
     rule = @live_rule(place) else continue
-    (pull, left, right) = (pulls[place], @cells[rule.left].range, @cells[rule.right].range)
+    (pull, left, right) = (pulls[place], @ranges[rule.left], @ranges[rule.right])
     (by_left, by_right) = match rule.operation {
       :add => (pull, pull)
       :subtract => (pull, pull.reversed())
@@ -59,9 +59,9 @@ fn Pull.times(self, factor: Range) -> Pull {
 // that.
 fn Sheet.shared_places(self) -> List<Size> {
   // A count stops at 2, since it can double at each cell.
-  var counts = List.filled(@cells.size, 0)
+  var counts = List.filled(@rules.size, 0)
   counts[counts.size - 1] = 1
-  for place in reverse 0..@cells.size {
+  for place in reverse 0..@rules.size {
     rule = @live_rule(place) else continue
     for (used, uses) in [(rule.left, @left_uses_as_written(rule)), (rule.right, 1)] {
       counts[used] = min(counts[used] + uses * counts[place], 2)

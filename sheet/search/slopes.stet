@@ -10,9 +10,9 @@ data Slope { factor: Range, times: Size? = none }
 // For each cell that varies, this holds the answer's derivative by that cell. The chain rule gives
 // them all in one pass, from the answer back.
 fn Sheet.slopes(self) -> List<Slope> {
-  var slopes = List.filled(@cells.size, Slope { factor: Range.only(Ratio(0)) })
+  var slopes = List.filled(@rules.size, Slope { factor: Range.only(Ratio(0)) })
   slopes[slopes.size - 1].factor = Range.only(Ratio(1))
-  for place in reverse 0..@cells.size {
+  for place in reverse 0..@rules.size {
     rule = @live_rule(place) else continue
     if slopes[place].is_zero() { continue }
     for (used, is_left) in [(rule.left, true), (rule.right, false)] {
@@ -26,7 +26,7 @@ fn Sheet.slopes(self) -> List<Slope> {
 
 // Returns what a derived cell's slope adds to that of one of its sides.
 fn Sheet.passed_on(self, slope: Slope, place: Size, rule: Rule, is_left: Bool) -> Slope {
-  proved require rule.is_safe_in(@cells)
+  proved require rule.is_safe_in(@ranges)
 
   match rule.operation {
     :add => slope
@@ -34,12 +34,12 @@ fn Sheet.passed_on(self, slope: Slope, place: Size, rule: Rule, is_left: Bool) -
     :multiply => {
       other = if is_left { rule.right } else { rule.left }
       if @varies(other) { return Slope { factor: @range_of(slope), times: other } }
-      slope.with_factor(slope.factor.apply(:multiply, @cells[other].range))
+      slope.with_factor(slope.factor.apply(:multiply, @ranges[other]))
     }
     :divide => {
-      divided = slope.factor.apply(:divide, @cells[rule.right].range)
+      divided = slope.factor.apply(:divide, @ranges[rule.right])
       slope.with_factor(
-        if is_left { divided } else { divided.apply(:multiply, @cells[place].range).neg() }
+        if is_left { divided } else { divided.apply(:multiply, @ranges[place]).neg() }
       )
     }
   }
@@ -56,7 +56,7 @@ fn Sheet.sum_of(self, a: Slope, take b: Slope) -> Slope {
 
 fn Sheet.range_of(self, slope: Slope) -> Range {
   place = slope.times else return slope.factor
-  slope.factor.apply(:multiply, @cells[place].range)
+  slope.factor.apply(:multiply, @ranges[place])
 }
 
 fn Slope.with_factor(self, take factor: Range) -> Slope { Slope { factor, times: @times } }

@@ -13,8 +13,8 @@ fn Sheet.limit_by_trial(self, end: End, effort: Effort) -> Limit {
   shared_places = @shared_places()
   if as_it_stands.is_exact or shared_places.size > max_tried { return as_it_stands }
   place = shared_places.first_where(each => @has_degree_within(each, 1)) else return as_it_stands
-  at_low = @fixed(place, @cells[place].range.low).pinned_until(Sheet.is_settled, end, effort)
-  at_high = @fixed(place, @cells[place].range.high).pinned_until(Sheet.is_settled, end, effort)
+  at_low = @fixed(place, @ranges[place].low).pinned_until(Sheet.is_settled, end, effort)
+  at_high = @fixed(place, @ranges[place].high).pinned_until(Sheet.is_settled, end, effort)
   (first, second) = (at_low.limit_by_trial(end, effort), at_high.limit_by_trial(end, effort))
   if first.figure.is_below(second.figure) == (end is :high) { second } else { first }
 }
