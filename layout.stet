@@ -6,7 +6,7 @@ part of fuzzynum
 // its ranges are narrower than with each use varying separately.
 data Layout { widest: Sheet, inputs: List<Input>, has_cleared_divisor: Bool }
 
-// An input, and the place of its cell.
+// An input, and the place of its cell, which is the same whether or not the sheet is factored.
 data Input { name: Text, estimate: Fuzzy, place: Size }
 
 // Fails if a divisor can't be shown to stay clear of 0.

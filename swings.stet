@@ -21,6 +21,7 @@ pub fn Formula.swings(self) -> List<Swing> fails Problem {
       (copy layout.widest).narrowed(peaks.filter(peak => peak.0 != input.place))
     }
 
+    // Each sheet is factored just before it's searched, so here it's the short one.
     width = alone.factored().width()
     swings.push(Swing { name: input.name, width: width.figure, is_tight: width.is_tight })
   }

@@ -6,16 +6,6 @@ part of sheet
 // settling.stet says how that differs from a Pull.
 data Trend { place: Size, is_rising: Bool }
 
-// Returns the sheet pinned toward its low end and toward its high one, or none if no cell has a
-// trend. The first round's trends serve for both.
-fn Sheet.pinned_each_way(self, effort: Effort) -> (Sheet, Sheet)? {
-  trends = @trends(effort)
-  if trends.is_empty() { return none }
-  toward_low = @pinned_by(trends, :low).pinned_until(Sheet.is_settled, :low, effort)
-  toward_high = @pinned_by(trends, :high).pinned_until(Sheet.is_settled, :high, effort)
-  (toward_low, toward_high)
-}
-
 // Pins round after round, until the sheet is done or no cell has a trend. Pinning one cell can give
 // another a trend, as the wage and a price do for a line's quantity.
 fn Sheet.pinned_until(take self, is_done: fn(Sheet) -> Bool, end: End, effort: Effort) -> Sheet {

@@ -52,10 +52,9 @@ fn Sheet.last_fork(self) -> Size {
 
 // Returns the sheet with more cells, so that its answer is dividend - guess * divisor.
 fn Sheet.with_gap(take self, quotient: Rule, guess: Ratio) -> Sheet {
-  factor = @add_given(Range.only(guess))
-  scaled = @add_plainly(Rule { operation: :multiply, left: factor, right: quotient.right })
-    else panic("a product has no divisor")
-  _ = @add_plainly(Rule { operation: :subtract, left: quotient.left, right: scaled })
+  scaled = Rule { operation: :multiply, left: @add_given(Range.only(guess)), right: quotient.right }
+  gap = Rule { operation: :subtract, left: quotient.left, right: @push(scaled, @range_by(scaled)) }
+  _ = @push(gap, @range_by(gap))
   self
 }
 

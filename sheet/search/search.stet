@@ -1,5 +1,5 @@
 // The search for what a sheet's answer can truly be. This file says which methods are tried, and in
-// what order, and the others in this folder each have one.
+// what order. Each is in another file of this folder, beside the slopes that several of them use.
 //
 // Arithmetic on ranges lets each use of a cell vary separately. So the answer's range holds every
 // outcome, but is too wide if two uses of one cell pull against each other, as in x - x. A given
@@ -42,20 +42,21 @@ data Limit { figure: Ratio, is_exact: Bool }
 
 pub fn Sheet.span(self, effort: Effort) -> Span {
   if @is_settled() { return Span { range: @answer(), is_exact: true } }
-  (low, high) = @limits(effort)
+  [low, high] = @limits(effort)
   Span {
     range: Range.between(low.figure, high.figure) else panic("each outcome is between them"),
     is_exact: low.is_exact and high.is_exact,
   }
 }
 
-// Returns the low limit and the high one.
-fn Sheet.limits(self, effort: Effort) -> (Limit, Limit) {
-  if @pinned_each_way(effort) is some((toward_low, toward_high)) {
-    (toward_low.limit_after_pins(:low, effort), toward_high.limit_after_pins(:high, effort))
-  } else {
-    (@limit_after_pins(:low, effort), @limit_after_pins(:high, effort))
-  }
+// Returns the low limit and the high one. The first round's trends serve for both.
+fn Sheet.limits(self, effort: Effort) -> [Limit; 2] {
+  trends = @trends(effort)
+  arrays.map([End.low, End.high], end => {
+    if trends.is_empty() { return @limit_after_pins(end, effort) }
+    pinned = @pinned_by(trends, end).pinned_until(Sheet.is_settled, end, effort)
+    pinned.limit_after_pins(end, effort)
+  })
 }
 
 fn Sheet.limit_after_pins(self, end: End, effort: Effort) -> Limit {

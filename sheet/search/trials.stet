@@ -13,8 +13,10 @@ fn Sheet.limit_by_trial(self, end: End, effort: Effort) -> Limit {
   shared_places = @shared_places()
   if as_it_stands.is_exact or shared_places.size > max_tried { return as_it_stands }
   place = shared_places.first_where(each => @has_degree_within(each, 1)) else return as_it_stands
-  at_low = @fixed(place, @ranges[place].low).pinned_until(Sheet.is_settled, end, effort)
-  at_high = @fixed(place, @ranges[place].high).pinned_until(Sheet.is_settled, end, effort)
-  (first, second) = (at_low.limit_by_trial(end, effort), at_high.limit_by_trial(end, effort))
+  [first, second] = arrays.map([End.low, End.high], side => {
+    trial = @fixed(place, side.of(@ranges[place]))
+    trial.pinned_until(Sheet.is_settled, end, effort).limit_by_trial(end, effort)
+  })
+
   if first.figure.is_below(second.figure) == (end is :high) { second } else { first }
 }
