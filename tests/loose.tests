@@ -31,6 +31,7 @@ test "a loan's payment is far too wide and says so, but its swing is tight" {
   answer = payment.work_out()
   expect not answer.is_tight and to_cents(answer.estimate.support()) == "351.20 to 3104.54"
   expect to_cents(answer.estimate.core()) == "1049.33 to 1049.33"
+  expect answer.estimate.centroid().to_fixed(0) == "1393"
   [swing] = payment.swings() else panic("there's one input")
   expect swing.is_tight and swing.width.to_fixed(2) == "289.81"
 }
