@@ -1,7 +1,6 @@
 // A formula at one level, laid out like a column of a spreadsheet. Each cell is either given or
 // derived from two earlier ones, and the last is the answer.
 
-import arrays
 import ../problem { Problem }
 import ../range { Operation, Range }
 import ../ratio { Ratio }

@@ -63,7 +63,7 @@ test "no outcome is beyond a limit, and an exact limit is an outcome" (
     outcomes = choices(ranges, 5).map(figures => outcome_of(figures, moves[..size]))
     span = sheet.span(:thorough)
     expect outcomes.all(outcome => span.range.has(outcome))
-    [low, high] = sheet.limits(:thorough)
+    (low, high) = sheet.limits(:thorough)
     if low.is_exact or span.is_exact { expect outcomes.has(span.range.low) }
     if high.is_exact or span.is_exact { expect outcomes.has(span.range.high) }
   }

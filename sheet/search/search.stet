@@ -42,7 +42,7 @@ data Limit { figure: Ratio, is_exact: Bool }
 
 pub fn Sheet.span(self, effort: Effort) -> Span {
   if @is_settled() { return Span { range: @answer(), is_exact: true } }
-  [low, high] = @limits(effort)
+  (low, high) = @limits(effort)
   Span {
     range: Range.between(low.figure, high.figure) else panic("each outcome is between them"),
     is_exact: low.is_exact and high.is_exact,
@@ -50,13 +50,15 @@ pub fn Sheet.span(self, effort: Effort) -> Span {
 }
 
 // Returns the low limit and the high one. The first round's trends serve for both.
-fn Sheet.limits(self, effort: Effort) -> [Limit; 2] {
+fn Sheet.limits(self, effort: Effort) -> (Limit, Limit) {
   trends = @trends(effort)
-  arrays.map([End.low, End.high], end => {
+  limits = [End.low, End.high].map(end => {
     if trends.is_empty() { return @limit_after_pins(end, effort) }
     pinned = @pinned_by(trends, end).pinned_until(Sheet.is_settled, end, effort)
     pinned.limit_after_pins(end, effort)
   })
+
+  (limits[0], limits[1])
 }
 
 fn Sheet.limit_after_pins(self, end: End, effort: Effort) -> Limit {

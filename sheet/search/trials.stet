@@ -13,10 +13,11 @@ fn Sheet.limit_by_trial(self, end: End, effort: Effort) -> Limit {
   shared_places = @shared_places()
   if as_it_stands.is_exact or shared_places.size > max_tried { return as_it_stands }
   place = shared_places.first_where(each => @has_degree_within(each, 1)) else return as_it_stands
-  [first, second] = arrays.map([End.low, End.high], side => {
+  limits = [End.low, End.high].map(side => {
     trial = @fixed(place, side.of(@ranges[place]))
     trial.pinned_until(Sheet.is_settled, end, effort).limit_by_trial(end, effort)
   })
 
+  (first, second) = (limits[0], limits[1])
   if first.figure.is_below(second.figure) == (end is :high) { second } else { first }
 }
