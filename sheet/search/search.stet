@@ -54,7 +54,7 @@ fn Sheet.limits(self, effort: Effort) -> (Limit, Limit) {
   trends = @trends(effort)
   limits = [End.low, End.high].map(end => {
     if trends.is_empty() { return @limit_after_pins(end, effort) }
-    pinned = @pinned_by(trends, end).pinned_until(Sheet.is_settled, end, effort)
+    pinned = (copy self).pinned_by(trends, end).pinned_until(Sheet.is_settled, end, effort)
     pinned.limit_after_pins(end, effort)
   })
 
